@@ -1,8 +1,8 @@
 // The wall slip check. A sample that sticks to the plates reads the same at any gap, and one that
 // slips reads lower at the narrower gap. Readings are exact decimals, so no rounding decides a tie.
 
-type Millionths = Decimal(6)
-type Hundredths = Decimal(2)
+pub type Millionths = Decimal(6)
+pub type Hundredths = Decimal(2)
 
 // In Pa·s. The range is what the rheometers can measure.
 pub type Viscosity = Millionths where 0.001 <= it <= 1_000_000_000_000

@@ -1,0 +1,80 @@
+// The campaign file, which says what the lab has and what's to be tested.
+import json { Json }
+import ./slip { Percent }
+
+pub type Name = Text where is_name(it), "must be printable, with no space at either end"
+pub type Positive = F64 where it > 0.0, "must be above 0"
+pub type NonNegative = F64 where it >= 0.0, "can't be negative"
+pub type Surface = smooth | roughened
+
+pub data Campaign { rheometers: List<Name>, fixtures: Map<Name, Surface>, samples: List<Sample> }
+
+pub data Sample {
+  name: Name,
+  aliquots: Size,
+  tolerance_percent: Percent,
+  material: Material,
+  tests: List<Test>,
+}
+
+// How a sample behaves on the simulated rheometers.
+pub data Material {
+  viscosity: Positive,  // in Pa·s, at a shear rate of 1/s
+  flow_index: Positive = 1.0,
+  slips_above_pa: NonNegative = 0.0,
+  slip_length_mm: NonNegative = 0.0,
+  roughened_slip_length_mm: NonNegative = 0.0,
+}
+
+pub data Test {
+  name: Name,
+  shear_rate: Positive,  // in 1/s
+  fixtures: List<Name>,  // those that suit the test, best first
+  gaps_mm: [Positive; 2] = [1.0, 0.5],
+  seconds_per_gap: Size = 120,
+}
+
+pub Campaign is Json
+
+pub data Invalid { message: Text }
+
+// Fails with the first mistake in the file.
+pub fn parse(source: Str) -> Campaign {
+  campaign = json.decode_strict<Campaign>(source, accepts_non_finite: false) catch e {
+    fail Invalid { message: "{e}" }
+  }
+
+  if campaign.rheometers.is_empty() { fail Invalid { message: "there are no rheometers" } }
+  check_distinct(campaign.rheometers, "two rheometers are named")
+  check_distinct(campaign.samples.map(sample => sample.name), "two samples are named")
+  for sample in campaign.samples {
+    check_distinct(sample.tests.map(test => test.name), "{sample.name} has two tests named")
+    for test in sample.tests {
+      check_test(test, "{sample.name}/{test.name}", campaign.fixtures)
+    }
+  }
+
+  campaign
+}
+
+fn check_test(test: Test, label: Str, fixtures: Map<Name, Surface>) {
+  if test.gaps_mm[0] == test.gaps_mm[1] {
+    fail Invalid { message: "{label}: the two gaps must differ, or slip can't be seen" }
+  }
+
+  if test.fixtures.is_empty() { fail Invalid { message: "{label}: no fixture suits it" } }
+  if test.fixtures.first_where(name => not fixtures.has(name)) is some(unknown) {
+    fail Invalid { message: "{label}: there's no fixture named {unknown}" }
+  }
+}
+
+fn check_distinct(names: [Name], complaint: Str) {
+  var seen = Set<Text>()
+  for name in names {
+    if not seen.add(name) { fail Invalid { message: "{complaint} {name}" } }
+  }
+}
+
+fn is_name(text: Str) -> Bool {
+  not text.is_empty() and text == text.trim() and not text.chars.any(c => c.is_unsafe_to_print())
+}

@@ -1,0 +1,44 @@
+const example: Str = embed "../examples/campaign.json"
+
+// What's said about the example once a piece of it is replaced.
+fn complaint(piece: Str, replacement: Str) -> Text {
+  _ = parse(example.replace(piece, replacement)) catch e { return e.message }
+  "accepted"
+}
+
+test "the example is read, with defaults for what it leaves out" {
+  campaign = parse(example)
+  expect campaign.rheometers == ["north", "south"]
+  expect campaign.fixtures.get("serrated-25") == :roughened
+  expect campaign.samples.map(sample => sample.aliquots) == [4, 2]
+  expect campaign.samples[0].tests[1] == Test {
+    name: "fast",
+    shear_rate: 10.0,
+    fixtures: ["plate-25", "serrated-25"],
+    gaps_mm: [1.0, 0.5],
+    seconds_per_gap: 120,
+  }
+}
+
+test complaint {
+  `"north", "south"`, ""                                 => "there are no rheometers"
+  "south", "north"                                       => "two rheometers are named north"
+  "clay-paste", "hdpe"                                   => "two samples are named hdpe"
+  "fast", "slow"                                         => "hdpe has two tests named slow"
+  "[2, 1]", "[1, 1]"                                     => "clay-paste/flow: the two gaps must differ, or slip can't be seen"
+  `["plate-25"]`, "[]"                                   => "hdpe/slow: no fixture suits it"
+  `["plate-25"]`, `["cone"]`                             => "hdpe/slow: there's no fixture named cone"
+  `"aliquots": 4`, `"aliquots": 0`                       => "accepted"
+  `"aliquots": 4`, `"aliquots": -1`                      => `"samples[0].aliquots": must be at least 0, and not too large`
+  `"plate-40": "smooth"`, `"plate-25": "smooth"`         => `"fixtures.*, line 3": appears twice`
+  `"tolerance_percent": 5`, `"tolerance_percent": 101`   => `"samples[0].tolerance_percent": must be 0 to 100`
+  `"tolerance_percent": 5`, `"tolerance_percent": 5.001` => `"samples[0].tolerance_percent": must have at most 2 digits after the point`
+  "[2, 1]", "[2, 0]"                                     => `"samples[1].tests[0].gaps_mm[1]": must be above 0`
+  "[2, 1]", "[3, 2, 1]"                                  => `"samples[1].tests[0].gaps_mm[2]": has the wrong number of items`
+  "8000", "1e999"                                        => `"samples[0].material.viscosity": is out of range`
+  "gaps_mm", "gap_mm"                                    => `"samples[1].tests[0]": line 21: gap_mm isn't allowed here. Did you mean gaps_mm?`
+  "south", `so\nuth`                                     => `"rheometers[1]": must be printable, with no space at either end`
+  "south", "north "                                      => `"rheometers[1]": must be printable, with no space at either end`
+}
+
+expect complaint(`"aliquots": 4,`, `"aliquots": 4`).contains("line 8")
