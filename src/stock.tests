@@ -1,0 +1,36 @@
+import ./campaign
+
+const example: Str = embed "../examples/campaign.json"
+
+fn new_inventory() -> Inventory { Inventory.new(campaign.parse(example)) }
+
+// Reserves and ends the reservation at once. Returns the aliquot's number, if there was one.
+fn Inventory.try_out(edit self, sample: Str, fixture: Str, is_loaded: Bool) -> Int? {
+  reservation = try @reserve(sample, fixture)
+  number = reservation.aliquot.number
+  if is_loaded { @finish(take reservation) } else { @hand_back(take reservation) }
+  number
+}
+
+test "each aliquot is given out once, and a fixture again and again" {
+  var inventory = new_inventory()
+  expect inventory.try_out("clay-paste", "plate-40", is_loaded: true) == 1
+  expect inventory.try_out("clay-paste", "plate-40", is_loaded: true) == 2
+  expect inventory.try_out("clay-paste", "plate-40", is_loaded: true) is none
+  expect inventory.try_out("hdpe", "plate-40", is_loaded: true) == 1
+}
+
+test "an aliquot that's handed back is the next to be used" {
+  var inventory = new_inventory()
+  expect inventory.try_out("hdpe", "plate-25", is_loaded: false) == 1
+  expect inventory.try_out("hdpe", "plate-25", is_loaded: true) == 1
+  expect inventory.try_out("hdpe", "plate-25", is_loaded: true) == 2
+}
+
+test "asking for a fixture that's in use costs no aliquot" {
+  var inventory = new_inventory()
+  held = inventory.reserve("hdpe", "plate-25") else panic("nothing is in use yet")
+  expect inventory.try_out("clay-paste", "plate-25", is_loaded: true) is none
+  inventory.finish(take held)
+  expect inventory.try_out("clay-paste", "plate-25", is_loaded: true) == 1
+}
