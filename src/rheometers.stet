@@ -1,0 +1,67 @@
+// The rheometers, and the simulation that stands in for them.
+import ./campaign { Campaign, Material, Surface }
+import ./slip { Millionths, Viscosity }
+import ./stock { Aliquot }
+
+// An aliquot and a fixture go on together and come off together, so a rheometer can't hold just
+// one.
+pub port Rheometers {
+  load(rheometer: Str, aliquot: Aliquot, fixture: Str)
+
+  // Returns none if the viscosity is outside the rheometer's range.
+  measure(rheometer: Str, shear_rate: F64, gap_mm: F64) -> Viscosity?
+
+  unload(rheometer: Str)
+}
+
+data Load { material: Material, surface: Surface }
+
+pub shared type Simulator {
+  materials: Map<Text, Material>,  // by sample
+  surfaces: Map<Text, Surface>,    // by fixture
+  loads: Map<Text, Load> = Map(),  // by rheometer
+}
+
+pub fn Simulator.new(plan: Campaign) -> Simulator {
+  Simulator {
+    materials: Map.of(plan.samples, sample => (sample.name, sample.material)),
+    surfaces: Map.of(plan.fixtures.keys(), name => (name, plan.fixtures[name])),
+  }
+}
+
+pub Simulator is Rheometers {
+  fn load(edit self, rheometer: Str, aliquot: Aliquot, fixture: Str) {
+    @loads[rheometer] = Load { material: @materials[aliquot.sample], surface: @surfaces[fixture] }
+  }
+
+  fn measure(self, rheometer: Str, shear_rate: F64, gap_mm: F64) -> Viscosity? {
+    load = @loads.get(rheometer) else panic("only a loaded rheometer is read")
+    to_reading(apparent_viscosity(load, shear_rate, gap_mm))
+  }
+
+  fn unload(edit self, rheometer: Str) { @loads.swap_remove(rheometer) }
+}
+
+// A power-law fluid, which slips at both plates once the stress is high enough. Slip acts as if
+// each plate were a slip length further away, so the sample is sheared less than the rheometer
+// assumes.
+fn apparent_viscosity(load: Load, shear_rate: F64, gap_mm: F64) -> F64 {
+  material = load.material
+  stress = material.viscosity * shear_rate.pow(material.flow_index)
+  if stress <= material.slips_above_pa { return stress / shear_rate }
+
+  slip_length_mm = match load.surface {
+    :smooth => material.slip_length_mm
+    :roughened => material.roughened_slip_length_mm
+  }
+
+  sheared_share = gap_mm / (gap_mm + 2.0 * slip_length_mm)
+  stress * sheared_share.pow(material.flow_index) / shear_rate
+}
+
+// A rheometer shows six significant digits, or all the whole ones if there are more.
+fn to_reading(viscosity: F64) -> Viscosity? {
+  exact = try Millionths.from_float(viscosity, :half_even)
+  whole_digits = if exact < 1 { 0 } else { "{exact.to_int(:down)}".size }
+  Viscosity.of(try exact.round(max(6 - whole_digits, 0), :half_even))
+}

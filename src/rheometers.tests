@@ -1,0 +1,48 @@
+const example: Str = embed "../examples/campaign.json"
+
+fn reading(sample: Str, fixture: Str, shear_rate: F64, gap_mm: F64) -> Viscosity? {
+  with Rheometers = Simulator.new(campaign.parse(example)) {
+    Rheometers.load("north", Aliquot { sample, number: 1 }, fixture)
+    Rheometers.measure("north", shear_rate, gap_mm)
+  }
+}
+
+test "below its critical stress, a melt reads the same at any gap" {
+  // 8000 × 0.1^-0.4
+  expect reading("hdpe", "plate-25", 0.1, each(1.0, 0.5)) == 20095.1
+}
+
+test "above it, a smooth plate reads low, and lower at the narrow gap" {
+  // 8000 × 10^-0.4, which slip scales by (1 / 1.4)^0.6 and (0.5 / 0.9)^0.6
+  expect reading("hdpe", "serrated-25", 10.0, each(1.0, 0.5)) == 3184.86
+  expect reading("hdpe", "plate-25", 10.0, 1.0) == 2602.63
+  expect reading("hdpe", "plate-25", 10.0, 0.5) == 2238.34
+}
+
+test "a paste can slip on a roughened plate too" {
+  // 250 × (1 / 1.2)^0.3
+  expect reading("clay-paste", "serrated-25", 1.0, 1.0) == 236.693
+}
+
+test "a viscosity outside the range gives no reading" {
+  expect reading("hdpe", "plate-25", each(1e-300, 1e300), 1.0) is none
+}
+
+test to_reading {
+  0.0009         => none
+  0.001          => 0.001
+  0.12345678     => 0.123457
+  1.2345678      => 1.23457
+  12345678.9     => 12345679
+  1e12           => 1_000_000_000_000
+  1.1e12         => none
+  F64.infinity() => none
+}
+
+test "no material or setting makes the simulation panic" (
+  load: Load,
+  shear_rate: campaign.Positive,
+  gap_mm: campaign.Positive,
+) {
+  if to_reading(apparent_viscosity(load, shear_rate, gap_mm)) is some(value) { expect value > 0 }
+}
