@@ -40,7 +40,7 @@ pub data Job { id: Size, sample: Text, test: Test, fixture: Text }
 // A test is promised an aliquot as it joins the queue. So a repeat can't take the one that a first
 // run is waiting to use, and no test waits for an aliquot that will never come.
 pub type Schedule {
-  pub readonly records: List<Record> = [],  // indexed by a Job's id
+  records: List<Record> = [],  // indexed by a Job's id
   queue: List<Size> = [],
   unpromised: Map<Text, Size>,  // aliquots, by sample
   roughened: Set<Text>,
@@ -68,6 +68,8 @@ pub fn Schedule.new(plan: Campaign) -> Schedule {
 
   schedule
 }
+
+pub fn Schedule.list_records(self) -> List<Record> { @records }
 
 pub fn Schedule.has_waiting_tests(self) -> Bool { not @queue.is_empty() }
 
