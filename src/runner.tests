@@ -127,3 +127,66 @@ test "repeats run at once too" {
   slick = sample("slick", 4, [["smooth-a", "rough-a"], ["smooth-b", "rough-b"]])
   expect minutes_to_run(lab(3, [slick])) == 12
 }
+
+table DrawnFixture | label: Str {
+  smooth_a         | "smooth-a"
+  smooth_b         | "smooth-b"
+  rough_a          | "rough-a"
+  rough_b          | "rough-b"
+}
+
+type Few = Int where 0 <= it <= 6
+type DrawnTests = List<(DrawnFixture, DrawnFixture)> where it.size <= 4
+data DrawnSample { aliquots: Few, tests: DrawnTests }
+
+fn DrawnSample.named(self, name: Str) -> Sample {
+  sample(name, @aliquots, @tests.map(((best, other)) => [Text(best.label), Text(other.label)]))
+}
+
+// The spec's rules for one test, judged by what the rheometers saw.
+fn expect_rules_kept(record: Record, aliquots: Size) {
+  for index, run in record.runs {
+    expect record.test.fixtures.has(run.fixture) and 1 <= run.aliquot <= aliquots
+    if index > 0 {
+      expect slips(record.sample, record.runs[index - 1].fixture) and is_rough(run.fixture)
+    }
+  }
+
+  is_done = record.runs.last() is some(run) and not slips(record.sample, run.fixture)
+  match record.status {
+    :measured(pair) => expect is_done and pair == Readings { first: 100, second: 100 }
+    :out_of_aliquots => {
+      used = Rheometers.history.count(mount => mount.aliquot.sample == record.sample)
+      expect not is_done and used == aliquots
+    }
+    :no_roughened_fixture => {
+      expect not is_done and record.runs.size == 1
+      expect not record.test.fixtures.any(fixture => is_rough(fixture))
+    }
+    :unfinished | :out_of_range => panic("nothing stopped the run, and every reading is in range")
+  }
+}
+
+test "any campaign ends, and keeps the rules" (
+  extra_rheometers: Few,
+  sticky: DrawnSample,
+  slick: DrawnSample,
+  greasy: DrawnSample,
+) {
+  plan = lab(1 + extra_rheometers, [
+    greasy.named("greasy"),
+    slick.named("slick"),
+    sticky.named("sticky"),
+  ])
+  records = always(is_safe, () => simulate(() => run_campaign(plan, 1)))
+  expect_tidy_end(records)
+
+  for planned in plan.samples {
+    own = records.filter(record => record.sample == planned.name)
+    expect own.map(record => record.test) == planned.tests
+    for index, record in own {
+      expect record.runs.is_empty() == (index >= planned.aliquots)
+      expect_rules_kept(record, planned.aliquots)
+    }
+  }
+}
