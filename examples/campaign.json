@@ -8,7 +8,7 @@
       "tolerance_percent": 5,
       "material": { "viscosity": 8000, "flow_index": 0.6, "slips_above_pa": 20000, "slip_length_mm": 0.2 },
       "tests": [
-        { "name": "slow", "shear_rate": 0.1, "fixtures": ["plate-25"], "seconds_per_gap": 300 },
+        { "name": "slow", "shear_rate": 0.1, "fixtures": ["plate-25"], "seconds_per_gap": 600 },
         { "name": "fast", "shear_rate": 10, "fixtures": ["plate-25", "serrated-25"] }
       ]
     },

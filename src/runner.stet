@@ -74,7 +74,9 @@ fn run_job(rheometer: Str, job: Job, take reservation: Reservation, speed: Speed
   if wait(warm_up_time, speed) {
     aliquot = reservation.aliquot.number
     Rheometers.load(rheometer, reservation.aliquot, reservation.fixture)
-    Log.line("{rheometer}: {job.sample} {job.test.name} on aliquot {aliquot} with {job.fixture}")
+    Log.line(
+      "running {job.sample} {job.test.name} on {rheometer} (aliquot {aliquot}, {job.fixture})"
+    )
     outcome = read_both_gaps(rheometer, job, speed)
     Rheometers.unload(rheometer)
     Stock.finish(take reservation)
