@@ -1,5 +1,6 @@
 import cli
 import io
+import sockets
 import system
 import ./campaign
 import ./report
@@ -24,10 +25,16 @@ fn main() -> u8 {
     }
   }
 
-  records = with Rheometers = Simulator.new(plan) { runner.run_campaign(plan, options.speed) }
+  // A signal stops the rheometers. The report is still printed, to say which aliquots are spent.
+  (records, received) = sockets.until_signal([:int, :term, :hup], 5s, () => {
+    with Rheometers = Simulator.new(plan) { runner.run_campaign(plan, options.speed) }
+  })
+
   io.write_stdout(report.render(plan.samples, records)) catch e {
     return io.report(3, "labrun: the report was lost: {e}")
   }
 
-  if records.all(record => record.status is :measured(_)) { 0 } else { 1 }
+  if records.all(record => record.status is :measured(_)) { return 0 }
+  if received is some(signal) { Signals.exit_with_signal(signal) }
+  1
 }

@@ -1,5 +1,5 @@
 // These tests run the real main on a simulated machine.
-import server/scenarios { CommandResult, run_command, write_file }
+import server/scenarios { CommandResult, run_command, start_command, wait, write_file }
 
 const example: Str = embed "../examples/campaign.json"
 
@@ -118,5 +118,28 @@ test "a mistake in the file or the options runs nothing" with scenarios {
       exit_code: 2,
       stderr: "labrun: --speed: must be at least 1 (see --help)\n",
     }
+  })
+}
+
+test "Ctrl-C stops the campaign, and the report says which aliquots were loaded" with scenarios {
+  with_tool(() => {
+    process = start_command("campaign.json --speed 1")
+    wait(7m)  // The slow test is being read, and the paste's rheometer is warming up.
+    process.signal(:int)
+    expect process.wait_for_exit(1s) == 130
+    expect process.stdout() == """
+      Results
+      sample      test  viscosity (Pa·s)                    aliquot  fixture      rheometer
+      hdpe        slow  none (stopped)                      1        plate-25     north
+      hdpe        fast  3184.86 at 1 mm, 3184.86 at 0.5 mm  2        serrated-25  south
+      clay-paste  flow  none (stopped)
+
+      Wall slip and repeats: none
+
+      Samples that ran out: none
+
+      Tests with a result: 1 of 3
+
+      """
   })
 }
