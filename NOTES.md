@@ -18,3 +18,20 @@
 5. A sample with no aliquots left is reported, not retried.
 6. A pair of readings is flagged exactly when their relative difference exceeds the tolerance.
 7. A reading that slipped is never reported as a result, and no test is missing from the report.
+
+## Other rules
+- The first test in the queue that has a free fixture starts next, on the first such fixture in its
+  list. So a first run may get a roughened one. Repeats join the back of the queue.
+- Which rheometer, fixture and aliquot a test gets can depend on timing, and so can whether it slips.
+- A rheometer warms up for two lab minutes before each run. A stop during that time hands the aliquot
+  back unused. A stop after it spends the aliquot, and gives no result.
+- An aliquot is set aside for each queued test. So after a stop, a sample can be reported as having
+  run out while some that were set aside are still unused.
+- A sample is listed as having run out if none of it is left, even if all its tests have results.
+- A test that slipped and has neither an aliquot nor a roughened fixture is reported as out of aliquots.
+- The rheometers read 0.001 to 10^12 Pa·s, to six significant digits (whole numbers above a million,
+  and six places below 0.1). A test outside that range spends its aliquot, and isn't repeated.
+- The report's relative difference is rounded up to 0.01%.
+- Names are matched exactly, and can't be repeated among rheometers, fixtures, samples or one
+  sample's tests. An unknown field in the file is a mistake.
+- Nothing is saved between runs of the command, so each starts with all the aliquots in the file.
