@@ -60,8 +60,10 @@ fn reserve_next() -> (Job, Reservation)? {
 
 fn run_job(rheometer: Str, job: Job, take reservation: Reservation, speed: Speed) {
   // What's loaded is what was reserved, and it's loaded once.
-  claim before Rheometers.load(_, aliquot, fixture) {
-    aliquot == old reservation.aliquot and fixture == old reservation.fixture
+  claim before Rheometers.load(loaded, aliquot, fixture) {
+    loaded == rheometer
+      and aliquot == old reservation.aliquot
+      and fixture == old reservation.fixture
   }
 
   claim Rheometers.load.calls.size <= 1
@@ -69,6 +71,7 @@ fn run_job(rheometer: Str, job: Job, take reservation: Reservation, speed: Speed
   // A loaded aliquot never returns to the stock, and a fixture only once it has come off.
   claim if Rheometers.load called { Stock.hand_back never called }
   claim before Stock.finish(_) { Rheometers.unload(rheometer) called }
+  claim before Rheometers.load(_, _, _) { Rheometers.unload never called }
   claim after Rheometers.load(loaded, _, _) returned _ { Rheometers.unload(loaded) called }
 
   if wait(warm_up_time, speed) {

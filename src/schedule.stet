@@ -28,11 +28,24 @@ pub type Record {
   // Readings that slipped are never a result.
   claim if @status is :measured(pair) { not slip.is_slip(pair.first, pair.second, @tolerance) }
 
+spec fn shows_slip(run: Run, tolerance: Percent) -> Bool {
+  match run.outcome {
+    :readings(pair) => slip.is_slip(pair.first, pair.second, tolerance)
+    :out_of_range | :interrupted => false
+  }
+}
+
 pub fn Record.slipped_in(self, run: Run) -> Bool {
+  claim result == shows_slip(run, @tolerance)
+
   run.outcome is :readings(pair) and slip.is_slip(pair.first, pair.second, @tolerance)
 }
 
-pub fn Record.has_slipped(self) -> Bool { @runs.any(run => @slipped_in(run)) }
+pub fn Record.has_slipped(self) -> Bool {
+  claim result == any run in @runs { shows_slip(run, @tolerance) }
+
+  @runs.any(run => @slipped_in(run))
+}
 
 // A test that has left the queue, and the fixture that it's to run on.
 pub data Job { id: Size, sample: Text, test: Test, fixture: Text }
@@ -92,6 +105,7 @@ pub fn Schedule.start_next(edit self, free_fixtures: Set<Text>) -> Job? {
     free_fixtures.has(job.fixture) and @records[job.id].test.fixtures.has(job.fixture)
   }
 
+  claim if result is some(job) { job.sample == @records[job.id].sample }
   claim if result is some(job) and @records[job.id].has_slipped() { @roughened.has(job.fixture) }
 
   position = try @queue.find_where(id => @choose_fixture(id, free_fixtures) is not none)
