@@ -1,11 +1,12 @@
 import sim
-import ./campaign { Material, Sample, Surface, Test }
+import ./campaign { Sample }
+import ./made_up { DrawnCampaign, HalfMinutes, foresee, is_in_range, is_rough, lab, sample, slips }
+import ./slip { Millionths }
 import ./stock { Aliquot }
 
 data Mount { rheometer: Text, aliquot: Aliquot, fixture: Text }
 
-// Rheometers that accept any order, so that a wrong one shows in `mounted` or `history`. A sample's
-// name says where it slips.
+// Rheometers that accept any order, so that a wrong one shows in `mounted` or `history`.
 shared type FakeRheometers { mounted: List<Mount> = [], history: List<Mount> = [] }
 
 FakeRheometers is Rheometers {
@@ -14,9 +15,11 @@ FakeRheometers is Rheometers {
     @history.push(Mount { rheometer, aliquot, fixture })
   }
 
-  fn measure(self, rheometer: Str, _shear_rate: F64, gap_mm: F64) -> Viscosity? {
+  fn measure(self, rheometer: Str, shear_rate: F64, gap_mm: F64) -> Viscosity? {
     mount = @mounted.first_where(mount => mount.rheometer == rheometer) else panic("it's empty")
-    if gap_mm < 1.0 and slips(mount.aliquot.sample, mount.fixture) { 50 } else { 100 }
+    if not is_in_range(mount.aliquot.sample, mount.fixture, shear_rate, gap_mm) { return none }
+    pair = readings_of(mount.aliquot, mount.fixture)
+    if gap_mm == 1.0 { pair.first } else { pair.second }
   }
 
   fn unload(edit self, rheometer: Str) { @mounted.retain(mount => mount.rheometer != rheometer) }
@@ -24,30 +27,12 @@ FakeRheometers is Rheometers {
 
 with Rheometers = FakeRheometers {}
 
-fn is_rough(fixture: Str) -> Bool { fixture.starts_with("rough") }
-
-fn slips(sample: Str, fixture: Str) -> Bool {
-  sample == "greasy" or (sample == "slick" and not is_rough(fixture))
-}
-
-// A sample with one test for each list of fixtures.
-fn sample(name: Str, aliquots: Size, suited: [List<Text>]) -> Sample {
-  tests = List.filled_by(suited.size, index => Test {
-    name: "test-{index}",
-    shear_rate: 1.0,
-    fixtures: suited[index].map(fixture => campaign.Name(fixture)),
-  })
-
-  Sample { name, aliquots, tolerance_percent: 5, material: Material { viscosity: 1.0 }, tests }
-}
-
-fn lab(rheometers: Size, samples: List<Sample>) -> Campaign {
-  var fixtures = Map<campaign.Name, Surface>()
-  for name in ["smooth-a", "smooth-b", "rough-a", "rough-b"] {
-    fixtures[name] = if is_rough(name) { :roughened } else { :smooth }
+// These differ by aliquot and by gap, so that readings from another run or in the wrong order show.
+fn readings_of(aliquot: Aliquot, fixture: Str) -> Readings {
+  Readings {
+    first: Millionths(100 + aliquot.number),
+    second: Millionths(if slips(aliquot.sample, fixture) { 50 } else { 99 + aliquot.number }),
   }
-
-  Campaign { rheometers: List.filled_by(rheometers, index => "r{index}"), fixtures, samples }
 }
 
 // Three rheometers, and samples that compete for one roughened fixture.
@@ -97,7 +82,7 @@ test "a campaign that's stopped at any time leaves every rheometer empty" {
     tasks.limit_waits(30s * Sim.below(60), () => run_campaign(busy_lab(), 1))
   }))
 
-  expect_tidy_end(records)
+  expect_rules_kept(busy_lab(), records, was_stopped: true)
 }
 
 test "a stop during the warm-up spends no aliquot, and one after it does" {
@@ -128,65 +113,79 @@ test "repeats run at once too" {
   expect minutes_to_run(lab(3, [slick])) == 12
 }
 
-table DrawnFixture | label: Str {
-  smooth_a         | "smooth-a"
-  smooth_b         | "smooth-b"
-  rough_a          | "rough-a"
-  rough_b          | "rough-b"
-}
-
-type Few = Int where 0 <= it <= 6
-type DrawnTests = List<(DrawnFixture, DrawnFixture)> where it.size <= 4
-data DrawnSample { aliquots: Few, tests: DrawnTests }
-
-fn DrawnSample.named(self, name: Str) -> Sample {
-  sample(name, @aliquots, @tests.map(((best, other)) => [Text(best.label), Text(other.label)]))
-}
-
-// The spec's rules for one test, judged by what the rheometers saw.
-fn expect_rules_kept(record: Record, aliquots: Size) {
+// Each run has the outcome that its own aliquot gave, and only slip led to another.
+fn expect_true_runs(record: Record, planned: Sample, was_stopped: Bool) {
   for index, run in record.runs {
-    expect record.test.fixtures.has(run.fixture) and 1 <= run.aliquot <= aliquots
-    if index > 0 {
-      expect slips(record.sample, record.runs[index - 1].fixture) and is_rough(run.fixture)
-    }
-  }
+    expect record.test.fixtures.has(run.fixture) and 1 <= run.aliquot <= planned.aliquots
+    if index > 0 { expect is_rough(run.fixture) }
 
-  is_done = record.runs.last() is some(run) and not slips(record.sample, run.fixture)
+    ending = foresee(record.sample, record.test, run.fixture)
+    aliquot = Aliquot { sample: record.sample, number: run.aliquot }
+    match run.outcome {
+      :readings(pair) =>
+        expect ending != :out_of_range and pair == readings_of(aliquot, run.fixture)
+      :out_of_range => expect ending == :out_of_range
+      :interrupted => expect was_stopped
+    }
+
+    if index < record.runs.size - 1 { expect ending == :slipped and run.outcome != :interrupted }
+  }
+}
+
+// Whether the test is still owed a run: it has had none, or its last one slipped.
+fn needs_run(record: Record) -> Bool {
+  run = record.runs.last() else return true
+  run.outcome != :interrupted and foresee(record.sample, record.test, run.fixture) == :slipped
+}
+
+// The status follows from the test's last run. `own` is all of its sample's records.
+fn expect_true_status(record: Record, own: [Record], planned: Sample, was_stopped: Bool) {
+  outcome = record.runs.last()?.outcome
+  has_rough_fixture = record.test.fixtures.any(fixture => is_rough(fixture))
   match record.status {
-    :measured(pair) => expect is_done and pair == Readings { first: 100, second: 100 }
+    :measured(pair) => expect not needs_run(record) and outcome == :readings(pair)
+    :out_of_range => expect outcome == :out_of_range
     :out_of_aliquots => {
       used = Rheometers.history.count(mount => mount.aliquot.sample == record.sample)
-      expect not is_done and used == aliquots
+      set_aside = own.count(other => other.status is :unfinished and needs_run(other))
+      expect needs_run(record) and used + set_aside == planned.aliquots
     }
     :no_roughened_fixture => {
-      expect not is_done and record.runs.size == 1
-      expect not record.test.fixtures.any(fixture => is_rough(fixture))
+      expect needs_run(record) and record.runs.size == 1 and not has_rough_fixture
     }
-    :unfinished | :out_of_range => panic("nothing stopped the run, and every reading is in range")
+    :unfinished => {
+      expect was_stopped
+      expect outcome is none or outcome == :interrupted or (needs_run(record) and has_rough_fixture)
+    }
   }
 }
 
-test "any campaign ends, and keeps the rules" (
-  extra_rheometers: Few,
-  sticky: DrawnSample,
-  slick: DrawnSample,
-  greasy: DrawnSample,
-) {
-  plan = lab(1 + extra_rheometers, [
-    greasy.named("greasy"),
-    slick.named("slick"),
-    sticky.named("sticky"),
-  ])
-  records = always(is_safe, () => simulate(() => run_campaign(plan, 1)))
+// The spec's rules, judged by what the rheometers saw.
+fn expect_rules_kept(plan: Campaign, records: [Record], was_stopped: Bool) {
   expect_tidy_end(records)
-
   for planned in plan.samples {
     own = records.filter(record => record.sample == planned.name)
     expect own.map(record => record.test) == planned.tests
     for index, record in own {
-      expect record.runs.is_empty() == (index >= planned.aliquots)
-      expect_rules_kept(record, planned.aliquots)
+      went_without = record.runs.is_empty() and record.status is :out_of_aliquots
+      expect went_without == (index >= planned.aliquots)
+      expect_true_runs(record, planned, was_stopped)
+      expect_true_status(record, own, planned, was_stopped)
     }
   }
+}
+
+test "any campaign ends, and keeps the rules" (drawn: DrawnCampaign) {
+  plan = drawn.plan()
+  records = always(is_safe, () => simulate(() => run_campaign(plan, 1)))
+  expect_rules_kept(plan, records, was_stopped: false)
+}
+
+test "any campaign keeps the rules if it's stopped" (drawn: DrawnCampaign, stop: HalfMinutes) {
+  plan = drawn.plan()
+  records = always(is_safe, () => simulate(() => {
+    tasks.limit_waits(30s * stop, () => run_campaign(plan, 1))
+  }))
+
+  expect_rules_kept(plan, records, was_stopped: true)
 }
