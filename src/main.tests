@@ -1,5 +1,8 @@
 // These tests run the real main on a simulated machine.
+import json
 import server/scenarios { CommandResult, run_command, start_command, wait, write_file }
+import ./campaign { Campaign, Sample, Test }
+import ./made_up { DrawnCampaign, HalfMinutes, foresee, is_rough }
 
 const example: Str = embed "../examples/campaign.json"
 
@@ -141,5 +144,166 @@ test "Ctrl-C stops the campaign, and the report says which aliquots were loaded"
       Tests with a result: 1 of 3
 
       """
+  })
+}
+
+// A run, as the log gave it while the campaign was going.
+data Logged { sample: Text, test: Text, rheometer: Text, aliquot: Text, fixture: Text }
+
+// A line is "running SAMPLE TEST on RHEOMETER (aliquot N, FIXTURE)".
+fn read_log(log: Str) -> List<Logged> {
+  log.lines().map(line => {
+    words = line.words().map(word => Text(word.trim_chars(ascii_set("(,)"))))
+    Logged {
+      sample: words[1],
+      test: words[2],
+      rheometer: words[4],
+      aliquot: words[6],
+      fixture: words[7],
+    }
+  })
+}
+
+// The rows of one of the report's tables. Two spaces or more come between its cells.
+fn read_rows(section: Str) -> List<List<Text>> {
+  lines = section.lines()
+  if lines[0].ends_with(": none") { return [] }
+  lines[2..].map(line => {
+    line.split_text("  ").filter(cell => not cell.is_blank()).map(cell => Text(cell.trim()))
+  })
+}
+
+// One test's part of the report, and the runs that the log has for it.
+data Story { sample: Text, test: Test, runs: List<Logged>, result: List<Text> }
+
+// The result that the test's last run gives if nothing cuts it off, or none if it still needs a
+// run.
+fn Story.verdict(self) -> Text? {
+  run = try @runs.last()
+  match foresee(@sample, @test, run.fixture) {
+    :clean => "100 at 1 mm, 100 at {@test.gaps_mm[1]} mm"
+    :out_of_range => "none (outside the rheometer's range)"
+    :slipped => none
+  }
+}
+
+fn Story.is_stopped(self) -> Bool { @result[2] == "none (stopped)" }
+
+// Only the report can say whether a stop came before the last run's second reading.
+fn Story.was_cut_off(self) -> Bool { @is_stopped() and @result.size > 3 }
+
+fn Story.slipped_runs(self) -> List<Logged> {
+  finished = if @was_cut_off() { @runs[..@runs.size - 1] } else { @runs[..] }
+  finished.filter(run => foresee(@sample, @test, run.fixture) == :slipped)
+}
+
+fn expect_true_result(story: Story) {
+  expect story.result[..2] == [story.sample, Text(story.test.name)]
+  if story.was_cut_off() or story.verdict() is not none {
+    run = story.runs[story.runs.size - 1]
+    expect story.result[3..] == [run.aliquot, run.fixture, run.rheometer]
+    expect story.was_cut_off() or story.result[2] == story.verdict()
+  } else {
+    expect story.result.size == 3
+    could_run = story.runs.is_empty() or story.test.fixtures.any(fixture => is_rough(fixture))
+    expect story.result[2] == "none (out of aliquots)"
+      or story.result[2]
+        == if could_run {
+          "none (stopped)"
+        } else {
+          "none (slipped, and no roughened fixture suits it)"
+        }
+  }
+}
+
+fn expected_slip_rows(story: Story) -> List<List<Text>> {
+  // 100 Pa·s at the ordinary rate, which slip scales by (1 / 2)^0.5 and (0.5 / 1.5)^0.5
+  readings = if story.test.shear_rate == 1.0 {
+    "70.7107 at 1 mm, 57.735 at 0.5 mm"
+  } else {
+    "845154254729 at 1 mm, 690065559342 at 0.5 mm"
+  }
+
+  var rows = List<List<Text>>()
+  for index, run in story.slipped_runs() {
+    repeat = story.runs.get(index + 1).map(next => "aliquot {next.aliquot} with {next.fixture}")
+    rows.push([
+      run.sample,
+      run.test,
+      readings,
+      "18.36% > 5%",
+      run.aliquot,
+      run.fixture,
+      run.rheometer,
+      repeat else story.result[2],
+    ])
+  }
+
+  rows
+}
+
+// A sample is listed if it has no aliquot left, or if a test needed one and all were spoken for.
+fn expected_ran_out_row(sample: Sample, stories: [Story]) -> List<Text>? {
+  own = stories.filter(story => story.sample == sample.name)
+  used = own.sum(story => story.runs.size)
+  set_aside = own.count(story => story.is_stopped() and not story.was_cut_off())
+  short = own.filter(story => story.result[2] == "none (out of aliquots)")
+  if short.is_empty() and used < sample.aliquots { return none }
+
+  expect used + set_aside == sample.aliquots
+  names = if short.is_empty() { "-" } else { short.map(story => story.test.name).join(", ") }
+  [sample.name, "{sample.aliquots}", names]
+}
+
+// Judges a report by the campaign and the log. Returns whether every test has a result.
+fn expect_true_report(plan: Campaign, report: Str, log: Str) -> Bool {
+  [results, repeats, ran_out, total] = report.split_text("\n\n").list() else panic("four parts")
+  rows = read_rows(results)
+  runs = read_log(log)
+  expect rows.size == plan.samples.sum(sample => sample.tests.size)
+
+  var stories = List<Story>()
+  for sample in plan.samples {
+    for test in sample.tests {
+      own = runs.filter(run => run.sample == sample.name and run.test == test.name)
+      stories.push(Story { sample: sample.name, test, runs: own, result: rows[stories.size] })
+    }
+  }
+
+  for story in stories { expect_true_result(story) }
+  expect read_rows(repeats) == stories.flat_map(expected_slip_rows)
+  expect read_rows(ran_out)
+    == plan.samples.filter_map(sample => expected_ran_out_row(sample, stories))
+
+  measured = rows.count(row => not row[2].starts_with("none"))
+  expect total == "Tests with a result: {measured} of {rows.size}\n"
+  measured == rows.size
+}
+
+test "any report has every test, every slipped run and every sample that ran out" (
+  drawn: DrawnCampaign,
+) with scenarios {
+  with_tool(() => {
+    write_file("drawn.json", json.encode(drawn.plan()))
+    result = run_command("drawn.json")
+    is_complete = expect_true_report(drawn.plan(), result.stdout, result.stderr)
+    expect result.exit_code == if is_complete { 0 } else { 1 }
+    expect not result.stdout.contains("stopped")
+  })
+}
+
+test "so does the report of any campaign that a signal stops" (
+  drawn: DrawnCampaign,
+  stop: HalfMinutes,
+) with scenarios {
+  with_tool(() => {
+    write_file("drawn.json", json.encode(drawn.plan()))
+    process = start_command("drawn.json --speed 1")
+    wait(30s * stop + 10s)
+    was_running = process.exit_code() is none
+    process.signal(:int)
+    exit_code = process.wait_for_exit(1s)
+    is_complete = expect_true_report(drawn.plan(), process.stdout(), process.stderr())
+    expect exit_code == if was_running { 130 } else if is_complete { 0 } else { 1 }
   })
 }
