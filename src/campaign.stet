@@ -38,8 +38,27 @@ pub Campaign is Json
 
 pub data Invalid { message: Text }
 
+// What the rest of the program relies on. The stock is kept by name, so two samples with one name
+// would share their aliquots, and a test with no known fixture would wait forever.
+pub spec fn Campaign.is_valid(self) -> Bool {
+  not @rheometers.is_empty()
+    and @rheometers.all_distinct(name => name)
+    and @samples.all_distinct(sample => sample.name)
+    and every sample in @samples {
+      every test in sample.tests { test.can_run_on(@fixtures) }
+    }
+}
+
+pub spec fn Test.can_run_on(self, fixtures: Map<Name, Surface>) -> Bool {
+  @gaps_mm[0] != @gaps_mm[1]
+    and not @fixtures.is_empty()
+    and every name in @fixtures { fixtures.has(name) }
+}
+
 // Fails with the first mistake in the file.
 pub fn parse(source: Str) -> Campaign {
+  claim if succeeds { result.is_valid() }
+
   campaign = json.decode_strict<Campaign>(source, accepts_non_finite: false) catch e {
     fail Invalid { message: "{e}" }
   }
@@ -58,6 +77,8 @@ pub fn parse(source: Str) -> Campaign {
 }
 
 fn check_test(test: Test, label: Str, fixtures: Map<Name, Surface>) {
+  claim succeeds == test.can_run_on(fixtures)
+
   if test.gaps_mm[0] == test.gaps_mm[1] {
     fail Invalid { message: "{label}: the two gaps must differ, or slip can't be seen" }
   }
@@ -69,6 +90,8 @@ fn check_test(test: Test, label: Str, fixtures: Map<Name, Surface>) {
 }
 
 fn check_distinct(names: [Name], complaint: Str) {
+  claim succeeds == names.all_distinct(name => name)
+
   var seen = Set<Text>()
   for name in names {
     if not seen.add(name) { fail Invalid { message: "{complaint} {name}" } }
