@@ -12,18 +12,53 @@ pub unique type Reservation {
 } must finish
 
 pub type Inventory { shelves: Map<Text, Shelf>, free_fixtures: Set<Text> }
+  // The aliquots that the campaign began with are the only ones that there ever are.
+  claim every method {
+    every aliquot: Aliquot { @knows(aliquot) == (old self).knows(aliquot) }
+  }
 
 // One sample's aliquots. The first `issued` have left the shelf, and `returned` came back unused.
 type Shelf { total: Size, issued: Size = 0, returned: Set<Int> = Set() }
-  claim every number in @returned { number <= @issued }
+  claim @issued <= @total
+  claim every number in @returned { 1 <= number <= @issued }
 
 spec fn Shelf.has(self, number: Int) -> Bool { @issued < number <= @total or @returned.has(number) }
 
-spec fn Inventory.has(self, aliquot: Aliquot) -> Bool {
+// Whether the aliquot is on its shelf.
+pub spec fn Inventory.has(self, aliquot: Aliquot) -> Bool {
   @shelves.get(aliquot.sample) is some(shelf) and shelf.has(aliquot.number)
 }
 
+// Whether the aliquot is one of the campaign's, wherever it is now.
+pub spec fn Inventory.knows(self, aliquot: Aliquot) -> Bool {
+  @shelves.get(aliquot.sample) is some(shelf) and 1 <= aliquot.number <= shelf.total
+}
+
+// How many of the sample's aliquots are on its shelf.
+pub spec fn Inventory.count(self, sample: Str) -> Int {
+  shelf = @shelves.get(sample) else return 0
+  shelf.total - shelf.issued + shelf.returned.size
+}
+
+// Starts with just the campaign's aliquots and fixtures, all of them free.
 pub fn Inventory.new(campaign: Campaign) -> Inventory {
+  claim every name: Text {
+    result.free_fixtures.has(name) == campaign.fixtures.keys().any(key => key == name)
+  }
+
+  claim every aliquot: Aliquot { result.has(aliquot) == result.knows(aliquot) }
+  claim if campaign.is_valid() {
+    every aliquot: Aliquot {
+      result.knows(aliquot) == any sample in campaign.samples {
+        sample.name == aliquot.sample and 1 <= aliquot.number <= sample.aliquots
+      }
+    }
+  }
+
+  claim if campaign.is_valid() {
+    every sample in campaign.samples { result.count(sample.name) == sample.aliquots }
+  }
+
   Inventory {
     shelves: Map.of(campaign.samples, sample => (sample.name, Shelf { total: sample.aliquots })),
     free_fixtures: Set.of(campaign.fixtures.keys()),
@@ -38,6 +73,11 @@ pub fn Inventory.reserve(edit self, sample: Str, fixture: Str) -> Reservation? {
     every aliquot: Aliquot {
       if aliquot.sample == sample and (old self).has(aliquot) { result is not none }
     }
+  }
+
+  claim (result is not none) == ((old @free_fixtures).has(fixture) and (old self).count(sample) > 0)
+  claim every name: Text {
+    @count(name) == (old self).count(name) - Int(name == sample and result is not none)
   }
 
   claim if result is none { identical(self, old self) }
@@ -63,6 +103,7 @@ pub fn Inventory.reserve(edit self, sample: Str, fixture: Str) -> Reservation? {
 // Ends a reservation whose aliquot was loaded. Only the fixture can be used again.
 pub fn Inventory.finish(edit self, take reservation: Reservation) {
   claim every aliquot: Aliquot { @has(aliquot) == (old self).has(aliquot) }
+  claim every sample: Text { @count(sample) == (old self).count(sample) }
   claim every name: Text {
     @free_fixtures.has(name) == ((old @free_fixtures).has(name) or name == old reservation.fixture)
   }
@@ -75,6 +116,12 @@ pub fn Inventory.finish(edit self, take reservation: Reservation) {
 pub fn Inventory.hand_back(edit self, take reservation: Reservation) {
   claim every aliquot: Aliquot {
     @has(aliquot) == ((old self).has(aliquot) or aliquot == old reservation.aliquot)
+  }
+
+  claim if not (old self).has(old reservation.aliquot) {
+    every sample: Text {
+      @count(sample) == (old self).count(sample) + Int(sample == old reservation.aliquot.sample)
+    }
   }
 
   claim every name: Text {
@@ -99,7 +146,7 @@ fn Shelf.take_aliquot(edit self) -> Int? {
 }
 
 fn Shelf.put_back(edit self, number: Int) {
-  require number <= @issued
+  require 1 <= number <= @issued
 
   @returned.add(number)
 }
