@@ -82,11 +82,26 @@ pub fn Schedule.new(plan: Campaign) -> Schedule {
   schedule
 }
 
+// Whether the fixture is free and suits the test, and is roughened if the test has slipped.
+spec fn Schedule.could_use(self, id: Int, fixture: Str, free_fixtures: Set<Text>) -> Bool {
+  @records.get(id) is some(record)
+    and record.test.fixtures.any(name => name == fixture)
+    and free_fixtures.has(fixture)
+    and (@roughened.has(fixture) or not record.runs.any(run => shows_slip(run, record.tolerance)))
+}
+
+spec fn Schedule.is_ready(self, id: Int, free_fixtures: Set<Text>) -> Bool {
+  @records.get(id) is some(record)
+    and any name in record.test.fixtures { @could_use(id, name, free_fixtures) }
+}
+
 pub fn Schedule.list_records(self) -> List<Record> { @records }
 
 pub fn Schedule.has_waiting_tests(self) -> Bool { not @queue.is_empty() }
 
 pub fn Schedule.can_start(self, free_fixtures: Set<Text>) -> Bool {
+  claim result == any id in @queue { @is_ready(id, free_fixtures) }
+
   @queue.any(id => @choose_fixture(id, free_fixtures) is not none)
 }
 
@@ -107,6 +122,17 @@ pub fn Schedule.start_next(edit self, free_fixtures: Set<Text>) -> Job? {
 
   claim if result is some(job) { job.sample == @records[job.id].sample }
   claim if result is some(job) and @records[job.id].has_slipped() { @roughened.has(job.fixture) }
+  claim if result is some(job) { identical(job.test, @records[job.id].test) }
+
+  // The first test that's ready leaves the queue, and nothing else changes.
+  spec first_ready = (old @queue).find_where(id => (old self).is_ready(id, free_fixtures))
+  claim (result is none) == (first_ready is none)
+  claim if result is some(job) and first_ready is some(position) {
+    job.id == (old @queue)[position] and @queue == (old @queue).without(position)
+  }
+
+  claim if result is none { @queue == old @queue }
+  claim identical(self, Schedule { ..old self, queue: @queue })
 
   position = try @queue.find_where(id => @choose_fixture(id, free_fixtures) is not none)
   id = @queue.remove(position)
@@ -117,6 +143,8 @@ pub fn Schedule.start_next(edit self, free_fixtures: Set<Text>) -> Job? {
 // Returns a test that was never loaded to the head of the queue. It keeps its promised aliquot.
 pub fn Schedule.put_back(edit self, id: Size) {
   require id < @records.size
+  claim @queue == [id] + old @queue
+  claim identical(self, Schedule { ..old self, queue: @queue })
 
   @queue.insert(0, id)
 }
@@ -135,6 +163,21 @@ pub fn Schedule.finish(edit self, id: Size, run: Run) {
     }
 
   claim if record.slipped_in(run) and not has_aliquot { @records[id].status is :out_of_aliquots }
+  claim if record.slipped_in(run) and has_aliquot and not has_fixture {
+    @records[id].status is :no_roughened_fixture
+  }
+
+  // A clean run's own readings are the result.
+  claim if run.outcome is :readings(pair) and not record.slipped_in(run) {
+    @records[id].status == :measured(pair)
+  }
+
+  claim if run.outcome is :out_of_range { @records[id].status is :out_of_range }
+
+  // No other test's record changes.
+  claim @records.size == old @records.size and every other in 0..@records.size {
+    other == id or identical(@records[other], (old @records)[other])
+  }
 
   @records[id].runs.push(run)
   match run.outcome {
