@@ -11,7 +11,7 @@ pub unique type Reservation {
   pub readonly fixture: Text,
 } must finish
 
-pub type Inventory { shelves: Map<Text, Shelf>, free_fixtures: Set<Text> }
+pub type Inventory { shelves: Map<Text, Shelf>, pub readonly free_fixtures: Set<Text> }
   // The aliquots that the campaign began with are the only ones that there ever are.
   claim every method {
     every aliquot: Aliquot { @knows(aliquot) == (old self).knows(aliquot) }
@@ -64,8 +64,6 @@ pub fn Inventory.new(campaign: Campaign) -> Inventory {
     free_fixtures: Set.of(campaign.fixtures.keys()),
   }
 }
-
-pub fn Inventory.list_free_fixtures(self) -> Set<Text> { @free_fixtures }
 
 // Takes the fixture and one of the sample's aliquots, or neither if either is lacking.
 pub fn Inventory.reserve(edit self, sample: Str, fixture: Str) -> Reservation? {
