@@ -13,10 +13,48 @@ data Holding { id: Size, aliquot: Aliquot, fixture: Text, is_loaded: Bool = fals
 pub unique type Lab {
   stock: Inventory,
   schedule: Schedule,
-  holdings: Map<Text, Holding> = Map(),  // by rheometer
+  holdings: Map<Text, Holding> = Map(),               // by rheometer
+  loaded: ProofOnly<List<Aliquot>> = proof_only([]),  // each one that there has been a load of
+}
+  // No aliquot is loaded twice, and no fixture is on two rheometers.
+  claim @loaded.all_distinct(aliquot => aliquot)
+  claim every one, first in @holdings {
+    every other, second in @holdings {
+      one == other or (first.fixture != second.fixture and first.aliquot != second.aliquot)
+    }
+  }
+  // Those are about the real rheometers: `loaded` and `is_loaded` follow the calls that they get.
+  claim every method {
+    @loaded == old @loaded + Rheometers.load.calls.map(call => call.args.aliquot)
+  }
+  claim every method {
+    every rheometer: Text {
+      if Rheometers.load(rheometer) called {
+        every Rheometers.load(name, _, fixture) returned _ { @mounted_on(name) == fixture }
+      } else if Rheometers.unload(rheometer) called {
+        @mounted_on(rheometer) is none
+      } else {
+        @mounted_on(rheometer) == (old self).mounted_on(rheometer)
+      }
+    }
+  }
+  // What's held or was ever loaded is out of the stock.
+  claim every aliquot in @loaded { not @stock.has(aliquot) }
+  claim every _, held in @holdings {
+    @stock.knows(held.aliquot)
+      and not @stock.has(held.aliquot)
+      and not @stock.free_fixtures.has(held.fixture)
+      and held.is_loaded == @loaded.has(held.aliquot)
+  }
+
+// The fixture that's on the rheometer, if it's loaded.
+spec fn Lab.mounted_on(self, rheometer: Str) -> Text? {
+  if @holdings.get(rheometer) is some(held) and held.is_loaded { held.fixture } else { none }
 }
 
 pub fn Lab.new(plan: Campaign) -> Lab {
+  claim result.loaded.is_empty() and result.holdings.is_empty()
+
   Lab { stock: Inventory.new(plan), schedule: Schedule.new(plan) }
 }
 
@@ -46,8 +84,16 @@ pub fn Lab.load(edit self, rheometer: Str) {
     loaded == rheometer and aliquot == reserved.aliquot and fixture == reserved.fixture
   }
 
+  // The rheometer is empty, the aliquot is fresh and the fixture is on no other.
+  claim before Rheometers.load(loaded, aliquot, fixture) {
+    (old self).mounted_on(loaded) is none
+      and not (old @loaded).has(aliquot)
+      and every other: Text { (old self).mounted_on(other) != fixture }
+  }
+
   edit holding = @holdings[rheometer]
   holding.is_loaded = true
+  @loaded = proof_only(@loaded + [holding.aliquot])
   Rheometers.load(rheometer, holding.aliquot, holding.fixture)
 }
 

@@ -3,6 +3,7 @@ import io
 import sockets
 import system
 import ./campaign
+import ./lab { Lab }
 import ./report
 import ./rheometers { Rheometers, Simulator }
 import ./runner
@@ -15,6 +16,11 @@ data Options {
 }
 
 Options is cli.Cli { file as "CAMPAIGN" }
+
+// There's one Lab, and nothing else loads or unloads a rheometer. So its claims cover the campaign.
+claim before Lab.new(_) { Lab.new never called }
+claim never uses Rheometers.load except [Lab.load]
+claim never uses Rheometers.unload except [Lab.finish]
 
 fn main() -> u8 {
   options = cli.read<Options>("labrun") catch e { return cli.report(e) }
