@@ -20,7 +20,10 @@ pub unique type Lab {
   claim @loaded.all_distinct(aliquot => aliquot)
   claim every one, first in @holdings {
     every other, second in @holdings {
-      one == other or (first.fixture != second.fixture and first.aliquot != second.aliquot)
+      one == other
+        or (first.id != second.id
+          and first.fixture != second.fixture
+          and first.aliquot != second.aliquot)
     }
   }
   // Those are about the real rheometers: `loaded` and `is_loaded` follow the calls that they get.
@@ -45,6 +48,13 @@ pub unique type Lab {
       and not @stock.has(held.aliquot)
       and not @stock.free_fixtures.has(held.fixture)
       and held.is_loaded == @loaded.has(held.aliquot)
+  }
+  // No test is lost or run twice at once: one that's open is in the queue or on just one rheometer.
+  claim every id in 0..@schedule.records.size {
+    @schedule.is_running(id) == any _, held in @holdings { held.id == id }
+  }
+  claim every _, held in @holdings {
+    @schedule.records.get(held.id) is some(record) and record.sample == held.aliquot.sample
   }
 
 // The fixture that's on the rheometer, if it's loaded.
@@ -102,6 +112,13 @@ pub fn Lab.finish(edit self, rheometer: Str, take reservation: Reservation, outc
   require @holdings.get(rheometer) is some(held) and held.is_for(reservation) and held.is_loaded
   claim before Inventory.finish(_, _) { Rheometers.unload(rheometer) called }
   claim Rheometers.unload(rheometer) called
+
+  // The run goes in its own test's record, and names the aliquot and the fixture that were loaded.
+  spec held = (old @holdings)[rheometer]
+  claim @schedule.records[held.id].sample == held.aliquot.sample
+  claim @schedule.records[held.id].runs
+    == (old @schedule.records)[held.id].runs
+      + [Run { rheometer, aliquot: held.aliquot.number, fixture: held.fixture, outcome }]
 
   Holding { id, aliquot, fixture, .. } = @holdings[rheometer]
   Rheometers.unload(rheometer)

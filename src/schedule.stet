@@ -1,5 +1,5 @@
 // Which test runs next, and what follows from its readings. Nothing here waits or uses a port.
-import ./campaign { Campaign, Test }
+import ./campaign { Campaign, Sample, Test }
 import ./slip { Percent, Viscosity }
 
 // One reading for each of a test's gaps.
@@ -27,8 +27,26 @@ pub type Record {
 }
   // Readings that slipped are never a result.
   claim if @status is :measured(pair) { not slip.is_slip(pair.first, pair.second, @tolerance) }
+  // Only slip leads to another run.
+  claim every index in 1..@runs.size { shows_slip(@runs[index - 1], @tolerance) }
+  // The status follows from the last run, so a result is that run's own readings.
+  claim match @status {
+    :measured(pair) => @runs.last()?.outcome == :readings(pair)
+    :out_of_range => @runs.last()?.outcome == :out_of_range
+    :out_of_aliquots | :no_roughened_fixture => @needs_run()
+    :unfinished => @needs_run() or @runs.last()?.outcome == :interrupted
+  }
 
-spec fn shows_slip(run: Run, tolerance: Percent) -> Bool {
+// Whether the test has had no run, or its last one slipped.
+pub spec fn Record.needs_run(self) -> Bool {
+  run = @runs.last() else return true
+  shows_slip(run, @tolerance)
+}
+
+// Whether the test is waiting for a run, or is in one.
+pub spec fn Record.is_open(self) -> Bool { @status is :unfinished and @needs_run() }
+
+pub spec fn shows_slip(run: Run, tolerance: Percent) -> Bool {
   match run.outcome {
     :readings(pair) => slip.is_slip(pair.first, pair.second, tolerance)
     :out_of_range | :interrupted => false
@@ -53,33 +71,53 @@ pub data Job { id: Size, sample: Text, test: Test, fixture: Text }
 // A test is promised an aliquot as it joins the queue. So a repeat can't take the one that a first
 // run is waiting to use, and no test waits for an aliquot that will never come.
 pub type Schedule {
-  records: List<Record> = [],  // indexed by a Job's id
-  queue: List<Size> = [],
+  pub readonly records: List<Record> = [],  // indexed by a Job's id
+  pub readonly queue: List<Size> = [],
   unpromised: Map<Text, Size>,  // aliquots, by sample
   roughened: Set<Text>,
 }
-  claim every id in @queue { id < @records.size }
+  claim every id in @queue { id < @records.size and @records[id].is_open() }
+  claim @queue.all_distinct(id => id)
+
+// Whether the test has left the queue for a run that hasn't ended.
+pub spec fn Schedule.is_running(self, id: Int) -> Bool {
+  @records.get(id) is some(record)
+    and record.is_open()
+    and not any queued in @queue { queued == id }
+}
+
+pub spec fn Schedule.is_unstarted(self) -> Bool {
+  every id, record in @records { record.runs.is_empty() and not @is_running(id) }
+}
 
 pub fn Schedule.new(plan: Campaign) -> Schedule {
+  claim result.is_unstarted()
+
   var schedule = Schedule {
     unpromised: Map.of(plan.samples, sample => (sample.name, sample.aliquots)),
     roughened: Set.of(plan.fixtures.keys().filter(name => plan.fixtures[name] is :roughened)),
   }
 
   for sample in plan.samples {
-    for test in sample.tests {
-      id = schedule.records.size
-      schedule.records.push(Record {
-        sample: sample.name,
-        test,
-        tolerance: sample.tolerance_percent,
-      })
+    invariant schedule.is_unstarted()
 
-      schedule.request_run(id)
+    for test in sample.tests {
+      invariant schedule.is_unstarted()
+
+      schedule.add_test(sample, test)
     }
   }
 
   schedule
+}
+
+// Queues the test's first run, if its sample has an aliquot left for it.
+fn Schedule.add_test(edit self, sample: Sample, test: Test) {
+  claim if (old self).is_unstarted() { @is_unstarted() }
+
+  status: Status = if @unpromised[sample.name] > 0 { :unfinished } else { :out_of_aliquots }
+  @records.push(Record { sample: sample.name, test, tolerance: sample.tolerance_percent, status })
+  if status is :unfinished { @enqueue(@records.size - 1) }
 }
 
 // Whether the fixture is free and suits the test, and is roughened if the test has slipped.
@@ -142,7 +180,7 @@ pub fn Schedule.start_next(edit self, free_fixtures: Set<Text>) -> Job? {
 
 // Returns a test that was never loaded to the head of the queue. It keeps its promised aliquot.
 pub fn Schedule.put_back(edit self, id: Size) {
-  require id < @records.size
+  proved require @is_running(id)
   claim @queue == [id] + old @queue
   claim identical(self, Schedule { ..old self, queue: @queue })
 
@@ -151,6 +189,7 @@ pub fn Schedule.put_back(edit self, id: Size) {
 
 // Records a run, and queues a repeat if it slipped.
 pub fn Schedule.finish(edit self, id: Size, run: Run) {
+  proved require @is_running(id)
   spec record = (old self).records[id]
   spec has_aliquot = (old self).unpromised[record.sample] > 0
   spec has_fixture = record.test.fixtures.any(name => (old self).roughened.has(name))
@@ -179,26 +218,35 @@ pub fn Schedule.finish(edit self, id: Size, run: Run) {
     other == id or identical(@records[other], (old @records)[other])
   }
 
-  @records[id].runs.push(run)
-  match run.outcome {
-    :readings(_) if @records[id].slipped_in(run) => @request_run(id)
-    :readings(pair) => @records[id].status = :measured(pair)
-    :out_of_range => @records[id].status = :out_of_range
-    :interrupted => {}
+  needs_repeat = @records[id].slipped_in(run)
+  status: Status = match run.outcome {
+    :readings(_) if needs_repeat => @refuse_repeat(id) else :unfinished
+    :readings(pair) => :measured(pair)
+    :out_of_range => :out_of_range
+    :interrupted => :unfinished
   }
+
+  @records[id].runs.push(run)
+  @records[id].status = status
+  if needs_repeat and status is :unfinished { @enqueue(id) }
 }
 
-// Queues the test, or else records why it can't be run.
-fn Schedule.request_run(edit self, id: Size) {
-  sample = @records[id].sample
-  if @unpromised[sample] == 0 {
-    @records[id].status = :out_of_aliquots
-  } else if not @records[id].test.fixtures.any(name => @may_use(id, name)) {
-    @records[id].status = :no_roughened_fixture
-  } else {
-    @unpromised[sample] -= 1
-    @queue.push(id)
+// Returns why the test can't be repeated, or none if it can.
+fn Schedule.refuse_repeat(self, id: Size) -> Status? {
+  if @unpromised[@records[id].sample] == 0 { return :out_of_aliquots }
+  if not @records[id].test.fixtures.any(name => @roughened.has(name)) {
+    return :no_roughened_fixture
   }
+
+  none
+}
+
+// Promises the test an aliquot, and puts it at the back of the queue.
+fn Schedule.enqueue(edit self, id: Size) {
+  proved require @is_running(id)
+
+  @unpromised[@records[id].sample] -= 1
+  @queue.push(id)
 }
 
 fn Schedule.choose_fixture(self, id: Size, free_fixtures: Set<Text>) -> Str? {
