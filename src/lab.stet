@@ -56,6 +56,10 @@ pub unique type Lab {
   claim every _, held in @holdings {
     @schedule.records.get(held.id) is some(record) and record.sample == held.aliquot.sample
   }
+  // The stock has the spare aliquots, and one for each queued test.
+  claim every sample in @schedule.plan.samples {
+    @stock.count(sample.name) == @schedule.expected_stock(sample.name)
+  }
 
 // The fixture that's on the rheometer, if it's loaded.
 spec fn Lab.mounted_on(self, rheometer: Str) -> Text? {
@@ -63,6 +67,7 @@ spec fn Lab.mounted_on(self, rheometer: Str) -> Text? {
 }
 
 pub fn Lab.new(plan: Campaign) -> Lab {
+  proved require plan.is_valid()
   claim result.loaded.is_empty() and result.holdings.is_empty()
 
   Lab { stock: Inventory.new(plan), schedule: Schedule.new(plan) }
@@ -77,6 +82,7 @@ pub fn Lab.can_start(self) -> Bool { @schedule.can_start(@stock.free_fixtures) }
 // Takes the next test that has a free fixture, and reserves that and an aliquot for the rheometer.
 pub fn Lab.reserve_next(edit self, rheometer: Str) -> (Job, Reservation)? {
   require not @holdings.has(rheometer)
+  claim never panics
 
   job = try @schedule.start_next(@stock.free_fixtures)
   reservation =

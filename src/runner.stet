@@ -28,6 +28,8 @@ shared port SharedLab = Lab {
 
 // Returns what became of each test. If it's canceled, it unloads the rheometers and returns early.
 pub fn run_campaign(plan: Campaign, speed: Speed) -> List<Record> {
+  proved require plan.is_valid()
+
   with SharedLab = Lab.new(plan) {
     tasks.each_index(plan.rheometers.size, index => drive(plan.rheometers[index], speed))
     SharedLab.list_records()

@@ -75,9 +75,39 @@ pub type Schedule {
   pub readonly queue: List<Size> = [],
   unpromised: Map<Text, Size>,  // aliquots, by sample
   roughened: Set<Text>,
+  pub readonly plan: ProofOnly<Campaign>,
 }
+  claim @plan.is_valid()
   claim every id in @queue { id < @records.size and @records[id].is_open() }
   claim @queue.all_distinct(id => id)
+  // Each of a sample's aliquots is spare, promised to an open test, or spent on a run.
+  claim every sample in @plan.samples {
+    @unpromised.get(sample.name) is some(spare)
+      and spare + spoken_for(@records, sample.name) == sample.aliquots
+  }
+  claim every record in @records {
+    any sample in @plan.samples { sample.name == record.sample }
+  }
+  // A test only goes without when its sample has none to spare.
+  claim every record in @records {
+    @unpromised.get(record.sample) is some(spare)
+      and (record.status is not :out_of_aliquots or spare == 0)
+  }
+
+// How many of the sample's aliquots have been spent or promised.
+pub spec fn spoken_for(records: [Record], sample: Str) -> Int {
+  records.sum(record => if record.sample == sample {
+    record.runs.size + Int(record.is_open())
+  } else {
+    0
+  })
+}
+
+// How many of the sample's aliquots the stock should have: the spare ones, and one for each test
+// that's queued.
+pub spec fn Schedule.expected_stock(self, sample: Str) -> Int {
+  (@unpromised.get(sample) else 0) + @queue.count(id => @records.get(id)?.sample == sample)
+}
 
 // Whether the test has left the queue for a run that hasn't ended.
 pub spec fn Schedule.is_running(self, id: Int) -> Bool {
@@ -91,18 +121,25 @@ pub spec fn Schedule.is_unstarted(self) -> Bool {
 }
 
 pub fn Schedule.new(plan: Campaign) -> Schedule {
-  claim result.is_unstarted()
+  proved require plan.is_valid()
+  claim result.is_unstarted() and identical(result.plan, plan)
+  claim every sample in plan.samples { result.expected_stock(sample.name) == sample.aliquots }
 
   var schedule = Schedule {
     unpromised: Map.of(plan.samples, sample => (sample.name, sample.aliquots)),
     roughened: Set.of(plan.fixtures.keys().filter(name => plan.fixtures[name] is :roughened)),
+    plan: proof_only(plan),
   }
 
   for sample in plan.samples {
-    invariant schedule.is_unstarted()
+    invariant schedule.is_unstarted() and identical(schedule.plan, plan)
+    invariant every other in plan.samples { schedule.expected_stock(other.name) == other.aliquots }
 
     for test in sample.tests {
-      invariant schedule.is_unstarted()
+      invariant schedule.is_unstarted() and identical(schedule.plan, plan)
+      invariant every other in plan.samples {
+        schedule.expected_stock(other.name) == other.aliquots
+      }
 
       schedule.add_test(sample, test)
     }
@@ -113,11 +150,16 @@ pub fn Schedule.new(plan: Campaign) -> Schedule {
 
 // Queues the test's first run, if its sample has an aliquot left for it.
 fn Schedule.add_test(edit self, sample: Sample, test: Test) {
+  proved require any planned in @plan.samples { planned.name == sample.name }
   claim if (old self).is_unstarted() { @is_unstarted() }
+  claim every name: Text { @expected_stock(name) == (old self).expected_stock(name) }
 
   status: Status = if @unpromised[sample.name] > 0 { :unfinished } else { :out_of_aliquots }
   @records.push(Record { sample: sample.name, test, tolerance: sample.tolerance_percent, status })
-  if status is :unfinished { @enqueue(@records.size - 1) }
+  if status is :unfinished {
+    @unpromised[sample.name] -= 1
+    @queue.push(@records.size - 1)
+  }
 }
 
 // Whether the fixture is free and suits the test, and is roughened if the test has slipped.
@@ -170,6 +212,12 @@ pub fn Schedule.start_next(edit self, free_fixtures: Set<Text>) -> Job? {
   }
 
   claim if result is none { @queue == old @queue }
+  claim if result is some(job) {
+    @expected_stock(job.sample) >= 0 and every sample: Text {
+      @expected_stock(sample) == (old self).expected_stock(sample) - Int(sample == job.sample)
+    }
+  }
+
   claim identical(self, Schedule { ..old self, queue: @queue })
 
   position = try @queue.find_where(id => @choose_fixture(id, free_fixtures) is not none)
@@ -182,6 +230,11 @@ pub fn Schedule.start_next(edit self, free_fixtures: Set<Text>) -> Job? {
 pub fn Schedule.put_back(edit self, id: Size) {
   proved require @is_running(id)
   claim @queue == [id] + old @queue
+  claim every sample: Text {
+    @expected_stock(sample)
+      == (old self).expected_stock(sample) + Int(sample == @records[id].sample)
+  }
+
   claim identical(self, Schedule { ..old self, queue: @queue })
 
   @queue.insert(0, id)
@@ -213,6 +266,8 @@ pub fn Schedule.finish(edit self, id: Size, run: Run) {
 
   claim if run.outcome is :out_of_range { @records[id].status is :out_of_range }
 
+  claim every sample: Text { @expected_stock(sample) == (old self).expected_stock(sample) }
+
   // No other test's record changes.
   claim @records.size == old @records.size and every other in 0..@records.size {
     other == id or identical(@records[other], (old @records)[other])
@@ -228,7 +283,10 @@ pub fn Schedule.finish(edit self, id: Size, run: Run) {
 
   @records[id].runs.push(run)
   @records[id].status = status
-  if needs_repeat and status is :unfinished { @enqueue(id) }
+  if needs_repeat and status is :unfinished {
+    @unpromised[@records[id].sample] -= 1
+    @queue.push(id)
+  }
 }
 
 // Returns why the test can't be repeated, or none if it can.
@@ -239,14 +297,6 @@ fn Schedule.refuse_repeat(self, id: Size) -> Status? {
   }
 
   none
-}
-
-// Promises the test an aliquot, and puts it at the back of the queue.
-fn Schedule.enqueue(edit self, id: Size) {
-  proved require @is_running(id)
-
-  @unpromised[@records[id].sample] -= 1
-  @queue.push(id)
 }
 
 fn Schedule.choose_fixture(self, id: Size, free_fixtures: Set<Text>) -> Str? {

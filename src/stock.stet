@@ -79,6 +79,7 @@ pub fn Inventory.reserve(edit self, sample: Str, fixture: Str) -> Reservation? {
   }
 
   claim if result is none { identical(self, old self) }
+  claim if result is some(held) { @knows(held.aliquot) }
   claim if result is some(held) {
     held.aliquot.sample == sample and (old self).has(held.aliquot) and every aliquot: Aliquot {
       @has(aliquot) == ((old self).has(aliquot) and aliquot != held.aliquot)
