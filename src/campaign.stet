@@ -55,6 +55,14 @@ pub spec fn Test.can_run_on(self, fixtures: Map<Name, Surface>) -> Bool {
     and every name in @fixtures { fixtures.has(name) }
 }
 
+pub spec fn Campaign.has_fixture(self, fixture: Str) -> Bool {
+  any name, _ in @fixtures { name == fixture }
+}
+
+pub spec fn Campaign.is_roughened(self, fixture: Str) -> Bool {
+  any name, surface in @fixtures { name == fixture and surface is :roughened }
+}
+
 // Fails with the first mistake in the file.
 pub fn parse(source: Str) -> Campaign {
   claim if succeeds { result.is_valid() }

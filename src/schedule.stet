@@ -78,6 +78,11 @@ pub type Schedule {
   pub readonly plan: ProofOnly<Campaign>,
 }
   claim @plan.is_valid()
+  claim every name: Text { @roughened.has(name) == @plan.is_roughened(name) }
+  // A test keeps its place in the list, its sample and its settings.
+  claim every method except [add_test] {
+    identical(@plan, old @plan) and identical(list_entries(@records), list_entries(old @records))
+  }
   claim every id in @queue { id < @records.size and @records[id].is_open() }
   claim @queue.all_distinct(id => id)
   // Each of a sample's aliquots is spare, promised to an open test, or spent on a run.
@@ -116,6 +121,25 @@ pub spec fn Schedule.is_running(self, id: Int) -> Bool {
     and not any queued in @queue { queued == id }
 }
 
+// What the file says about one test.
+pub spec data Entry { sample: Text, test: Test, tolerance: Percent }
+
+pub spec fn list_entries(records: [Record]) -> [Entry] {
+  records.map(record => Entry {
+    sample: record.sample,
+    test: record.test,
+    tolerance: record.tolerance,
+  })
+}
+
+pub spec fn planned_entries(samples: [Sample]) -> [Entry] {
+  samples.flat_map(sample => sample.tests.map(test => planned_entry(sample, test)))
+}
+
+spec fn planned_entry(sample: Sample, test: Test) -> Entry {
+  Entry { sample: sample.name, test, tolerance: sample.tolerance_percent }
+}
+
 pub spec fn Schedule.is_unstarted(self) -> Bool {
   every id, record in @records { record.runs.is_empty() and not @is_running(id) }
 }
@@ -123,6 +147,7 @@ pub spec fn Schedule.is_unstarted(self) -> Bool {
 pub fn Schedule.new(plan: Campaign) -> Schedule {
   proved require plan.is_valid()
   claim result.is_unstarted() and identical(result.plan, plan)
+  claim identical(list_entries(result.records), planned_entries(plan.samples))
   claim every sample in plan.samples { result.expected_stock(sample.name) == sample.aliquots }
 
   var schedule = Schedule {
@@ -131,11 +156,17 @@ pub fn Schedule.new(plan: Campaign) -> Schedule {
     plan: proof_only(plan),
   }
 
-  for sample in plan.samples {
+  for done, sample in plan.samples {
+    invariant identical(list_entries(schedule.records), planned_entries(plan.samples[..done]))
     invariant schedule.is_unstarted() and identical(schedule.plan, plan)
     invariant every other in plan.samples { schedule.expected_stock(other.name) == other.aliquots }
 
-    for test in sample.tests {
+    for added, test in sample.tests {
+      invariant identical(
+        list_entries(schedule.records),
+        planned_entries(plan.samples[..done])
+          + sample.tests[..added].map(earlier => planned_entry(sample, earlier)),
+      )
       invariant schedule.is_unstarted() and identical(schedule.plan, plan)
       invariant every other in plan.samples {
         schedule.expected_stock(other.name) == other.aliquots
@@ -152,6 +183,10 @@ pub fn Schedule.new(plan: Campaign) -> Schedule {
 fn Schedule.add_test(edit self, sample: Sample, test: Test) {
   proved require any planned in @plan.samples { planned.name == sample.name }
   claim if (old self).is_unstarted() { @is_unstarted() }
+  claim identical(
+    list_entries(@records),
+    list_entries(old @records) + [planned_entry(sample, test)],
+  )
   claim every name: Text { @expected_stock(name) == (old self).expected_stock(name) }
 
   status: Status = if @unpromised[sample.name] > 0 { :unfinished } else { :out_of_aliquots }

@@ -42,9 +42,7 @@ pub spec fn Inventory.count(self, sample: Str) -> Int {
 
 // Starts with just the campaign's aliquots and fixtures, all of them free.
 pub fn Inventory.new(campaign: Campaign) -> Inventory {
-  claim every name: Text {
-    result.free_fixtures.has(name) == campaign.fixtures.keys().any(key => key == name)
-  }
+  claim every name: Text { result.free_fixtures.has(name) == campaign.has_fixture(name) }
 
   claim every aliquot: Aliquot { result.has(aliquot) == result.knows(aliquot) }
   claim if campaign.is_valid() {
