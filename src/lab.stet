@@ -56,10 +56,32 @@ pub unique type Lab {
   claim every _, held in @holdings {
     @schedule.records.get(held.id) is some(record) and record.sample == held.aliquot.sample
   }
+  claim every _, held in @holdings { @schedule.fits_next_run(held.id, held.fixture) }
+  // Each recorded run names an aliquot that was loaded, and that no other run names or ever will.
+  claim every record in @schedule.records {
+    every run in record.runs {
+      @is_spent(Aliquot { sample: record.sample, number: run.aliquot })
+    }
+  }
+  claim every record in @schedule.records { record.runs.all_distinct(run => run.aliquot) }
+  claim every id, record in @schedule.records {
+    every earlier in 0..id { are_apart(@schedule.records[earlier], record) }
+  }
   // The stock has the spare aliquots, and one for each queued test.
   claim every sample in @schedule.plan.samples {
     @stock.count(sample.name) == @schedule.expected_stock(sample.name)
   }
+
+spec fn Lab.is_spent(self, aliquot: Aliquot) -> Bool {
+  @loaded.has(aliquot) and every _, held in @holdings { held.aliquot != aliquot }
+}
+
+// Whether the two tests have no aliquot in common.
+spec fn are_apart(one: Record, other: Record) -> Bool {
+  one.sample != other.sample or every first in one.runs {
+    every second in other.runs { first.aliquot != second.aliquot }
+  }
+}
 
 // The fixture that's on the rheometer, if it's loaded.
 spec fn Lab.mounted_on(self, rheometer: Str) -> Text? {

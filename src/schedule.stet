@@ -98,6 +98,26 @@ pub type Schedule {
     @unpromised.get(record.sample) is some(spare)
       and (record.status is not :out_of_aliquots or spare == 0)
   }
+  // Each run had a fixture that suits its test, and each repeat a roughened one.
+  claim every record in @records {
+    every index, run in record.runs { fits(@plan, record.test, run.fixture, index) }
+  }
+  // A test is only given up for lack of a roughened fixture if it slipped and lists none.
+  claim every record in @records {
+    if record.status is :no_roughened_fixture {
+      not record.runs.is_empty()
+        and every name in record.test.fixtures { not @plan.is_roughened(name) }
+    }
+  }
+
+// Whether the fixture will do for a test that has had this many runs.
+pub spec fn fits(plan: Campaign, test: Test, fixture: Str, earlier_runs: Int) -> Bool {
+  test.fixtures.any(name => name == fixture) and (earlier_runs == 0 or plan.is_roughened(fixture))
+}
+
+pub spec fn Schedule.fits_next_run(self, id: Int, fixture: Str) -> Bool {
+  @records.get(id) is some(record) and fits(@plan, record.test, fixture, record.runs.size)
+}
 
 // How many of the sample's aliquots have been spent or promised.
 pub spec fn spoken_for(records: [Record], sample: Str) -> Int {
@@ -237,7 +257,9 @@ pub fn Schedule.start_next(edit self, free_fixtures: Set<Text>) -> Job? {
 
   claim if result is some(job) { job.sample == @records[job.id].sample }
   claim if result is some(job) and @records[job.id].has_slipped() { @roughened.has(job.fixture) }
-  claim if result is some(job) { identical(job.test, @records[job.id].test) }
+  claim if result is some(job) {
+    identical(job.test, @records[job.id].test) and @fits_next_run(job.id, job.fixture)
+  }
 
   // The first test that's ready leaves the queue, and nothing else changes.
   spec first_ready = (old @queue).find_where(id => (old self).is_ready(id, free_fixtures))
@@ -277,7 +299,7 @@ pub fn Schedule.put_back(edit self, id: Size) {
 
 // Records a run, and queues a repeat if it slipped.
 pub fn Schedule.finish(edit self, id: Size, run: Run) {
-  proved require @is_running(id)
+  proved require @is_running(id) and @fits_next_run(id, run.fixture)
   spec record = (old self).records[id]
   spec has_aliquot = (old self).unpromised[record.sample] > 0
   spec has_fixture = record.test.fixtures.any(name => (old self).roughened.has(name))
