@@ -3,7 +3,7 @@
 // of events.
 import ./campaign { Campaign }
 import ./rheometers { Rheometers }
-import ./schedule { Job, Outcome, Record, Run, Schedule }
+import ./schedule { Job, Outcome, Record, Run, Schedule, list_entries, planned_entries }
 import ./stock { Aliquot, Inventory, Reservation }
 
 // What one rheometer has reserved, and for which test.
@@ -49,6 +49,16 @@ pub unique type Lab {
       and not @stock.free_fixtures.has(held.fixture)
       and held.is_loaded == @loaded.has(held.aliquot)
   }
+  // No fixture is lost: each of the campaign's is free or held.
+  claim every name: Text {
+    @schedule.plan.has_fixture(name)
+      == (@stock.free_fixtures.has(name) or any _, held in @holdings { held.fixture == name })
+  }
+  // The tests are the same from start to end.
+  claim every method {
+    identical(@schedule.plan, old @schedule.plan)
+      and identical(list_entries(@schedule.records), list_entries(old @schedule.records))
+  }
   // No test is lost or run twice at once: one that's open is in the queue or on just one rheometer.
   claim every id in 0..@schedule.records.size {
     @schedule.is_running(id) == any _, held in @holdings { held.id == id }
@@ -91,11 +101,17 @@ spec fn Lab.mounted_on(self, rheometer: Str) -> Text? {
 pub fn Lab.new(plan: Campaign) -> Lab {
   proved require plan.is_valid()
   claim result.loaded.is_empty() and result.holdings.is_empty()
+  claim identical(result.schedule.plan, plan)
+  claim identical(list_entries(result.schedule.records), planned_entries(plan.samples))
 
   Lab { stock: Inventory.new(plan), schedule: Schedule.new(plan) }
 }
 
-pub fn Lab.list_records(self) -> List<Record> { @schedule.list_records() }
+pub fn Lab.list_records(self) -> List<Record> {
+  claim identical(result, @schedule.records)
+
+  @schedule.list_records()
+}
 
 pub fn Lab.has_waiting_tests(self) -> Bool { @schedule.has_waiting_tests() }
 
@@ -105,6 +121,19 @@ pub fn Lab.can_start(self) -> Bool { @schedule.can_start(@stock.free_fixtures) }
 pub fn Lab.reserve_next(edit self, rheometer: Str) -> (Job, Reservation)? {
   require not @holdings.has(rheometer)
   claim never panics
+
+  // The rheometers can't all be idle and waiting while a test is queued.
+  claim if (old @holdings).is_empty() and not (old @schedule.queue).is_empty() {
+    result is not none
+  }
+
+  // The job has the settings of the test that the run will be recorded for.
+  claim if result is some((job, reservation)) {
+    @holdings.get(rheometer) is some(held)
+      and held.is_for(reservation)
+      and not held.is_loaded
+      and identical(job.test, @schedule.records[held.id].test)
+  }
 
   job = try @schedule.start_next(@stock.free_fixtures)
   reservation =
@@ -138,6 +167,7 @@ pub fn Lab.load(edit self, rheometer: Str) {
 // Unloads the rheometer, frees its fixture and records the run.
 pub fn Lab.finish(edit self, rheometer: Str, take reservation: Reservation, outcome: Outcome) {
   require @holdings.get(rheometer) is some(held) and held.is_for(reservation) and held.is_loaded
+  claim never panics
   claim before Inventory.finish(_, _) { Rheometers.unload(rheometer) called }
   claim Rheometers.unload(rheometer) called
 
@@ -158,6 +188,7 @@ pub fn Lab.finish(edit self, rheometer: Str, take reservation: Reservation, outc
 // Returns an aliquot that was never loaded, its fixture and its test.
 pub fn Lab.hand_back(edit self, rheometer: Str, take reservation: Reservation) {
   require @holdings.get(rheometer) is some(held) and held.is_for(reservation) and not held.is_loaded
+  claim never panics
 
   @stock.hand_back(take reservation)
   @schedule.put_back(@holdings[rheometer].id)

@@ -109,6 +109,13 @@ pub type Schedule {
         and every name in record.test.fixtures { not @plan.is_roughened(name) }
     }
   }
+  // An open test has a fixture to wait for.
+  claim every record in @records { record.test.can_run_on(@plan.fixtures) }
+  claim every record in @records {
+    if record.is_open() {
+      any name in record.test.fixtures { fits(@plan, record.test, name, record.runs.size) }
+    }
+  }
 
 // Whether the fixture will do for a test that has had this many runs.
 pub spec fn fits(plan: Campaign, test: Test, fixture: Str, earlier_runs: Int) -> Bool {
@@ -202,6 +209,7 @@ pub fn Schedule.new(plan: Campaign) -> Schedule {
 // Queues the test's first run, if its sample has an aliquot left for it.
 fn Schedule.add_test(edit self, sample: Sample, test: Test) {
   proved require any planned in @plan.samples { planned.name == sample.name }
+  proved require test.can_run_on(@plan.fixtures)
   claim if (old self).is_unstarted() { @is_unstarted() }
   claim identical(
     list_entries(@records),
@@ -261,6 +269,11 @@ pub fn Schedule.start_next(edit self, free_fixtures: Set<Text>) -> Job? {
     identical(job.test, @records[job.id].test) and @fits_next_run(job.id, job.fixture)
   }
 
+  claim if not (old @queue).is_empty()
+      and every name: Text { not @plan.has_fixture(name) or free_fixtures.has(name) } {
+    result is not none
+  }
+
   // The first test that's ready leaves the queue, and nothing else changes.
   spec first_ready = (old @queue).find_where(id => (old self).is_ready(id, free_fixtures))
   claim (result is none) == (first_ready is none)
@@ -269,6 +282,10 @@ pub fn Schedule.start_next(edit self, free_fixtures: Set<Text>) -> Job? {
   }
 
   claim if result is none { @queue == old @queue }
+  claim every id: Int {
+    @is_running(id) == ((old self).is_running(id) or (result is some(job) and job.id == id))
+  }
+
   claim if result is some(job) {
     @expected_stock(job.sample) >= 0 and every sample: Text {
       @expected_stock(sample) == (old self).expected_stock(sample) - Int(sample == job.sample)
