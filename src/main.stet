@@ -23,6 +23,19 @@ claim never uses Rheometers.load except [Lab.load]
 claim never uses Rheometers.unload except [Lab.finish]
 
 fn main() -> u8 {
+  // A campaign that has run is always reported, and exits with 0 only if every test has a result.
+  claim after runner.run_campaign(_, _) returned _ { io.write_stdout called }
+  claim before io.write_stdout(printed) {
+    any runner.run_campaign(plan, _) returned records {
+      printed == report.render(plan.samples, records).bytes
+    }
+  }
+
+  claim every runner.run_campaign(_, _) returned records {
+    (result == 0)
+      == (io.write_stdout returned _ and records.all(record => record.status is :measured(_)))
+  }
+
   options = cli.read<Options>("labrun") catch e { return cli.report(e) }
   plan = campaign.parse(io.read_text(options.file.path())) catch e {
     return match e {

@@ -1,7 +1,7 @@
 // The report that ends a campaign: the results, the repeats and the samples that ran out.
 import unicode
 import ./campaign { Sample }
-import ./schedule { Readings, Record, Run, Status }
+import ./schedule { Readings, Record, Run, Status, shows_slip }
 import ./slip
 
 pub fn render(samples: [Sample], records: [Record]) -> Text {
@@ -34,21 +34,51 @@ fn section(title: Str, headings: List<Text>, rows: List<List<Text>>) -> Text {
 }
 
 fn result_row(record: Record) -> List<Text> {
-  result = if record.status is :measured(pair) {
+  claim result.size >= 3 and result[0] == record.sample and result[1] == record.test.name
+
+  // It only shows the readings of a run that didn't slip, beside that run's aliquot and fixture.
+  claim before describe_readings(_, pair) {
+    record.runs.last() is some(run)
+      and run.outcome == :readings(pair)
+      and not shows_slip(run, record.tolerance)
+  }
+
+  claim if record.status is :measured(pair) and record.runs.last() is some(run) {
+    result[2] == describe_readings(record, pair) and result[3..] == setup_cells(run)
+  }
+
+  viscosity = if record.status is :measured(pair) {
     describe_readings(record, pair)
   } else {
     "none ({describe_status(record.status)})"
   }
 
-  var row: List<Text> = [record.sample, record.test.name, result]
+  var row: List<Text> = [record.sample, record.test.name, viscosity]
   if record.runs.last() is some(run) and not record.slipped_in(run) { row += setup_cells(run) }
   row
 }
 
+spec fn is_row_for(row: [Text], record: Record, run: Run) -> Bool {
+  row.size == 8
+    and row[0] == record.sample
+    and row[1] == record.test.name
+    and row[4] == "{run.aliquot}"
+    and row[5] == run.fixture
+    and row[6] == run.rheometer
+}
+
 // One row for each run that slipped, which ends with what was done about it.
 fn slip_rows(record: Record) -> List<List<Text>> {
+  spec slipped = record.runs.filter(run => shows_slip(run, record.tolerance))
+  claim result.size == slipped.size
+  claim every index, row in result { is_row_for(row, record, slipped[index]) }
+
   var rows = List<List<Text>>()
   for index, run in record.runs {
+    spec done = record.runs[..index].filter(earlier => shows_slip(earlier, record.tolerance))
+
+    invariant rows.size == done.size and every at, row in rows { is_row_for(row, record, done[at]) }
+
     if run.outcome is :readings(pair) and record.slipped_in(run) {
       difference = slip.difference(pair.first, pair.second).text().without_trailing_zeros()
       tolerance = record.tolerance.text().without_trailing_zeros()
@@ -67,10 +97,32 @@ fn slip_rows(record: Record) -> List<List<Text>> {
   rows
 }
 
+spec fn count_runs(records: [Record], sample: Str) -> Int {
+  records.sum(record => if record.sample == sample { record.runs.size } else { 0 })
+}
+
+spec fn went_short(records: [Record], sample: Str) -> Bool {
+  any record in records {
+    record.sample == sample and record.status is :out_of_aliquots
+  }
+}
+
+spec fn has_run_out(sample: Sample, records: [Record]) -> Bool {
+  went_short(records, sample.name) or count_runs(records, sample.name) == sample.aliquots
+}
+
 // A sample that had just enough is listed too, since there's none of it left.
 fn ran_out_rows(samples: [Sample], records: [Record]) -> List<List<Text>> {
+  claim result.map(row => row.first() else "")
+    == samples.filter(sample => has_run_out(sample, records)).map(sample => sample.name)
+
   var used = Map<Text, Int>(), short = Map<Text, List<Text>>()
-  for record in records {
+  for done, record in records {
+    invariant every name: Text {
+      (used.get(name) else 0) == count_runs(records[..done], name)
+        and short.has(name) == went_short(records[..done], name)
+    }
+
     used.get_or_insert(record.sample, 0) += record.runs.size
     if record.status is :out_of_aliquots {
       short.get_or_insert(record.sample, []).push(record.test.name)
@@ -81,7 +133,7 @@ fn ran_out_rows(samples: [Sample], records: [Record]) -> List<List<Text>> {
   for sample in samples {
     if short.get(sample.name) is some(tests) {
       rows.push([sample.name, "{sample.aliquots}", tests.join(", ")])
-    } else if used.get_or_insert(sample.name, 0) == sample.aliquots {
+    } else if (used.get(sample.name) else 0) == sample.aliquots {
       rows.push([sample.name, "{sample.aliquots}", "-"])
     }
   }
