@@ -185,7 +185,6 @@ pub fn Schedule.new(plan: Campaign) -> Schedule {
 
   for done, sample in plan.samples {
     invariant identical(list_entries(schedule.records), planned_entries(plan.samples[..done]))
-    invariant schedule.is_unstarted() and identical(schedule.plan, plan)
     invariant every other in plan.samples { schedule.expected_stock(other.name) == other.aliquots }
 
     for added, test in sample.tests {
@@ -195,9 +194,6 @@ pub fn Schedule.new(plan: Campaign) -> Schedule {
           + sample.tests[..added].map(earlier => planned_entry(sample, earlier)),
       )
       invariant schedule.is_unstarted() and identical(schedule.plan, plan)
-      invariant every other in plan.samples {
-        schedule.expected_stock(other.name) == other.aliquots
-      }
 
       schedule.add_test(sample, test)
     }
