@@ -23,6 +23,12 @@ claim never uses Rheometers.load except [Lab.load]
 claim never uses Rheometers.unload except [Lab.finish]
 
 fn main() -> u8 {
+  // A file with no mistake is run, just as it was read.
+  claim campaign.parse never returned _ or runner.run_campaign called
+  claim before runner.run_campaign(plan, _) {
+    last campaign.parse returned parsed and identical(parsed, plan)
+  }
+
   // A campaign that has run is always reported, and exits with 0 only if every test has a result.
   claim after runner.run_campaign(_, _) returned _ { io.write_stdout called }
   claim before io.write_stdout(printed) {

@@ -57,6 +57,13 @@ fn run_job(rheometer: Str, job: Job, take reservation: Reservation, speed: Speed
   claim if SharedLab.load called { SharedLab.hand_back never called }
   claim before SharedLab.finish(_, _, _) { SharedLab.load(rheometer) called }
   claim after SharedLab.load(loaded) returned _ { SharedLab.finish(loaded) called }
+  claim SharedLab.finish(rheometer) called or SharedLab.hand_back(rheometer) called
+
+  // The outcome that's recorded is what this rheometer read for this job.
+  claim before read_both_gaps(name, asked, _) { name == rheometer and identical(asked, job) }
+  claim before SharedLab.finish(_, _, outcome) {
+    last read_both_gaps returned found and found == outcome
+  }
 
   if wait(warm_up_time, speed) {
     aliquot = reservation.aliquot.number
@@ -74,6 +81,21 @@ fn run_job(rheometer: Str, job: Job, take reservation: Reservation, speed: Speed
 }
 
 fn read_both_gaps(rheometer: Str, job: Job, speed: Speed) -> Outcome {
+  // It reads at the test's own rate, and at each of its gaps in turn.
+  claim before Rheometers.measure(name, shear_rate, gap_mm) {
+    name == rheometer
+      and identical(shear_rate, job.test.shear_rate)
+      and identical(job.test.gaps_mm.get(Rheometers.measure.calls.size), some(gap_mm))
+  }
+
+  claim if result is :readings(pair) {
+    Rheometers.measure.calls.size == 2
+      and Rheometers.measure.calls[0].result == some(some(pair.first))
+      and Rheometers.measure.calls[1].result == some(some(pair.second))
+  }
+
+  claim (result is :out_of_range) == (Rheometers.measure returned none)
+
   test = job.test
   var readings = List<Viscosity>()
   for gap_mm in test.gaps_mm {
