@@ -37,25 +37,57 @@ It's JSON, like [examples/campaign.json](examples/campaign.json). A field with n
 | | `roughened_slip_length_mm` | The same on a roughened one | 0 |
 
 ## What's proved
-- Two readings are flagged exactly when their relative difference exceeds the tolerance, and a
-  flagged pair is never recorded as a test's result.
+**For the whole campaign,** with any number of rheometers, in any order of events, and wherever it's
+stopped. The rheometers share one `Lab` ([src/lab.stet](src/lab.stet)), each of whose steps keeps
+these rules, and nothing else loads or unloads a rheometer.
+- No aliquot is loaded twice, no fixture is on two rheometers, and no rheometer is loaded while it's
+  already loaded.
+- The stock and the schedule start with just the file's aliquots, fixtures and tests. No fixture or
+  test is lost, and no test is on two rheometers.
+- Each of a sample's aliquots is spare, set aside for one test, or spent on a run. The stock agrees
+  with that count, so a queued test always finds an aliquot.
+- Every run has a fixture that suits its test. Only slip leads to a repeat, and each repeat has a
+  fresh aliquot and a roughened fixture.
+- A test is only marked as out of aliquots if its sample has none to spare.
+- A test has a result exactly when its last run gave two readings that didn't slip, and the result
+  is those readings.
+- If every rheometer is idle and a test is queued, asking for the next test gets one.
+
+**For each step:**
+- Two readings are flagged exactly when their relative difference exceeds the tolerance.
+- A file that's accepted has a rheometer, and no two rheometers or samples with one name. Each of its
+  tests has two different gaps, and lists at least one fixture and no unknown one.
 - The stock gives out an aliquot and a fixture together or not at all, and only ones that are free.
   Neither is free again until the reservation ends, and the aliquot only if it's handed back.
-- A run loads just the aliquot and the fixture that it reserved, at most once. It never hands back
-  an aliquot that it loaded, and it unloads the rheometer before it frees the fixture.
-- The schedule only picks a free fixture that suits the test, and a roughened one once the test has
-  slipped. It only comes up empty if no queued test has such a fixture.
+- Starting a test takes just that one off the queue, and it's the first that has a fixture to run on.
+- A run loads just what it reserved, at most once. It never hands back an aliquot that it loaded, and
+  it unloads the rheometer before it frees the fixture.
+- A run reads at its test's rate and gaps. It's recorded for that test, with those readings and with
+  the rheometer, aliquot and fixture that were loaded.
 - A finished run is queued again exactly when it slipped, the sample has an aliquot to spare and a
   roughened fixture suits it. With no aliquot to spare, it's marked as out of aliquots.
+- A test's row in the report names it, and shows no readings that slipped. Its rows of wall slip are
+  one for each run that slipped. A sample gets a row for running out exactly when all its aliquots
+  were used or one of its tests was marked as out of aliquots.
+- Once a campaign has returned, the command tries to write its report. It then exits with 0 exactly
+  when that worked and every test has a result.
 
 The types ensure that a rheometer is loaded and unloaded with an aliquot and a fixture together, and
 that every reservation is finished or handed back.
 
-## What's only tested
-- That those parts add up: with all the rheometers running, no fixture is on two of them, no aliquot
-  is loaded twice, and the campaign ends. This is simulated on generated campaigns, in many orders
-  of events, and on one campaign with a stop at many different times.
-- Reading the file, setting up the stock and the schedule from it, and counting the spare aliquots.
-- The simulated readings, the report's text and the exit codes.
+## What's checked at run time
+Each step of the `Lab` checks that it's that rheometer's turn for it: to reserve while it holds
+nothing, to load or hand back what it has reserved, or to finish what it has loaded. A step out of
+turn would end the program with no report. It wouldn't break one of the rules above.
 
-That a queued test finds an aliquot in the stock is checked at run time, on every reservation.
+## What's only tested
+Generated campaigns run in many orders of events, with readings in and out of range, both to their
+end and with a stop. They also go through the whole command, whose report is compared with its log.
+Those tests, and some fixed ones, are all that covers the following.
+- That waiting rheometers are woken, so that the campaign ends with every test settled, and that a
+  stop leaves every rheometer empty.
+- That the `Lab`'s records are what reaches the report, that its rows all end up in the three tables,
+  and how they're worded and laid out.
+- That first runs get aliquots in the order of the file, and that a test gets the first free fixture
+  in its list.
+- Decoding the JSON, that a good file is accepted, the simulated readings and the other exit codes.

@@ -14,7 +14,7 @@ pub unique type Lab {
   stock: Inventory,
   schedule: Schedule,
   holdings: Map<Text, Holding> = Map(),               // by rheometer
-  loaded: ProofOnly<List<Aliquot>> = proof_only([]),  // each one that there has been a load of
+  loaded: ProofOnly<List<Aliquot>> = proof_only([]),  // every aliquot that was ever loaded
 }
   // No aliquot is loaded twice, and no fixture is on two rheometers.
   claim @loaded.all_distinct(aliquot => aliquot)
@@ -63,6 +63,7 @@ pub unique type Lab {
   claim every id in 0..@schedule.records.size {
     @schedule.is_running(id) == any _, held in @holdings { held.id == id }
   }
+  // What's held for a test is an aliquot of its sample, and a fixture that will do for this run.
   claim every _, held in @holdings {
     @schedule.records.get(held.id) is some(record) and record.sample == held.aliquot.sample
   }

@@ -83,6 +83,7 @@ pub type Schedule {
   claim every method except [add_test] {
     identical(@plan, old @plan) and identical(list_entries(@records), list_entries(old @records))
   }
+  // Only open tests are queued, and each at most once.
   claim every id in @queue { id < @records.size and @records[id].is_open() }
   claim @queue.all_distinct(id => id)
   // Each of a sample's aliquots is spare, promised to an open test, or spent on a run.
@@ -128,10 +129,8 @@ pub spec fn Schedule.fits_next_run(self, id: Int, fixture: Str) -> Bool {
 
 // How many of the sample's aliquots have been spent or promised.
 pub spec fn spoken_for(records: [Record], sample: Str) -> Int {
-  records.sum(record => if record.sample == sample {
-    record.runs.size + Int(record.is_open())
-  } else {
-    0
+  records.sum(record => {
+    if record.sample == sample { record.runs.size + Int(record.is_open()) } else { 0 }
   })
 }
 
@@ -167,6 +166,7 @@ spec fn planned_entry(sample: Sample, test: Test) -> Entry {
   Entry { sample: sample.name, test, tolerance: sample.tolerance_percent }
 }
 
+// Whether no test has had a run, and every open one is in the queue.
 pub spec fn Schedule.is_unstarted(self) -> Bool {
   every id, record in @records { record.runs.is_empty() and not @is_running(id) }
 }
@@ -265,6 +265,7 @@ pub fn Schedule.start_next(edit self, free_fixtures: Set<Text>) -> Job? {
     identical(job.test, @records[job.id].test) and @fits_next_run(job.id, job.fixture)
   }
 
+  // With every fixture free, any queued test can start.
   claim if not (old @queue).is_empty()
       and every name: Text { not @plan.has_fixture(name) or free_fixtures.has(name) } {
     result is not none
@@ -282,6 +283,7 @@ pub fn Schedule.start_next(edit self, free_fixtures: Set<Text>) -> Job? {
     @is_running(id) == ((old self).is_running(id) or (result is some(job) and job.id == id))
   }
 
+  // The test takes its promised aliquot with it.
   claim if result is some(job) {
     @expected_stock(job.sample) >= 0 and every sample: Text {
       @expected_stock(sample) == (old self).expected_stock(sample) - Int(sample == job.sample)
