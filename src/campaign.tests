@@ -42,3 +42,11 @@ test complaint {
 }
 
 expect complaint(`"aliquots": 4,`, `"aliquots": 4`).contains("line 8")
+
+test "a name can't begin or end with a space of any kind" {
+  space = each(" ", "\u{a0}", "\u{2009}", "\u{3000}")
+  name = each("{space}hdpe", "hdpe{space}", "{space}")
+  expect complaint("clay-paste", name)
+    == `"samples[1].name": must be printable, with no space at either end`
+  expect complaint("clay-paste", "clay{space}paste") == "accepted"
+}
