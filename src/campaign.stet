@@ -1,5 +1,6 @@
 // The campaign file, which says what the lab has and what's to be tested.
 import json { Json }
+import unicode
 import ./slip { Percent }
 
 pub type Name = Text where is_name(it), "must be printable, with no space at either end"
@@ -107,5 +108,7 @@ fn check_distinct(names: [Name], complaint: Str) {
 }
 
 fn is_name(text: Str) -> Bool {
-  not text.is_empty() and text == text.trim() and not text.chars.any(c => c.is_unsafe_to_print())
+  not text.is_empty()
+    and text == unicode.trim(text)
+    and not text.chars.any(c => c.is_unsafe_to_print())
 }
