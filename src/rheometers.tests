@@ -33,6 +33,8 @@ test to_reading {
   0.001          => 0.001
   0.12345678     => 0.123457
   1.2345678      => 1.23457
+  1.2345651      => 1.23457
+  1.2345749      => 1.23457
   12345678.9     => 12345679
   1e12           => 1_000_000_000_000
   1.1e12         => none
