@@ -61,7 +61,7 @@ fn apparent_viscosity(load: Load, shear_rate: F64, gap_mm: F64) -> F64 {
 
 // A rheometer shows six significant digits, or all the whole ones if there are more.
 fn to_reading(viscosity: F64) -> Viscosity? {
-  exact = try Millionths.from_float(viscosity, :half_even)
-  whole_digits = if exact < 1 { 0 } else { "{exact.to_int(:down)}".size }
-  Viscosity.of(try exact.round(max(6 - whole_digits, 0), :half_even))
+  whole = try viscosity.to_int()
+  whole_digits = if whole == 0 { 0 } else { "{whole}".size }
+  Viscosity.of(try Millionths.read(viscosity.to_fixed(max(6 - whole_digits, 0))))
 }
