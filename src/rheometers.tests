@@ -24,6 +24,22 @@ test "a paste can slip on a roughened plate too" {
   expect reading("clay-paste", "serrated-25", 1.0, 1.0) == 236.693
 }
 
+// What a material whose viscosity is the same at any rate reads on a smooth plate. Its slip length
+// is the gap, so slip leaves a third of the reading.
+fn newtonian_reading(
+  viscosity: F64,
+  shear_rate: F64,
+  slips_above_pa: F64,
+  gap_mm: F64 = 1.0,
+) -> Viscosity? {
+  material = Material { viscosity, slips_above_pa, slip_length_mm: gap_mm }
+  to_reading(apparent_viscosity(Load { material, surface: :smooth }, shear_rate, gap_mm))
+}
+
+test "a sample at just its critical stress doesn't slip" {
+  expect newtonian_reading(100.0, shear_rate: 1.1, slips_above_pa: 110.0) == 100
+}
+
 test "a viscosity outside the range gives no reading" {
   expect reading("hdpe", "plate-25", each(1e-300, 1e300), 1.0) is none
 }
