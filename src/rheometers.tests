@@ -40,6 +40,20 @@ test "a sample at just its critical stress doesn't slip" {
   expect newtonian_reading(100.0, shear_rate: 1.1, slips_above_pa: 110.0) == 100
 }
 
+type Hundredths = Int where 1 <= it <= 100_000
+
+test "any sample slips above its critical stress, and not at it" (
+  thickness: Hundredths,
+  pace: Hundredths,
+) {
+  viscosity = F64(thickness) / 100.0
+  shear_rate = F64(pace) / 100.0
+  stress = thickness * pace  // exact, in ten-thousandths of a pascal
+  expect newtonian_reading(viscosity, shear_rate, F64(stress) / 1e4) == to_reading(viscosity)
+  expect newtonian_reading(viscosity, shear_rate, F64(stress - 1) / 1e4)
+    == to_reading(viscosity / 3.0)
+}
+
 test "a viscosity outside the range gives no reading" {
   expect reading("hdpe", "plate-25", each(1e-300, 1e300), 1.0) is none
 }
