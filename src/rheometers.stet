@@ -42,13 +42,16 @@ pub Simulator is Rheometers {
   fn unload(edit self, rheometer: Str) { @loads.swap_remove(rheometer) }
 }
 
+// In floats 100 × 1.1 is above 110. This keeps such an error from deciding whether a sample slips.
+const rounding_margin = 1.0 + 1e-12
+
 // A power-law fluid, which slips at both plates once the stress is high enough. Slip acts as if
 // each plate were a slip length further away, so the sample is sheared less than the rheometer
 // assumes.
 fn apparent_viscosity(load: Load, shear_rate: F64, gap_mm: F64) -> F64 {
   material = load.material
   stress = material.viscosity * shear_rate.pow(material.flow_index)
-  if stress <= material.slips_above_pa { return stress / shear_rate }
+  if stress <= material.slips_above_pa * rounding_margin { return stress / shear_rate }
 
   slip_length_mm = match load.surface {
     :smooth => material.slip_length_mm
