@@ -54,6 +54,12 @@ test "any sample slips above its critical stress, and not at it" (
     == to_reading(viscosity / 3.0)
 }
 
+test "an extreme rate or gap doesn't change a Newtonian sample's reading" {
+  expect newtonian_reading(1.3, shear_rate: 5e-324, slips_above_pa: 1.0) == 1.3
+  expect newtonian_reading(300.0, shear_rate: 1e307, slips_above_pa: 0.0) == 100
+  expect newtonian_reading(300.0, shear_rate: 1.0, slips_above_pa: 0.0, gap_mm: 1e308) == 100
+}
+
 test "a viscosity outside the range gives no reading" {
   expect reading("hdpe", "plate-25", each(1e-300, 1e300), 1.0) is none
 }
