@@ -60,6 +60,14 @@ test "an extreme rate or gap doesn't change a Newtonian sample's reading" {
   expect newtonian_reading(300.0, shear_rate: 1.0, slips_above_pa: 0.0, gap_mm: 1e308) == 100
 }
 
+type Setting = F64 where 0.0 < it <= F64.max_value()  // all that the file accepts
+
+test "nor does any other" (thickness: Hundredths, shear_rate: Setting, gap_mm: Setting) {
+  viscosity = F64(thickness) / 100.0
+  expect newtonian_reading(viscosity, shear_rate, F64.infinity(), gap_mm) == to_reading(viscosity)
+  expect newtonian_reading(viscosity, shear_rate, 0.0, gap_mm) == to_reading(viscosity / 3.0)
+}
+
 test "a viscosity outside the range gives no reading" {
   expect reading("hdpe", "plate-25", each(1e-300, 1e300), 1.0) is none
 }
