@@ -42,7 +42,7 @@ pub Simulator is Rheometers {
   fn unload(edit self, rheometer: Str) { @loads.swap_remove(rheometer) }
 }
 
-// In floats 100 × 1.1 is above 110. This keeps such an error from deciding whether a sample slips.
+// In floats 110 / 1.1 is below 100. This keeps such an error from deciding whether a sample slips.
 const rounding_margin = 1.0 + 1e-12
 
 // A power-law fluid, which slips at both plates once the stress is high enough. Slip acts as if
@@ -50,16 +50,18 @@ const rounding_margin = 1.0 + 1e-12
 // assumes.
 fn apparent_viscosity(load: Load, shear_rate: F64, gap_mm: F64) -> F64 {
   material = load.material
-  stress = material.viscosity * shear_rate.pow(material.flow_index)
-  if stress <= material.slips_above_pa * rounding_margin { return stress / shear_rate }
+  viscosity = material.viscosity * shear_rate.pow(material.flow_index - 1.0)
+
+  // The stress is the viscosity times the rate, which may be too large or too small for a float.
+  if viscosity <= material.slips_above_pa / shear_rate * rounding_margin { return viscosity }
 
   slip_length_mm = match load.surface {
     :smooth => material.slip_length_mm
     :roughened => material.roughened_slip_length_mm
   }
 
-  sheared_share = gap_mm / (gap_mm + 2.0 * slip_length_mm)
-  stress * sheared_share.pow(material.flow_index) / shear_rate
+  sheared_share = 1.0 / (1.0 + 2.0 * (slip_length_mm / gap_mm))
+  viscosity * sheared_share.pow(material.flow_index)
 }
 
 // A rheometer shows six significant digits, or all the whole ones if there are more.
