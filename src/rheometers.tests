@@ -88,9 +88,14 @@ test to_reading {
 type SixDigits = Int where 100_000 < it <= 999_999
 
 test "a reading is the nearest figure that the rheometer can show" (digits: SixDigits) {
-  scale = Int(10).pow(each(0..=6))
-  off_by = each(-1.0, 1.0) * each(0.0, 0.1, 0.46, 0.496, 0.499_999)  // in units of the last digit
-  expect to_reading((F64(digits) + off_by) / F64(scale))?.units == digits * (1_000_000 / scale)
+  for places in 0..=6 {
+    scale = Int(10).pow(places)
+    for off_by in [0.0, 0.1, 0.46, 0.496, 0.499_999] {  // in units of the last digit
+      for value in [F64(digits) - off_by, F64(digits) + off_by] {
+        expect to_reading(value / F64(scale))?.units == digits * (1_000_000 / scale)
+      }
+    }
+  }
 }
 
 test "no material or setting makes the simulation panic" (
