@@ -30,6 +30,11 @@ shared port SharedLab = Lab {
 pub fn run_campaign(plan: Campaign, speed: Speed) -> List<Record> {
   proved require plan.is_valid()
 
+  // The Lab has the campaign as it was given, and its final records are returned as they are.
+  claim before Lab.new(given) { identical(given, plan) }
+  claim last Lab.list_records returned records and identical(result, records)
+  claim before drive(_, _) { Lab.list_records never called }
+
   with SharedLab = Lab.new(plan) {
     tasks.each_index(plan.rheometers.size, index => drive(plan.rheometers[index], speed))
     SharedLab.list_records()
@@ -39,6 +44,14 @@ pub fn run_campaign(plan: Campaign, speed: Speed) -> List<Record> {
 // A rheometer can retire as soon as the queue is empty. Each run that's still going adds at most
 // one repeat, and its own rheometer is free to take that.
 fn drive(rheometer: Str, speed: Speed) {
+  // It runs just the job that the Lab gave to this rheometer with this reservation.
+  claim before run_job(name, job, reservation, _) {
+    name == rheometer
+      and any SharedLab.reserve_next(asker) returned some((given, held)) {
+        asker == rheometer and identical(job, given) and held.aliquot == reservation.aliquot
+      }
+  }
+
   while SharedLab.has_waiting_tests() and not tasks.is_canceled() {
     if SharedLab.reserve_next(rheometer) is some((job, reservation)) {
       run_job(rheometer, job, take reservation, speed)
