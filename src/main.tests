@@ -1,5 +1,6 @@
 // These tests run the real main on a simulated machine.
 import json
+import unix { SignalKind }
 import server/scenarios { CommandResult, run_command, start_command, wait, write_file }
 import ./campaign { Campaign, Sample, Test }
 import ./made_up { DrawnCampaign, HalfMinutes, foresee, is_rough }
@@ -124,12 +125,13 @@ test "a mistake in the file or the options runs nothing" with scenarios {
   })
 }
 
-test "Ctrl-C stops the campaign, and the report says which aliquots were loaded" with scenarios {
+test "a signal stops the campaign, and the report says which aliquots were loaded" with scenarios {
+  (signal, exit_code) = each((SignalKind.int, 130), (SignalKind.term, 143), (SignalKind.hup, 129))
   with_tool(() => {
     process = start_command("campaign.json --speed 1")
     wait(7m)  // The slow test is being read, and the paste's rheometer is warming up.
-    process.signal(:int)
-    expect process.wait_for_exit(1s) == 130
+    process.signal(signal)
+    expect process.wait_for_exit(1s) == exit_code
     expect process.stdout() == """
       Results
       sample      test  viscosity (Pa·s)                    aliquot  fixture      rheometer
