@@ -32,6 +32,12 @@ code=0
 [ "$(wc -l < log)" -gt 2000 ] || fail "nothing was repeated"
 [ -z "$(awk '{ print $2, $7 }' log | sort | uniq -d)" ] || fail "an aliquot was loaded twice"
 
+# The report has a row for each test, each run on a smooth plate and each sample that was used up.
+count_rows() { awk -v RS= -F '\n' -v table="$1" 'NR == table { print NF - 2 }' out; }
+[ "$(count_rows 1)" = 2000 ] || fail "the report has $(count_rows 1) tests"
+[ "$(count_rows 2)" = "$(grep -c smooth log)" ] || fail "the report has $(count_rows 2) slipped runs"
+[ "$(count_rows 3)" = "$(grep -c 'aliquot 3,' log)" ] || fail "$(count_rows 3) samples ran out"
+
 # At this speed the campaign takes minutes, so the signal comes while it's running.
 "$PROGRAM" campaign.json > out 2> started &
 pid=$!
