@@ -42,6 +42,8 @@ fn main() -> u8 {
       == (io.write_stdout returned _ and records.all(record => record.status is :measured(_)))
   }
 
+  claim if result == 0 { Signals.exit_with_signal never called }
+
   options = cli.read<Options>("labrun") catch e { return cli.report(e) }
   plan = campaign.parse(io.read_text(options.file.path())) catch e {
     return match e {

@@ -47,6 +47,13 @@ fn result_row(record: Record) -> List<Text> {
     result[2] == describe_readings(record, pair) and result[3..] == setup_cells(run)
   }
 
+  // A test with no result only says why.
+  claim if record.status is not :measured(_) {
+    result[2] == "none ({describe_status(record.status)})"
+      and (result.size == 3
+        or (record.runs.last() is some(run) and result[3..] == setup_cells(run)))
+  }
+
   viscosity = if record.status is :measured(pair) {
     describe_readings(record, pair)
   } else {
