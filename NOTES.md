@@ -5,10 +5,19 @@
   by the larger reading, since slip only lowers a reading, and the order of the gaps then doesn't matter.
 - **What if a repeat slips too?** The spec repeats "any test that shows wall slip", so it's repeated
   again, until it's clean or the sample runs out. A paste that slips on every fixture uses up all
-  its spare aliquots that way. Should there be a limit?
+  its spare aliquots that way, even one that would have given another of its tests a clean repeat.
+  Should there be a limit, or should each test's first repeat come before any second one?
 - **Who gets the last aliquot?** Each test's first run comes before any repeat, in the order of the
   file. Repeats get what's left, in the order that they slipped.
 - **What if no roughened fixture suits a test that slipped?** It's reported and not repeated.
+- **What if slip takes the second reading below the rheometer's range?** There's then no pair to
+  compare, so the test is reported as outside the range and isn't repeated. Should it count as slip?
+- **How far apart must the gaps be?** Any two different gaps are accepted, but close ones hide slip.
+  With 1 and 0.95 mm, a sample can read a third of its viscosity and pass at 5%. Should they be refused?
+- **Has a sample run out if a stop left some of it unused?** An aliquot is set aside for each queued
+  test, and a sample whose others went short is listed even so. Should the report count what's left?
+- **Should names that look alike be refused?** They're matched exactly, so two that differ only in
+  case, in how an accent is encoded or by an invisible character are two samples or two fixtures.
 
 ## Rules that must always hold
 1. An aliquot is loaded into at most one test, ever.
@@ -25,13 +34,12 @@
 - Which rheometer, fixture and aliquot a test gets can depend on timing, and so can whether it slips.
 - A rheometer warms up for two lab minutes before each run. A stop during that time hands the aliquot
   back unused. A stop after it spends the aliquot, and gives no result.
-- An aliquot is set aside for each queued test. So after a stop, a sample can be reported as having
-  run out while some that were set aside are still unused.
 - A sample is listed as having run out if none of it is left, even if all its tests have results.
 - A test that slipped and has neither an aliquot nor a roughened fixture is reported as out of aliquots.
 - The rheometers read 0.001 to 10^12 Pa·s, to six significant digits (whole numbers above a million,
   and six places below 0.1). A test outside that range spends its aliquot, and isn't repeated.
+- A stress within one part in 10^12 of `slips_above_pa` counts as at it, so the sample doesn't slip.
 - The report's relative difference is rounded up to 0.01%.
-- Names are matched exactly, and can't be repeated among rheometers, fixtures, samples or one
-  sample's tests. An unknown field in the file is a mistake.
+- A name can't begin or end with any kind of space, or be repeated among rheometers, fixtures,
+  samples or one sample's tests. An unknown field in the file is a mistake.
 - Nothing is saved between runs of the command, so each starts with all the aliquots in the file.

@@ -11,9 +11,10 @@ that ran out.
     tmp/main examples/campaign.json --speed 6000
 
 The report goes to standard output, and a line for each run to standard error. `--speed N` runs N
-times as fast as a real lab, and is 600 by default. Ctrl-C unloads the rheometers and reports what
-was done so far. The exit code is 0 if every test has a result, 1 if some don't, 2 for a mistake in
-the file or the options, and 3 if the report couldn't be written.
+times as fast as a real lab, and is 600 by default. Ctrl-C, SIGTERM or SIGHUP unloads the rheometers
+and reports what was done so far. The exit code is 0 if every test has a result, 1 if some don't, 2
+for a mistake in the file or the options, and 3 if the report couldn't be written. In place of 1, a
+stopped campaign ends by its signal, which a shell shows as 130 for Ctrl-C.
 
 ## The campaign file
 It's JSON, like [examples/campaign.json](examples/campaign.json). A field with no default is required.
@@ -69,8 +70,8 @@ these rules, and nothing else loads or unloads a rheometer.
 - A test's row in the report names it, and shows no readings that slipped. Its rows of wall slip are
   one for each run that slipped. A sample gets a row for running out exactly when all its aliquots
   were used or one of its tests was marked as out of aliquots.
-- Once a campaign has returned, the command tries to write its report. It then exits with 0 exactly
-  when that worked and every test has a result.
+- Once a campaign has returned, the command tries to write its report, which it makes from the
+  `Lab`'s records. It then exits with 0 exactly when that worked and every test has a result.
 
 The types ensure that a rheometer is loaded and unloaded with an aliquot and a fixture together, and
 that every reservation is finished or handed back.
@@ -86,8 +87,7 @@ end and with a stop. They also go through the whole command, whose report is com
 Those tests, and some fixed ones, are all that covers the following.
 - That waiting rheometers are woken, so that the campaign ends with every test settled, and that a
   stop leaves every rheometer empty.
-- That the `Lab`'s records are what reaches the report, that its rows all end up in the three tables,
-  and how they're worded and laid out.
+- That the report's rows all end up in the three tables, and how they're worded and laid out.
 - That first runs get aliquots in the order of the file, and that a test gets the first free fixture
   in its list.
 - Decoding the JSON, that a good file is accepted, the simulated readings and the other exit codes.
