@@ -15,7 +15,8 @@
 - **How far apart must the gaps be?** Any two different gaps are accepted, but close ones hide slip.
   With 1 and 0.95 mm, a sample can read a third of its viscosity and pass at 5%. Should they be refused?
 - **Has a sample run out if a stop left some of it unused?** An aliquot is set aside for each queued
-  test, and a sample whose others went short is listed even so. Should the report count what's left?
+  test, so after a stop a sample can be listed as having run out while those are still unused.
+  Should the report count what's left?
 - **Should names that look alike be refused?** They're matched exactly, so two that differ only in
   case, in how an accent is encoded or by an invisible character are two samples or two fixtures.
 
