@@ -2,7 +2,7 @@
 import json
 import unix { SignalKind }
 import server/scenarios { CommandResult, run_command, start_command, wait, write_file }
-import ./campaign { Campaign, Sample, Test }
+import ./campaign { Campaign, Material, Name, Sample, Surface, Test }
 import ./made_up { DrawnCampaign, HalfMinutes, foresee, is_rough }
 
 const example: Str = embed "../examples/campaign.json"
@@ -18,6 +18,32 @@ fn run_changed(changes: [(Str, Str)]) -> CommandResult {
   write_file("changed.json", changed)
   run_command("changed.json")
 }
+
+// Runs one sample on one rheometer, with a smooth fixture and two roughened ones.
+fn run_paste(aliquots: Size, material: Material, tests: List<Test>) -> CommandResult {
+  plan = Campaign {
+    rheometers: ["north"],
+    fixtures: Map<Name, Surface>.of_pairs([
+      ("plate", :smooth),
+      ("grit", :roughened),
+      ("serrated", :roughened),
+    ]),
+    samples: [Sample { name: "paste", aliquots, tolerance_percent: 5, material, tests }],
+  }
+
+  write_file("paste.json", json.encode(plan))
+  run_command("paste.json --speed 1000000")
+}
+
+const slips_on_any = Material {
+  viscosity: 300.0,
+  slip_length_mm: 0.5,
+  roughened_slip_length_mm: 0.25,
+}
+
+const flow = Test { name: "flow", shear_rate: 1.0, fixtures: ["plate", "grit"] }
+const low = Test { ..flow, name: "low" }
+const high = Test { ..flow, name: "high", shear_rate: 10.0 }
 
 test "the example" with scenarios {
   with_tool(() => {
@@ -77,6 +103,76 @@ test "each reason for having no result is reported" with scenarios {
       clay-paste  2         flow
 
       Tests with a result: 0 of 3
+
+      """
+  })
+}
+
+test "a test whose repeat slips too isn't run a third time" with scenarios {
+  with_tool(() => {
+    result = run_paste(6, slips_on_any, [flow])
+    expect result.exit_code == 1
+    expect result.stdout == """
+      Results
+      sample  test  viscosity (Pa·s)                    aliquot  fixture  rheometer
+      paste   flow  none (slipped again when repeated)
+
+      Wall slip and repeats
+      sample  test  viscosity (Pa·s)            difference   aliquot  fixture  rheometer  repeat
+      paste   flow  150 at 1 mm, 100 at 0.5 mm  33.34% > 5%  1        plate    north      aliquot 2 with grit
+      paste   flow  200 at 1 mm, 150 at 0.5 mm  25% > 5%     2        grit     north      none (slipped again when repeated)
+
+      Samples that ran out: none
+
+      Tests with a result: 0 of 1
+
+      """
+  })
+}
+
+test "a test that slipped again didn't need more, even if none is left" with scenarios {
+  with_tool(() => {
+    result = run_paste(3, slips_on_any, [low, high])
+    expect result.exit_code == 1
+    expect result.stdout == """
+      Results
+      sample  test  viscosity (Pa·s)                    aliquot  fixture  rheometer
+      paste   low   none (slipped again when repeated)
+      paste   high  none (out of aliquots)
+
+      Wall slip and repeats
+      sample  test  viscosity (Pa·s)            difference   aliquot  fixture  rheometer  repeat
+      paste   low   150 at 1 mm, 100 at 0.5 mm  33.34% > 5%  1        plate    north      aliquot 3 with grit
+      paste   low   200 at 1 mm, 150 at 0.5 mm  25% > 5%     3        grit     north      none (slipped again when repeated)
+      paste   high  150 at 1 mm, 100 at 0.5 mm  33.34% > 5%  2        plate    north      none (out of aliquots)
+
+      Samples that ran out
+      sample  aliquots  tests that needed more
+      paste   3         high
+
+      Tests with a result: 0 of 2
+
+      """
+  })
+}
+
+test "a first run that slipped on a roughened fixture still gets its repeat" with scenarios {
+  with_tool(() => {
+    result = run_paste(5, slips_on_any, [Test { ..flow, fixtures: ["grit", "serrated"] }])
+    expect result.exit_code == 1
+    expect result.stdout == """
+      Results
+      sample  test  viscosity (Pa·s)                    aliquot  fixture  rheometer
+      paste   flow  none (slipped again when repeated)
+
+      Wall slip and repeats
+      sample  test  viscosity (Pa·s)            difference  aliquot  fixture  rheometer  repeat
+      paste   flow  200 at 1 mm, 150 at 0.5 mm  25% > 5%    1        grit     north      aliquot 2 with grit
+      paste   flow  200 at 1 mm, 150 at 0.5 mm  25% > 5%    2        grit     north      none (slipped again when repeated)
+
+      Samples that ran out: none
+
+      Tests with a result: 0 of 1
 
       """
   })
