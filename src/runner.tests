@@ -113,8 +113,9 @@ test "repeats run at once too" {
   expect minutes_to_run(lab(3, [slick])) == 12
 }
 
-// Each run has the outcome that its own aliquot gave, and only slip led to another.
+// Each run has the outcome that its own aliquot gave, and only slip led to a second.
 fn expect_true_runs(record: Record, planned: Sample, was_stopped: Bool) {
+  expect record.runs.size <= 2
   for index, run in record.runs {
     expect record.test.fixtures.has(run.fixture) and 1 <= run.aliquot <= planned.aliquots
     if index > 0 { expect is_rough(run.fixture) }

@@ -27,6 +27,8 @@ pub type Record {
 }
   // Readings that slipped are never a result.
   claim if @status is :measured(pair) { not slip.is_slip(pair.first, pair.second, @tolerance) }
+  // No test uses more than two aliquots, counting the one that it's waiting for or running on.
+  claim @runs.size + Int(@is_open()) <= 2
   // Only slip leads to another run.
   claim every index in 1..@runs.size { shows_slip(@runs[index - 1], @tolerance) }
   // The status follows from the last run, so a result is that run's own readings.
