@@ -3,10 +3,6 @@
 ## Open questions
 - **What is the relative difference relative to?** The spec doesn't say. It's the difference divided
   by the larger reading, since slip only lowers a reading, and the order of the gaps then doesn't matter.
-- **What if a repeat slips too?** The spec repeats "any test that shows wall slip", so it's repeated
-  again, until it's clean or the sample runs out. A paste that slips on every fixture uses up all
-  its spare aliquots that way, even one that would have given another of its tests a clean repeat.
-  Should there be a limit, or should each test's first repeat come before any second one?
 - **Who gets the last aliquot?** Each test's first run comes before any repeat, in the order of the
   file. Repeats get what's left, in the order that they slipped.
 - **What if no roughened fixture suits a test that slipped?** It's reported and not repeated.
@@ -24,10 +20,12 @@
 1. An aliquot is loaded into at most one test, ever.
 2. A fixture is never mounted on two rheometers at once.
 3. No rheometer ever holds an aliquot without a fixture, or a fixture without an aliquot.
-4. A test that slipped is repeated on a fresh aliquot, with a roughened fixture that suits it.
+4. A test whose first run slipped is repeated on a fresh aliquot, with a roughened fixture that
+   suits it.
 5. A sample with no aliquots left is reported, not retried.
 6. A pair of readings is flagged exactly when their relative difference exceeds the tolerance.
 7. A reading that slipped is never reported as a result, and no test is missing from the report.
+8. No test uses more than two aliquots.
 
 ## Other rules
 - The first test in the queue that has a free fixture starts next, on the first such fixture in its
@@ -36,7 +34,11 @@
 - A rheometer warms up for two lab minutes before each run. A stop during that time hands the aliquot
   back unused. A stop after it spends the aliquot, and gives no result.
 - A sample is listed as having run out if none of it is left, even if all its tests have results.
-- A test that slipped and has neither an aliquot nor a roughened fixture is reported as out of aliquots.
+- A test whose repeat slips ends as `none (slipped again when repeated)`, whether or not aliquots are
+  left, and isn't among the tests that needed more.
+- A first run that slipped on a roughened fixture still gets its repeat, which may be on the same one.
+- A test whose first run slipped, and that has neither an aliquot nor a roughened fixture, is reported
+  as out of aliquots.
 - The rheometers read 0.001 to 10^12 Pa·s, to six significant digits (whole numbers above a million,
   and six places below 0.1). A test outside that range spends its aliquot, and isn't repeated.
 - A stress within one part in 10^12 of `slips_above_pa` counts as at it, so the sample doesn't slip.

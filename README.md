@@ -2,9 +2,9 @@
 
 Runs a campaign of flow tests on several simulated rheometers at once. A test starts when an aliquot
 and a fixture that suits it are both free, and reads the viscosity at two gaps. If the readings
-differ by more than the sample's tolerance, that's wall slip, and the test is repeated on a fresh
-aliquot with a roughened fixture. It ends with a report of the results, the repeats and the samples
-that ran out.
+differ by more than the sample's tolerance, that's wall slip, and the test is repeated once, on a
+fresh aliquot with a roughened fixture. It ends with a report of the results, the repeats and the
+samples that ran out.
 
     stet build
     tmp/main examples/campaign.json
@@ -49,6 +49,7 @@ these rules, and nothing else loads or unloads a rheometer.
   with that count, so a queued test always finds an aliquot.
 - Every run has a fixture that suits its test. Only slip leads to a repeat, and each repeat has a
   fresh aliquot and a roughened fixture.
+- No test uses more than two aliquots. It's marked as having slipped again exactly when both slipped.
 - A test is only marked as out of aliquots if its sample has none to spare.
 - A test has a result exactly when its last run gave two readings that didn't slip, and the result
   is those readings.
@@ -65,8 +66,9 @@ these rules, and nothing else loads or unloads a rheometer.
   it unloads the rheometer before it frees the fixture.
 - A run reads at its test's rate and gaps. It's recorded for that test, with those readings and with
   the rheometer, aliquot and fixture that were loaded.
-- A finished run is queued again exactly when it slipped, the sample has an aliquot to spare and a
-  roughened fixture suits it. With no aliquot to spare, it's marked as out of aliquots.
+- A finished run is queued again exactly when it was the test's first, it slipped, the sample has an
+  aliquot to spare and a roughened fixture suits it. A first run that slipped with no aliquot to
+  spare is marked as out of aliquots.
 - A test's row in the report names it, and shows no readings that slipped. Its rows of wall slip are
   one for each run that slipped. A sample gets a row for running out exactly when all its aliquots
   were used or one of its tests was marked as out of aliquots.

@@ -77,7 +77,7 @@ test "the example" with scenarios {
   })
 }
 
-test "each reason for having no result is reported" with scenarios {
+test "a test with no result is reported with its reason" with scenarios {
   with_tool(() => {
     result = run_changed([
       (`"shear_rate": 0.1`, `"shear_rate": 1e-30`),
@@ -90,17 +90,17 @@ test "each reason for having no result is reported" with scenarios {
       sample      test  viscosity (Pa·s)                                   aliquot  fixture   rheometer
       hdpe        slow  none (outside the rheometer's range)               1        plate-25  north
       hdpe        fast  none (slipped, and no roughened fixture suits it)
-      clay-paste  flow  none (out of aliquots)
+      clay-paste  flow  none (slipped again when repeated)
 
       Wall slip and repeats
       sample      test  viscosity (Pa·s)                    difference    aliquot  fixture      rheometer  repeat
       hdpe        fast  2602.63 at 1 mm, 2238.34 at 0.5 mm  14% > 5%      2        plate-25     north      none (slipped, and no roughened fixture suits it)
       clay-paste  flow  221.367 at 2 mm, 203.063 at 1 mm    8.27% > 2.5%  1        plate-40     north      aliquot 2 with serrated-25
-      clay-paste  flow  242.953 at 2 mm, 236.693 at 1 mm    2.58% > 2.5%  2        serrated-25  north      none (out of aliquots)
+      clay-paste  flow  242.953 at 2 mm, 236.693 at 1 mm    2.58% > 2.5%  2        serrated-25  north      none (slipped again when repeated)
 
       Samples that ran out
       sample      aliquots  tests that needed more
-      clay-paste  2         flow
+      clay-paste  2         -
 
       Tests with a result: 0 of 3
 
@@ -274,8 +274,8 @@ fn read_rows(section: Str) -> List<List<Text>> {
 // One test's part of the report, and the runs that the log has for it.
 data Story { sample: Text, test: Test, runs: List<Logged>, result: List<Text> }
 
-// The result that the test's last run gives if nothing cuts it off, or none if it still needs a
-// run.
+// The result that the test's last run gives if nothing cuts it off, or none if it slips or there
+// was no run.
 fn Story.verdict(self) -> Text? {
   run = try @runs.last()
   match foresee(@sample, @test, run.fixture) {
@@ -296,11 +296,14 @@ fn Story.slipped_runs(self) -> List<Logged> {
 }
 
 fn expect_true_result(story: Story) {
+  expect story.runs.size <= 2
   expect story.result[..2] == [story.sample, Text(story.test.name)]
   if story.was_cut_off() or story.verdict() is not none {
     run = story.runs[story.runs.size - 1]
     expect story.result[3..] == [run.aliquot, run.fixture, run.rheometer]
     expect story.was_cut_off() or story.result[2] == story.verdict()
+  } else if story.runs.size == 2 {
+    expect story.result[2..] == ["none (slipped again when repeated)"]
   } else {
     expect story.result.size == 3
     could_run = story.runs.is_empty() or story.test.fixtures.any(fixture => is_rough(fixture))

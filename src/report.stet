@@ -159,6 +159,7 @@ fn describe_readings(record: Record, pair: Readings) -> Text {
 table describe_status(status: Status) -> Str {
   :unfinished           => "stopped"
   :measured(_)          => "measured"
+  :slipped_again        => "slipped again when repeated"
   :out_of_aliquots      => "out of aliquots"
   :no_roughened_fixture => "slipped, and no roughened fixture suits it"
   :out_of_range         => "outside the rheometer's range"

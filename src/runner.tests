@@ -74,7 +74,7 @@ test "in any order of events, no fixture is on two rheometers and no aliquot is 
   expect records.map(record => record.status is :measured(_))
     == [true, true, false, true, true, false]
   expect records[2].status is :out_of_aliquots and records[2].runs.is_empty()
-  expect records[5].status is :out_of_aliquots and records[5].runs.size == 3
+  expect records[5].status is :slipped_again and records[5].runs.size == 2
 }
 
 test "a campaign that's stopped at any time leaves every rheometer empty" {
@@ -133,7 +133,7 @@ fn expect_true_runs(record: Record, planned: Sample, was_stopped: Bool) {
   }
 }
 
-// Whether the test is still owed a run: it has had none, or its last one slipped.
+// Whether the test has had no run, or its last one slipped.
 fn needs_run(record: Record) -> Bool {
   run = record.runs.last() else return true
   run.outcome != :interrupted and foresee(record.sample, record.test, run.fixture) == :slipped
@@ -146,17 +146,19 @@ fn expect_true_status(record: Record, own: [Record], planned: Sample, was_stoppe
   match record.status {
     :measured(pair) => expect not needs_run(record) and outcome == :readings(pair)
     :out_of_range => expect outcome == :out_of_range
+    :slipped_again => expect needs_run(record) and record.runs.size == 2
     :out_of_aliquots => {
       used = Rheometers.history.count(mount => mount.aliquot.sample == record.sample)
       set_aside = own.count(other => other.status is :unfinished and needs_run(other))
-      expect needs_run(record) and used + set_aside == planned.aliquots
+      expect needs_run(record) and record.runs.size < 2 and used + set_aside == planned.aliquots
     }
     :no_roughened_fixture => {
       expect needs_run(record) and record.runs.size == 1 and not has_rough_fixture
     }
     :unfinished => {
       expect was_stopped
-      expect outcome is none or outcome == :interrupted or (needs_run(record) and has_rough_fixture)
+      awaits_repeat = needs_run(record) and record.runs.size == 1 and has_rough_fixture
+      expect outcome is none or outcome == :interrupted or awaits_repeat
     }
   }
 }

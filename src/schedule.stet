@@ -13,6 +13,7 @@ pub data Run { rheometer: Text, aliquot: Int, fixture: Text, outcome: Outcome }
 pub type Status =
   | unfinished
   | measured(Readings)
+  | slipped_again
   | out_of_aliquots
   | no_roughened_fixture
   | out_of_range
@@ -35,7 +36,8 @@ pub type Record {
   claim match @status {
     :measured(pair) => @runs.last()?.outcome == :readings(pair)
     :out_of_range => @runs.last()?.outcome == :out_of_range
-    :out_of_aliquots | :no_roughened_fixture => @needs_run()
+    :slipped_again => @needs_run() and @runs.size == 2
+    :out_of_aliquots | :no_roughened_fixture => @needs_run() and @runs.size < 2
     :unfinished => @needs_run() or @runs.last()?.outcome == :interrupted
   }
 
@@ -314,22 +316,20 @@ pub fn Schedule.put_back(edit self, id: Size) {
   @queue.insert(0, id)
 }
 
-// Records a run, and queues a repeat if it slipped.
+// Records a run, and queues a repeat if it was the test's first and it slipped.
 pub fn Schedule.finish(edit self, id: Size, run: Run) {
   proved require @is_running(id) and @fits_next_run(id, run.fixture)
   spec record = (old self).records[id]
+  spec first_slip = record.slipped_in(run) and record.runs.is_empty()
   spec has_aliquot = (old self).unpromised[record.sample] > 0
   spec has_fixture = record.test.fixtures.any(name => (old self).roughened.has(name))
   claim @records[id].runs == record.runs + [run]
   claim @queue
-    == if record.slipped_in(run) and has_aliquot and has_fixture {
-      old @queue + [id]
-    } else {
-      old @queue
-    }
+    == if first_slip and has_aliquot and has_fixture { old @queue + [id] } else { old @queue }
 
-  claim if record.slipped_in(run) and not has_aliquot { @records[id].status is :out_of_aliquots }
-  claim if record.slipped_in(run) and has_aliquot and not has_fixture {
+  claim if record.slipped_in(run) and not first_slip { @records[id].status is :slipped_again }
+  claim if first_slip and not has_aliquot { @records[id].status is :out_of_aliquots }
+  claim if first_slip and has_aliquot and not has_fixture {
     @records[id].status is :no_roughened_fixture
   }
 
@@ -363,8 +363,9 @@ pub fn Schedule.finish(edit self, id: Size, run: Run) {
   }
 }
 
-// Returns why the test can't be repeated, or none if it can.
+// Returns why a run that slipped, and isn't recorded yet, can't be repeated, or none if it can.
 fn Schedule.refuse_repeat(self, id: Size) -> Status? {
+  if @records[id].has_slipped() { return :slipped_again }
   if @unpromised[@records[id].sample] == 0 { return :out_of_aliquots }
   if not @records[id].test.fixtures.any(name => @roughened.has(name)) {
     return :no_roughened_fixture

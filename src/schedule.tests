@@ -21,10 +21,18 @@ test "tests run in the file's order, and a repeat follows on a roughened fixture
   expect schedule.play(slipped) == "fast on plate-25"
   expect schedule.play(clean) == "flow on plate-40"
   expect schedule.play(clean, Set.of(["plate-25", "plate-40"])) == "nothing"
-  expect schedule.play(slipped) == "fast on serrated-25"
   expect schedule.play(clean) == "fast on serrated-25"
   expect not schedule.has_waiting_tests()
   expect schedule.records.all(record => record.status is :measured(_))
+}
+
+test "a repeat that slips ends the test, whether or not an aliquot is left" {
+  var schedule = new_schedule(each(3, 4))
+  expect schedule.play(slipped, Set.of(["serrated-25"])) == "fast on serrated-25"
+  expect schedule.play(clean) == "slow on plate-25"
+  expect schedule.play(clean) == "flow on plate-40"
+  expect schedule.play(slipped) == "fast on serrated-25"
+  expect not schedule.has_waiting_tests() and schedule.records[1].status is :slipped_again
 }
 
 test "a test whose fixtures are busy doesn't hold up the others" {
