@@ -41,6 +41,7 @@ const slips_on_any = Material {
   roughened_slip_length_mm: 0.25,
 }
 
+const slips_on_smooth = Material { viscosity: 300.0, slip_length_mm: 1.0 }
 const flow = Test { name: "flow", shear_rate: 1.0, fixtures: ["plate", "grit"] }
 const low = Test { ..flow, name: "low" }
 const high = Test { ..flow, name: "high", shear_rate: 10.0 }
@@ -218,6 +219,42 @@ test "a mistake in the file or the options runs nothing" with scenarios {
       exit_code: 2,
       stderr: "labrun: --speed: must be at least 1 (see --help)\n",
     }
+  })
+}
+
+test "gaps that are too close to show slip run nothing" with scenarios {
+  rule = "the wider gap must be at least 1.5 times the narrower, or slip can't be seen"
+  with_tool(() => {
+    expect run_paste(2, slips_on_smooth, [Test { ..flow, gaps_mm: [1.0, 0.95] }])
+      == CommandResult { exit_code: 2, stderr: "labrun: paste/flow: {rule}\n" }
+    expect run_paste(2, slips_on_smooth, [low, Test { ..high, gaps_mm: [1.0, 1.49] }])
+      == CommandResult { exit_code: 2, stderr: "labrun: paste/high: {rule}\n" }
+  })
+}
+
+test "one gap may be just 1.5 times the other, in either order" with scenarios {
+  with_tool(() => {
+    tests: List<Test> = [Test { ..low, gaps_mm: [0.2, 0.3] }, Test { ..high, gaps_mm: [1.2, 0.8] }]
+    result = run_paste(4, slips_on_smooth, tests)
+    expect result.exit_code == 0
+    expect result.stdout == """
+      Results
+      sample  test  viscosity (Pa·s)              aliquot  fixture  rheometer
+      paste   low   300 at 0.2 mm, 300 at 0.3 mm  3        grit     north
+      paste   high  300 at 1.2 mm, 300 at 0.8 mm  4        grit     north
+
+      Wall slip and repeats
+      sample  test  viscosity (Pa·s)                      difference   aliquot  fixture  rheometer  repeat
+      paste   low   27.2727 at 0.2 mm, 39.1304 at 0.3 mm  30.31% > 5%  1        plate    north      aliquot 3 with grit
+      paste   high  112.5 at 1.2 mm, 85.7143 at 0.8 mm    23.81% > 5%  2        plate    north      aliquot 4 with grit
+
+      Samples that ran out
+      sample  aliquots  tests that needed more
+      paste   4         -
+
+      Tests with a result: 2 of 2
+
+      """
   })
 }
 
