@@ -50,3 +50,39 @@ test "a name can't begin or end with a space of any kind" {
     == `"samples[1].name": must be printable, with no space at either end`
   expect complaint("clay-paste", "clay{space}paste") == "accepted"
 }
+
+fn accepts_gaps(first: Str, second: Str) -> Bool {
+  complaint("[2, 1]", "[{first}, {second}]") == "accepted"
+}
+
+// A float keeps any figure of up to 15 digits, at any of these powers of ten.
+type Digits = Int where 1 <= it <= 666_666_666_666_666
+type Exponent = Int where -307 <= it <= 293
+
+test "any gaps are accepted exactly when the wider is at least 1.5 times the narrower" (
+  narrow: Digits,
+  other: Digits,
+  exponent: Exponent,
+) {
+  least_wide = (3 * narrow).ceil_div(2)
+  for wide in [least_wide - 1, least_wide, other] {
+    is_enough = 2 * max(narrow, wide) >= 3 * min(narrow, wide)
+    expect accepts_gaps("{narrow}e{exponent}", "{wide}e{exponent}") == is_enough
+    expect accepts_gaps("{wide}e{exponent}", "{narrow}e{exponent}") == is_enough
+  }
+}
+
+test accepts_gaps {
+  "0.2", "0.3"                       => true
+  "0.30", "2e-1"                     => true
+  "0.2", "0.29999999999999993"       => false
+  "1", "1.4999999999999998"          => false
+  "0.6666666666666666", "1"          => true
+  "0.6666666666666667", "1"          => false
+  "0.00012345678901234567", "1"      => true
+  "1", "1.5000000000000002"          => true
+  "1e-323", "1.5e-323"               => true
+  "5e-324", "1.7976931348623157e308" => true
+  "1e308", "1.5e308"                 => true
+  "1.2e308", "1.7e308"               => false
+}
