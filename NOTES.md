@@ -8,8 +8,6 @@
 - **What if no roughened fixture suits a test that slipped?** It's reported and not repeated.
 - **What if slip takes the second reading below the rheometer's range?** There's then no pair to
   compare, so the test is reported as outside the range and isn't repeated. Should it count as slip?
-- **How far apart must the gaps be?** Any two different gaps are accepted, but close ones hide slip.
-  With 1 and 0.95 mm, a sample can read a third of its viscosity and pass at 5%. Should they be refused?
 - **Has a sample run out if a stop left some of it unused?** An aliquot is set aside for each queued
   test, so after a stop a sample can be listed as having run out while those are still unused.
   Should the report count what's left?
@@ -26,6 +24,7 @@
 6. A pair of readings is flagged exactly when their relative difference exceeds the tolerance.
 7. A reading that slipped is never reported as a result, and no test is missing from the report.
 8. No test uses more than two aliquots.
+9. No test is run with its wider gap less than one and a half times its narrower.
 
 ## Other rules
 - The first test in the queue that has a free fixture starts next, on the first such fixture in its
@@ -42,6 +41,8 @@
 - The rheometers read 0.001 to 10^12 Pa·s, to six significant digits (whole numbers above a million,
   and six places below 0.1). A test outside that range spends its aliquot, and isn't repeated.
 - A stress within one part in 10^12 of `slips_above_pa` counts as at it, so the sample doesn't slip.
+- Gaps are compared exactly, as the figures that they're run at and that the report shows. Those are
+  the file's own, unless a float can't hold one (over 15 digits, or below 1e-307) and it's rounded.
 - The report's relative difference is rounded up to 0.01%.
 - A name can't begin or end with any kind of space, or be repeated among rheometers, fixtures,
   samples or one sample's tests. An unknown field in the file is a mistake.

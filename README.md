@@ -29,13 +29,17 @@ It's JSON, like [examples/campaign.json](examples/campaign.json). A field with n
 | | `material`, `tests` | How it behaves in the simulation, and a list of its tests | |
 | a test | `name`, `shear_rate` | Its name, and its rate in 1/s | |
 | | `fixtures` | Those that suit it, best first. Include a roughened one, or it can't be repeated | |
-| | `gaps_mm` | Two different gaps | `[1, 0.5]` |
+| | `gaps_mm` | Two gaps, in either order. The wider must be at least 1.5 times the narrower | `[1, 0.5]` |
 | | `seconds_per_gap` | How long each reading takes | 120 |
 | a material | `viscosity` | In Pa·s, at a rate of 1/s | |
 | | `flow_index` | The power law's exponent. Below 1, it thins with shear | 1 |
 | | `slips_above_pa` | The stress above which it slips | 0 |
 | | `slip_length_mm` | Its slip length on a smooth fixture | 0 |
 | | `roughened_slip_length_mm` | The same on a roughened one | 0 |
+
+Slip lowers the readings at two close gaps almost alike, so a file with such gaps is refused. Exactly
+1.5 times is enough, as with 0.2 and 0.3. Even with such gaps, a pair of readings that agree doesn't
+rule out all slip, which can lower both and still leave them within the tolerance.
 
 ## What's proved
 **For the whole campaign,** with any number of rheometers, in any order of events, and wherever it's
@@ -58,7 +62,8 @@ these rules, and nothing else loads or unloads a rheometer.
 **For each step:**
 - Two readings are flagged exactly when their relative difference exceeds the tolerance.
 - A file that's accepted has a rheometer, and no two rheometers or samples with one name. Each of its
-  tests has two different gaps, and lists at least one fixture and no unknown one.
+  tests lists at least one fixture and no unknown one, and has gaps that passed the 1.5 times check.
+  No other test is ever run. That check's arithmetic is only tested.
 - The stock gives out an aliquot and a fixture together or not at all, and only ones that are free.
   Neither is free again until the reservation ends, and the aliquot only if it's handed back.
 - Starting a test takes just that one off the queue, and it's the first that has a fixture to run on.

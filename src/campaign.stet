@@ -51,7 +51,7 @@ pub spec fn Campaign.is_valid(self) -> Bool {
 }
 
 pub spec fn Test.can_run_on(self, fixtures: Map<Name, Surface>) -> Bool {
-  @gaps_mm[0] != @gaps_mm[1]
+  can_show_slip(@gaps_mm)
     and not @fixtures.is_empty()
     and every name in @fixtures { fixtures.has(name) }
 }
@@ -88,14 +88,27 @@ pub fn parse(source: Str) -> Campaign {
 fn check_test(test: Test, label: Str, fixtures: Map<Name, Surface>) {
   claim succeeds == test.can_run_on(fixtures)
 
-  if test.gaps_mm[0] == test.gaps_mm[1] {
-    fail Invalid { message: "{label}: the two gaps must differ, or slip can't be seen" }
+  if not can_show_slip(test.gaps_mm) {
+    rule = "the wider gap must be at least 1.5 times the narrower"
+    fail Invalid { message: "{label}: {rule}, or slip can't be seen" }
   }
 
   if test.fixtures.is_empty() { fail Invalid { message: "{label}: no fixture suits it" } }
   if test.fixtures.first_where(name => not fixtures.has(name)) is some(unknown) {
     fail Invalid { message: "{label}: there's no fixture named {unknown}" }
   }
+}
+
+// Whether the wider gap is at least 1.5 times the narrower. It compares their decimal digits, since
+// in floats 1.5 × 0.2 is above 0.3.
+fn can_show_slip(gaps_mm: [Positive; 2]) -> Bool {
+  (wide, wide_exponent) = max(gaps_mm[0], gaps_mm[1]).decimal_digits() else return false
+  (narrow, narrow_exponent) = min(gaps_mm[0], gaps_mm[1]).decimal_digits() else return false
+
+  // Neither has more than 17 digits, so a shift of 18 places decides it as any longer one would.
+  shift = wide_exponent - narrow_exponent
+  scale = i128(Int(10).pow(min(shift.abs(), 18)))
+  if shift >= 0 { 2 * wide * scale >= 3 * narrow } else { 2 * wide >= 3 * narrow * scale }
 }
 
 fn check_distinct(names: [Name], complaint: Str) {

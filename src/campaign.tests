@@ -25,7 +25,7 @@ test complaint {
   "south", "north"                                       => "two rheometers are named north"
   "clay-paste", "hdpe"                                   => "two samples are named hdpe"
   "fast", "slow"                                         => "hdpe has two tests named slow"
-  "[2, 1]", "[1, 1]"                                     => "clay-paste/flow: the two gaps must differ, or slip can't be seen"
+  "[2, 1]", "[1, 1]"                                     => "clay-paste/flow: the wider gap must be at least 1.5 times the narrower, or slip can't be seen"
   `["plate-25"]`, "[]"                                   => "hdpe/slow: no fixture suits it"
   `["plate-25"]`, `["cone"]`                             => "hdpe/slow: there's no fixture named cone"
   `"aliquots": 4`, `"aliquots": 0`                       => "accepted"
