@@ -282,6 +282,31 @@ test "a signal stops the campaign, and the report says which aliquots were loade
   })
 }
 
+test "a sample that a stop left untouched hasn't run out" with scenarios {
+  plan = made_up.lab(1, [made_up.sample("sticky", 2, [["smooth-a"], ["smooth-a"], ["smooth-a"]])])
+  with_tool(() => {
+    write_file("short.json", json.encode(plan))
+    process = start_command("short.json --speed 1")
+    wait(1m)  // The rheometer is warming up for the first test.
+    process.signal(:int)
+    expect process.wait_for_exit(1s) == 130
+    expect process.stdout() == """
+      Results
+      sample  test    viscosity (Pa·s)        aliquot  fixture  rheometer
+      sticky  test-0  none (stopped)
+      sticky  test-1  none (stopped)
+      sticky  test-2  none (out of aliquots)
+
+      Wall slip and repeats: none
+
+      Samples that ran out: none
+
+      Tests with a result: 0 of 3
+
+      """
+  })
+}
+
 // A run, as the log gave it while the campaign was going.
 data Logged { sample: Text, test: Text, rheometer: Text, aliquot: Text, fixture: Text }
 
