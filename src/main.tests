@@ -405,15 +405,17 @@ fn expected_slip_rows(story: Story) -> List<List<Text>> {
   rows
 }
 
-// A sample is listed if it has no aliquot left, or if a test needed one and all were spoken for.
+// A sample is listed exactly when the log has each of its aliquots. A test only goes without if all
+// of them were loaded or set aside.
 fn expected_ran_out_row(sample: Sample, stories: [Story]) -> List<Text>? {
   own = stories.filter(story => story.sample == sample.name)
-  used = own.sum(story => story.runs.size)
   set_aside = own.count(story => story.is_stopped() and not story.was_cut_off())
   short = own.filter(story => story.result[2] == "none (out of aliquots)")
-  if short.is_empty() and used < sample.aliquots { return none }
+  loaded = own.flat_map(story => story.runs.map(run => run.aliquot))
+  is_used_up = Set.of(loaded).size == sample.aliquots
+  if is_used_up or not short.is_empty() { expect loaded.size + set_aside == sample.aliquots }
+  if not is_used_up { return none }
 
-  expect used + set_aside == sample.aliquots
   names = if short.is_empty() { "-" } else { short.map(story => story.test.name).join(", ") }
   [sample.name, "{sample.aliquots}", names]
 }

@@ -114,8 +114,9 @@ spec fn went_short(records: [Record], sample: Str) -> Bool {
   }
 }
 
+// Each aliquot that's loaded is recorded as one run.
 spec fn has_run_out(sample: Sample, records: [Record]) -> Bool {
-  went_short(records, sample.name) or count_runs(records, sample.name) == sample.aliquots
+  count_runs(records, sample.name) == sample.aliquots
 }
 
 // A sample that had just enough is listed too, since there's none of it left.
