@@ -8,9 +8,6 @@
 - **What if no roughened fixture suits a test that slipped?** It's reported and not repeated.
 - **What if slip takes the second reading below the rheometer's range?** There's then no pair to
   compare, so the test is reported as outside the range and isn't repeated. Should it count as slip?
-- **Has a sample run out if a stop left some of it unused?** An aliquot is set aside for each queued
-  test, so after a stop a sample can be listed as having run out while those are still unused.
-  Should the report count what's left?
 - **Should names that look alike be refused?** They're matched exactly, so two that differ only in
   case, in how an accent is encoded or by an invisible character are two samples or two fixtures.
 
@@ -25,6 +22,8 @@
 7. A reading that slipped is never reported as a result, and no test is missing from the report.
 8. No test uses more than two aliquots.
 9. No test is run with its wider gap less than one and a half times its narrower.
+10. A sample is listed as having run out exactly when none of its aliquots is unused, wherever the
+    campaign stops.
 
 ## Other rules
 - The first test in the queue that has a free fixture starts next, on the first such fixture in its
@@ -32,7 +31,10 @@
 - Which rheometer, fixture and aliquot a test gets can depend on timing, and so can whether it slips.
 - A rheometer warms up for two lab minutes before each run. A stop during that time hands the aliquot
   back unused. A stop after it spends the aliquot, and gives no result.
-- A sample is listed as having run out if none of it is left, even if all its tests have results.
+- A sample with none left is listed as having run out even if all its tests have results, or it had
+  no aliquots to begin with.
+- An aliquot is set aside for each queued test. So after a stop, a test can show
+  `none (out of aliquots)` while its sample has some unused, and isn't listed as having run out.
 - A test whose repeat slips ends as `none (slipped again when repeated)`, whether or not aliquots are
   left, and isn't among the tests that needed more.
 - A first run that slipped on a roughened fixture still gets its repeat, which may be on the same one.

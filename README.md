@@ -75,8 +75,8 @@ these rules, and nothing else loads or unloads a rheometer.
   aliquot to spare and a roughened fixture suits it. A first run that slipped with no aliquot to
   spare is marked as out of aliquots.
 - A test's row in the report names it, and shows no readings that slipped. Its rows of wall slip are
-  one for each run that slipped. A sample gets a row for running out exactly when all its aliquots
-  were used or one of its tests was marked as out of aliquots.
+  one for each run that slipped. A sample gets a row for running out exactly when each of its
+  aliquots has a recorded run.
 - Once a campaign has returned, the command tries to write its report, which it makes from the
   `Lab`'s records. It then exits with 0 exactly when that worked and every test has a result.
 

@@ -108,28 +108,20 @@ spec fn count_runs(records: [Record], sample: Str) -> Int {
   records.sum(record => if record.sample == sample { record.runs.size } else { 0 })
 }
 
-spec fn went_short(records: [Record], sample: Str) -> Bool {
-  any record in records {
-    record.sample == sample and record.status is :out_of_aliquots
-  }
-}
-
 // Each aliquot that's loaded is recorded as one run.
 spec fn has_run_out(sample: Sample, records: [Record]) -> Bool {
   count_runs(records, sample.name) == sample.aliquots
 }
 
-// A sample that had just enough is listed too, since there's none of it left.
+// A sample that had just enough is listed too, since there's none of it left. One with a test that
+// went without may not be, since a stop leaves unused the aliquots that queued tests were promised.
 fn ran_out_rows(samples: [Sample], records: [Record]) -> List<List<Text>> {
   claim result.map(row => row.first() else "")
     == samples.filter(sample => has_run_out(sample, records)).map(sample => sample.name)
 
   var used = Map<Text, Int>(), short = Map<Text, List<Text>>()
   for done, record in records {
-    invariant every name: Text {
-      (used.get(name) else 0) == count_runs(records[..done], name)
-        and short.has(name) == went_short(records[..done], name)
-    }
+    invariant every name: Text { (used.get(name) else 0) == count_runs(records[..done], name) }
 
     used.get_or_insert(record.sample, 0) += record.runs.size
     if record.status is :out_of_aliquots {
@@ -139,10 +131,9 @@ fn ran_out_rows(samples: [Sample], records: [Record]) -> List<List<Text>> {
 
   var rows = List<List<Text>>()
   for sample in samples {
-    if short.get(sample.name) is some(tests) {
-      rows.push([sample.name, "{sample.aliquots}", tests.join(", ")])
-    } else if (used.get(sample.name) else 0) == sample.aliquots {
-      rows.push([sample.name, "{sample.aliquots}", "-"])
+    if (used.get(sample.name) else 0) == sample.aliquots {
+      needed_more = if short.get(sample.name) is some(tests) { tests.join(", ") } else { "-" }
+      rows.push([sample.name, "{sample.aliquots}", needed_more])
     }
   }
 
