@@ -1,15 +1,7 @@
 # Notes
 
 ## Open questions
-- **What is the relative difference relative to?** The spec doesn't say. It's the difference divided
-  by the larger reading, since slip only lowers a reading, and the order of the gaps then doesn't matter.
-- **Who gets the last aliquot?** Each test's first run comes before any repeat, in the order of the
-  file. Repeats get what's left, in the order that they slipped.
-- **What if no roughened fixture suits a test that slipped?** It's reported and not repeated.
-- **What if slip takes the second reading below the rheometer's range?** There's then no pair to
-  compare, so the test is reported as outside the range and isn't repeated. Should it count as slip?
-- **Should names that look alike be refused?** They're matched exactly, so two that differ only in
-  case, in how an accent is encoded or by an invisible character are two samples or two fixtures.
+None.
 
 ## Rules that must always hold
 1. An aliquot is loaded into at most one test, ever.
@@ -26,6 +18,8 @@
     campaign stops.
 
 ## Other rules
+- Each test's first run gets an aliquot before any repeat, in the order of the file. Repeats get
+  what's left, in the order that they slipped.
 - The first test in the queue that has a free fixture starts next, on the first such fixture in its
   list. So a first run may get a roughened one. Repeats join the back of the queue.
 - Which rheometer, fixture and aliquot a test gets can depend on timing, and so can whether it slips.
@@ -38,14 +32,16 @@
 - A test whose repeat slips ends as `none (slipped again when repeated)`, whether or not aliquots are
   left, and isn't among the tests that needed more.
 - A first run that slipped on a roughened fixture still gets its repeat, which may be on the same one.
-- A test whose first run slipped, and that has neither an aliquot nor a roughened fixture, is reported
-  as out of aliquots.
+- A test that slipped, and that no roughened fixture suits, is reported and not repeated. If there's
+  no aliquot for it either, it's reported as out of aliquots.
 - The rheometers read 0.001 to 10^12 Pa·s, to six significant digits (whole numbers above a million,
-  and six places below 0.1). A test outside that range spends its aliquot, and isn't repeated.
+  and six places below 0.1). A test with a reading outside that range spends its aliquot, doesn't
+  count as slip and isn't repeated.
 - A stress within one part in 10^12 of `slips_above_pa` counts as at it, so the sample doesn't slip.
 - Gaps are compared exactly, as the figures that they're run at and that the report shows. Those are
   the file's own, unless a float can't hold one (over 15 digits, or below 1e-307) and it's rounded.
-- The report's relative difference is rounded up to 0.01%.
+- The relative difference is taken against the larger reading. The report rounds it up to 0.01%.
 - A name can't begin or end with any kind of space, or be repeated among rheometers, fixtures,
   samples or one sample's tests. An unknown field in the file is a mistake.
+- Names are matched exactly, however alike they look.
 - Nothing is saved between runs of the command, so each starts with all the aliquots in the file.

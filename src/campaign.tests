@@ -51,6 +51,12 @@ test "a name can't begin or end with a space of any kind" {
   expect complaint("clay-paste", "clay{space}paste") == "accepted"
 }
 
+test "names are matched exactly, however alike they look" {
+  expect complaint(`"north", "south"`, each(`"north", "North"`, "\"\u{e9}\", \"e\u{301}\""))
+    == "accepted"
+  expect complaint(`["plate-25"]`, `["Plate-25"]`) == "hdpe/slow: there's no fixture named Plate-25"
+}
+
 fn accepts_gaps(first: Str, second: Str) -> Bool {
   complaint("[2, 1]", "[{first}, {second}]") == "accepted"
 }
