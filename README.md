@@ -63,7 +63,7 @@ these rules, and nothing else loads or unloads a rheometer.
 - Two readings are flagged exactly when their relative difference exceeds the tolerance.
 - A file that's accepted has a rheometer, and no two rheometers or samples with one name. Each of its
   tests lists at least one fixture and no unknown one, and has gaps that passed the 1.5 times check.
-  No other test is ever run. That check's arithmetic is only tested.
+  No other test is ever run. That check's own arithmetic is only tested.
 - The stock gives out an aliquot and a fixture together or not at all, and only ones that are free.
   Neither is free again until the reservation ends, and the aliquot only if it's handed back.
 - Starting a test takes just that one off the queue, and it's the first that has a fixture to run on.
@@ -94,7 +94,9 @@ end and with a stop. They also go through the whole command, whose report is com
 Those tests, and some fixed ones, are all that covers the following.
 - That waiting rheometers are woken, so that the campaign ends with every test settled, and that a
   stop leaves every rheometer empty.
-- That the report's rows all end up in the three tables, and how they're worded and laid out.
+- That the report's rows all end up in the three tables, how they're worded and laid out, and which
+  tests are named as needing more.
+- That the check on gaps accepts just those where the wider is at least 1.5 times the narrower.
 - That first runs get aliquots in the order of the file, and that a test gets the first free fixture
   in its list.
 - Decoding the JSON, that a good file is accepted, the simulated readings and the other exit codes.
