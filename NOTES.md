@@ -4,7 +4,8 @@
 None.
 
 ## Rules that must always hold
-1. An aliquot is loaded into at most one test, ever.
+1. An aliquot is loaded into at most one test, ever. With a ledger, that holds across all runs of the
+   command, however and whenever each one ends.
 2. A fixture is never mounted on two rheometers at once.
 3. No rheometer ever holds an aliquot without a fixture, or a fixture without an aliquot.
 4. A test whose first run slipped is repeated on a fresh aliquot, with a roughened fixture that
@@ -12,14 +13,19 @@ None.
 5. A sample with no aliquots left is reported, not retried.
 6. A pair of readings is flagged exactly when their relative difference exceeds the tolerance.
 7. A reading that slipped is never reported as a result, and no test is missing from the report.
-8. No test uses more than two aliquots.
+8. No test has more than two runs that weren't cut short, or uses more than two aliquots in one run
+   of the command.
 9. No test is run with its wider gap less than one and a half times its narrower.
 10. A sample is listed as having run out exactly when none of its aliquots is unused, wherever the
     campaign stops.
+11. A test that has a result, slipped again when repeated or read outside the rheometer's range is
+    settled. It's never run again, and its row in Results never changes.
+12. A refusal loads nothing, and leaves an existing ledger as it was.
 
 ## Other rules
 - Each test's first run gets an aliquot before any repeat, in the order of the file. Repeats get
-  what's left, in the order that they slipped.
+  what's left, in the order that they slipped. A run that's done over keeps its place in that order.
+- A run takes its sample's lowest-numbered free aliquot, even if a higher one is already spent.
 - The first test in the queue that has a free fixture starts next, on the first such fixture in its
   list. So a first run may get a roughened one. Repeats join the back of the queue.
 - Which rheometer, fixture and aliquot a test gets can depend on timing, and so can whether it slips.
@@ -44,4 +50,16 @@ None.
 - A name can't begin or end with any kind of space, or be repeated among rheometers, fixtures,
   samples or one sample's tests. An unknown field in the file is a mistake.
 - Names are matched exactly, however alike they look.
-- Nothing is saved between runs of the command, so each starts with all the aliquots in the file.
+- Without `--ledger`, nothing is saved, so each run of the command starts with all the aliquots in
+  the file.
+- A run that was cut short counts as a run in the ledger, so its test can't be removed or changed.
+- A test's row in Results names its latest run unless that slipped, even if it was cut short on an
+  earlier day. A `repeat` cell names a repeat that was cut short too, until it's done over.
+- A test that isn't settled can show another reason the next day, with the same file. One that no
+  roughened fixture suits becomes `none (out of aliquots)` once the others have used up its sample.
+- A run whose ending can't be written to the ledger is reported as cut short, since it will be done
+  over. If its start can't be written, its aliquot isn't loaded.
+- A ledger that's removed, replaced or changed in size during a campaign counts as one that can't be
+  written. That exit code, 3, comes before a signal's.
+- A ledger that has lost its end, or in which any byte has changed, is damaged. Extra bytes after its
+  end are taken for what a kill or a power cut left, and dropped.
