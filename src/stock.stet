@@ -63,6 +63,22 @@ pub fn Inventory.new(campaign: Campaign) -> Inventory {
   }
 }
 
+// Takes an aliquot that was spent on an earlier day off its shelf.
+pub fn Inventory.write_off(edit self, spent: Aliquot) {
+  claim (old self).has(spent)
+  claim every aliquot: Aliquot {
+    @has(aliquot) == ((old self).has(aliquot) and aliquot != spent)
+  }
+
+  claim every name: Text {
+    @count(name) == (old self).count(name) - Int(name == spent.sample)
+  }
+
+  claim identical(@free_fixtures, old @free_fixtures)
+
+  @shelves[spent.sample].take_number(spent.number)
+}
+
 // Takes the fixture and one of the sample's aliquots, or neither if either is lacking.
 pub fn Inventory.reserve(edit self, sample: Str, fixture: Str) -> Reservation? {
   claim if (old @free_fixtures).has(fixture) {
@@ -140,6 +156,18 @@ fn Shelf.take_aliquot(edit self) -> Int? {
   if @issued >= @total { return none }
   @issued += 1
   @issued
+}
+
+// Any lower numbers that this skips stay free.
+fn Shelf.take_number(edit self, number: Int) {
+  require @issued < number <= @total or @returned.has(number)
+
+  while @issued < number {
+    @issued += 1
+    @returned.add(@issued)
+  }
+
+  @returned.swap_remove(number)
 }
 
 fn Shelf.put_back(edit self, number: Int) {

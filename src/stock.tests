@@ -34,3 +34,12 @@ test "asking for a fixture that's in use costs no aliquot" {
   inventory.finish(take held)
   expect inventory.try_out("clay-paste", "plate-25", is_loaded: true) == 1
 }
+
+test "aliquots that were written off are skipped, and the lowest free one comes first" {
+  var inventory = new_inventory()
+  for number in each([1, 3], [3, 1]) { inventory.write_off(Aliquot { sample: "hdpe", number }) }
+  expect inventory.try_out("hdpe", "plate-25", is_loaded: true) == 2
+  expect inventory.try_out("hdpe", "plate-25", is_loaded: true) == 4
+  expect inventory.try_out("hdpe", "plate-25", is_loaded: true) is none
+  expect inventory.try_out("clay-paste", "plate-25", is_loaded: true) == 1
+}
