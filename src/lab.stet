@@ -105,7 +105,7 @@ pub fn Lab.new(plan: Campaign) -> Lab {
   claim identical(result.schedule.plan, plan)
   claim identical(list_entries(result.schedule.records), planned_entries(plan.samples))
 
-  Lab { stock: Inventory.new(plan), schedule: Schedule.new(plan) }
+  Lab { stock: Inventory.new(plan), schedule: Schedule.new(plan, []) }
 }
 
 pub fn Lab.list_records(self) -> List<Record> {

@@ -149,10 +149,10 @@ fn describe_readings(record: Record, pair: Readings) -> Text {
 }
 
 table describe_status(status: Status) -> Str {
-  :unfinished           => "stopped"
-  :measured(_)          => "measured"
-  :slipped_again        => "slipped again when repeated"
-  :out_of_aliquots      => "out of aliquots"
-  :no_roughened_fixture => "slipped, and no roughened fixture suits it"
-  :out_of_range         => "outside the rheometer's range"
+  :unfinished or :on_hold => "stopped"
+  :measured(_)            => "measured"
+  :slipped_again          => "slipped again when repeated"
+  :out_of_aliquots        => "out of aliquots"
+  :no_roughened_fixture   => "slipped, and no roughened fixture suits it"
+  :out_of_range           => "outside the rheometer's range"
 }

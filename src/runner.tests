@@ -91,7 +91,7 @@ test "a stop during the warm-up spends no aliquot, and one after it does" {
   expect Rheometers.history.is_empty()
 
   record = tasks.limit_waits(3m, () => run_campaign(plan, 1))[0]
-  expect record.status is :unfinished and record.runs.map(run => run.outcome) == [:interrupted]
+  expect record.status is :on_hold and record.runs.map(run => run.outcome) == [:interrupted]
 }
 
 fn minutes_to_run(plan: Campaign) -> Int {
@@ -158,8 +158,9 @@ fn expect_true_status(record: Record, own: [Record], planned: Sample, was_stoppe
     :unfinished => {
       expect was_stopped
       awaits_repeat = needs_run(record) and record.runs.size == 1 and has_rough_fixture
-      expect outcome is none or outcome == :interrupted or awaits_repeat
+      expect outcome is none or awaits_repeat
     }
+    :on_hold => expect was_stopped and outcome == :interrupted
   }
 }
 

@@ -1,5 +1,5 @@
 // Which test runs next, and what follows from its readings. Nothing here waits or uses a port.
-import ./campaign { Campaign, Sample, Test }
+import ./campaign { Campaign, Positive, Sample, Test }
 import ./slip { Percent, Viscosity }
 
 // One reading for each of a test's gaps.
@@ -10,8 +10,19 @@ pub type Outcome = readings(Readings) | out_of_range | interrupted
 // One aliquot's time in a rheometer.
 pub data Run { rheometer: Text, aliquot: Int, fixture: Text, outcome: Outcome }
 
+// A run as it's remembered from day to day, with the settings that its readings depend on.
+pub data PastRun {
+  sample: Text,
+  test: Text,
+  shear_rate: Positive,
+  gaps_mm: [Positive; 2],
+  tolerance: Percent,
+  run: Run,
+}
+
 pub type Status =
-  | unfinished
+  | unfinished  // It's in the queue, or on a rheometer.
+  | on_hold     // It was cut short, or has yet to be judged. No aliquot is set aside for it.
   | measured(Readings)
   | slipped_again
   | out_of_aliquots
@@ -24,31 +35,44 @@ pub type Record {
   pub readonly test: Test,
   pub readonly tolerance: Percent,
   pub readonly runs: List<Run> = [],
-  pub readonly status: Status = :unfinished,
+  pub readonly recalled: Size = 0,  // how many of those runs are from earlier days
+  pub readonly status: Status = :on_hold,
 }
   // Readings that slipped are never a result.
   claim if @status is :measured(pair) { not slip.is_slip(pair.first, pair.second, @tolerance) }
-  // No test uses more than two aliquots, counting the one that it's waiting for or running on.
-  claim @runs.size + Int(@is_open()) <= 2
-  // Only slip leads to another run.
-  claim every index in 1..@runs.size { shows_slip(@runs[index - 1], @tolerance) }
+  // No test has more than two runs that weren't cut short, or uses more than two aliquots in a day.
+  // Both count the run that it's waiting for or is in.
+  claim @count_full_runs() + Int(@is_open()) <= 2
+  claim @recalled <= @runs.size and @runs.size - @recalled + Int(@is_open()) <= 2
+  // Only slip leads to another run, unless the last one was cut short on an earlier day.
+  claim every index in 0..@runs.size - 1 + Int(@is_open()) {
+    shows_slip(@runs[index], @tolerance) or (index < @recalled and @runs[index].is_cut_short())
+  }
   // The status follows from the last run, so a result is that run's own readings.
   claim match @status {
     :measured(pair) => @runs.last()?.outcome == :readings(pair)
     :out_of_range => @runs.last()?.outcome == :out_of_range
-    :slipped_again => @needs_run() and @runs.size == 2
-    :out_of_aliquots | :no_roughened_fixture => @needs_run() and @runs.size < 2
-    :unfinished => @needs_run() or @runs.last()?.outcome == :interrupted
+    :slipped_again =>
+      @count_full_runs() == 2 and @runs.last() is some(run) and shows_slip(run, @tolerance)
+    :unfinished | :on_hold | :out_of_aliquots | :no_roughened_fixture =>
+      @needs_run() and @count_full_runs() < 2
   }
 
-// Whether the test has had no run, or its last one slipped.
+pub spec fn Run.is_cut_short(self) -> Bool { @outcome is :interrupted }
+
+pub spec fn Record.count_full_runs(self) -> Int { @runs.count(run => not run.is_cut_short()) }
+
+// Whether each of the test's runs, if it has had any, slipped or was cut short.
 pub spec fn Record.needs_run(self) -> Bool {
-  run = @runs.last() else return true
-  shows_slip(run, @tolerance)
+  every run in @runs { shows_slip(run, @tolerance) or run.is_cut_short() }
 }
 
 // Whether the test is waiting for a run, or is in one.
-pub spec fn Record.is_open(self) -> Bool { @status is :unfinished and @needs_run() }
+pub spec fn Record.is_open(self) -> Bool { @status is :unfinished }
+
+pub spec fn Record.is_settled(self) -> Bool {
+  @status is :measured(_) | :slipped_again | :out_of_range
+}
 
 pub spec fn shows_slip(run: Run, tolerance: Percent) -> Bool {
   match run.outcome {
@@ -67,6 +91,16 @@ pub fn Record.has_slipped(self) -> Bool {
   claim result == any run in @runs { shows_slip(run, @tolerance) }
 
   @runs.any(run => @slipped_in(run))
+}
+
+// The status that this run leads to, if it's the test's next.
+fn Record.status_after(self, run: Run) -> Status {
+  match run.outcome {
+    :readings(pair) if not @slipped_in(run) => :measured(pair)
+    :readings(_) => if @has_slipped() { :slipped_again } else { :on_hold }
+    :out_of_range => :out_of_range
+    :interrupted => :on_hold
+  }
 }
 
 // A test that has left the queue, and the fixture that it's to run on.
@@ -103,32 +137,36 @@ pub type Schedule {
     @unpromised.get(record.sample) is some(spare)
       and (record.status is not :out_of_aliquots or spare == 0)
   }
-  // Each run had a fixture that suits its test, and each repeat a roughened one.
+  // Each of today's runs had a fixture that suits its test, and each repeat a roughened one.
   claim every record in @records {
-    every index, run in record.runs { fits(@plan, record.test, run.fixture, index) }
+    every index in record.recalled..record.runs.size {
+      fits(@plan, record, record.runs[index].fixture, index)
+    }
   }
   // A test is only given up for lack of a roughened fixture if it slipped and lists none.
   claim every record in @records {
     if record.status is :no_roughened_fixture {
-      not record.runs.is_empty()
-        and every name in record.test.fixtures { not @plan.is_roughened(name) }
+      record.has_slipped() and every name in record.test.fixtures { not @plan.is_roughened(name) }
     }
   }
   // An open test has a fixture to wait for.
   claim every record in @records { record.test.can_run_on(@plan.fixtures) }
   claim every record in @records {
     if record.is_open() {
-      any name in record.test.fixtures { fits(@plan, record.test, name, record.runs.size) }
+      any name in record.test.fixtures { fits(@plan, record, name, record.runs.size) }
     }
   }
 
-// Whether the fixture will do for a test that has had this many runs.
-pub spec fn fits(plan: Campaign, test: Test, fixture: Str, earlier_runs: Int) -> Bool {
-  test.fixtures.any(name => name == fixture) and (earlier_runs == 0 or plan.is_roughened(fixture))
+// Whether the fixture will do for the test once it has had this many of its runs.
+pub spec fn fits(plan: Campaign, record: Record, fixture: Str, earlier_runs: Int) -> Bool {
+  record.test.fixtures.any(name => name == fixture)
+    and (plan.is_roughened(fixture) or every index, run in record.runs {
+      index >= earlier_runs or not shows_slip(run, record.tolerance)
+    })
 }
 
 pub spec fn Schedule.fits_next_run(self, id: Int, fixture: Str) -> Bool {
-  @records.get(id) is some(record) and fits(@plan, record.test, fixture, record.runs.size)
+  @records.get(id) is some(record) and fits(@plan, record, fixture, record.runs.size)
 }
 
 // How many of the sample's aliquots have been spent or promised.
@@ -170,16 +208,20 @@ spec fn planned_entry(sample: Sample, test: Test) -> Entry {
   Entry { sample: sample.name, test, tolerance: sample.tolerance_percent }
 }
 
-// Whether no test has had a run, and every open one is in the queue.
+// Whether no test has had a run today, and every open one is in the queue.
 pub spec fn Schedule.is_unstarted(self) -> Bool {
-  every id, record in @records { record.runs.is_empty() and not @is_running(id) }
+  every id, record in @records { record.runs.size == record.recalled and not @is_running(id) }
 }
 
-pub fn Schedule.new(plan: Campaign) -> Schedule {
+// Carries on from the runs of earlier days, which are in the order that they ended.
+pub fn Schedule.new(plan: Campaign, past: [PastRun]) -> Schedule {
   proved require plan.is_valid()
   claim result.is_unstarted() and identical(result.plan, plan)
   claim identical(list_entries(result.records), planned_entries(plan.samples))
-  claim every sample in plan.samples { result.expected_stock(sample.name) == sample.aliquots }
+  claim every sample in plan.samples {
+    result.expected_stock(sample.name)
+      == sample.aliquots - past.count(earlier => earlier.sample == sample.name)
+  }
 
   var schedule = Schedule {
     unpromised: Map.of(plan.samples, sample => (sample.name, sample.aliquots)),
@@ -187,6 +229,7 @@ pub fn Schedule.new(plan: Campaign) -> Schedule {
     plan: proof_only(plan),
   }
 
+  var ids = Map<(Text, Text), Size>()
   for done, sample in plan.samples {
     invariant identical(list_entries(schedule.records), planned_entries(plan.samples[..done]))
     invariant every other in plan.samples { schedule.expected_stock(other.name) == other.aliquots }
@@ -199,14 +242,27 @@ pub fn Schedule.new(plan: Campaign) -> Schedule {
       )
       invariant schedule.is_unstarted() and identical(schedule.plan, plan)
 
+      ids[(sample.name, test.name)] = schedule.records.size
       schedule.add_test(sample, test)
     }
   }
 
+  var slipped = List<Size>()
+  for earlier in past {
+    id = ids.get((earlier.sample, earlier.test)) else panic("a test with a run is still planned")
+    schedule.recall(id, earlier.run)
+    if schedule.records[id].slipped_in(earlier.run) { slipped.push(id) }
+  }
+
+  // First runs come first, in the order of the file, and then repeats, in the order of their slips.
+  for id in 0..schedule.records.size {
+    if not schedule.records[id].has_slipped() { schedule.judge(id) }
+  }
+
+  for id in slipped { schedule.judge(id) }
   schedule
 }
 
-// Queues the test's first run, if its sample has an aliquot left for it.
 fn Schedule.add_test(edit self, sample: Sample, test: Test) {
   proved require any planned in @plan.samples { planned.name == sample.name }
   proved require test.can_run_on(@plan.fixtures)
@@ -217,11 +273,30 @@ fn Schedule.add_test(edit self, sample: Sample, test: Test) {
   )
   claim every name: Text { @expected_stock(name) == (old self).expected_stock(name) }
 
-  status: Status = if @unpromised[sample.name] > 0 { :unfinished } else { :out_of_aliquots }
-  @records.push(Record { sample: sample.name, test, tolerance: sample.tolerance_percent, status })
+  @records.push(Record { sample: sample.name, test, tolerance: sample.tolerance_percent })
+}
+
+// Records a run from an earlier day, whose fixture need no longer suit the test.
+fn Schedule.recall(edit self, id: Size, run: Run) {
+  require @records.get(id) is some(record) and record.status is :on_hold
+  proved require @is_unstarted()
+
+  edit record = @records[id]
+  @unpromised[record.sample] -= 1
+  status = record.status_after(run)
+  record.runs.push(run)
+  record.recalled += 1
+  record.status = status
+}
+
+// Queues a test that's on hold, or marks why it can't run.
+fn Schedule.judge(edit self, id: Size) {
+  if @records[id].status is not :on_hold { return }
+  status = @refuse_run(id) else :unfinished
+  @records[id].status = status
   if status is :unfinished {
-    @unpromised[sample.name] -= 1
-    @queue.push(@records.size - 1)
+    @unpromised[@records[id].sample] -= 1
+    @queue.push(id)
   }
 }
 
@@ -316,11 +391,11 @@ pub fn Schedule.put_back(edit self, id: Size) {
   @queue.insert(0, id)
 }
 
-// Records a run, and queues a repeat if it was the test's first and it slipped.
+// Records a run, and queues a repeat if it's the test's first to slip.
 pub fn Schedule.finish(edit self, id: Size, run: Run) {
   proved require @is_running(id) and @fits_next_run(id, run.fixture)
   spec record = (old self).records[id]
-  spec first_slip = record.slipped_in(run) and record.runs.is_empty()
+  spec first_slip = record.slipped_in(run) and not record.has_slipped()
   spec has_aliquot = (old self).unpromised[record.sample] > 0
   spec has_fixture = record.test.fixtures.any(name => (old self).roughened.has(name))
   claim @records[id].runs == record.runs + [run]
@@ -347,29 +422,16 @@ pub fn Schedule.finish(edit self, id: Size, run: Run) {
     other == id or identical(@records[other], (old @records)[other])
   }
 
-  needs_repeat = @records[id].slipped_in(run)
-  status: Status = match run.outcome {
-    :readings(_) if needs_repeat => @refuse_repeat(id) else :unfinished
-    :readings(pair) => :measured(pair)
-    :out_of_range => :out_of_range
-    :interrupted => :unfinished
-  }
-
+  status = @records[id].status_after(run)
   @records[id].runs.push(run)
   @records[id].status = status
-  if needs_repeat and status is :unfinished {
-    @unpromised[@records[id].sample] -= 1
-    @queue.push(id)
-  }
+  if @records[id].slipped_in(run) { @judge(id) }
 }
 
-// Returns why a run that slipped, and isn't recorded yet, can't be repeated, or none if it can.
-fn Schedule.refuse_repeat(self, id: Size) -> Status? {
-  if @records[id].has_slipped() { return :slipped_again }
+// Returns why the test can't have its next run, or none if it can.
+fn Schedule.refuse_run(self, id: Size) -> Status? {
   if @unpromised[@records[id].sample] == 0 { return :out_of_aliquots }
-  if not @records[id].test.fixtures.any(name => @roughened.has(name)) {
-    return :no_roughened_fixture
-  }
+  if not @records[id].test.fixtures.any(name => @may_use(id, name)) { return :no_roughened_fixture }
 
   none
 }

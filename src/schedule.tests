@@ -4,8 +4,21 @@ const slipped = Outcome.readings(Readings { first: 100, second: 50 })
 const all_fixtures: Set<Text> = Set.of(["plate-25", "plate-40", "serrated-25"])
 
 // The example's schedule, with this many aliquots for hdpe's tests, which are slow and fast.
-fn new_schedule(aliquots: Int) -> Schedule {
-  Schedule.new(campaign.parse(example.replace(`"aliquots": 4`, "\"aliquots\": {aliquots}")))
+// `past` has those tests' runs on earlier days.
+fn new_schedule(aliquots: Int, past: [(Str, Outcome)] = []) -> Schedule {
+  plan = campaign.parse(example.replace(`"aliquots": 4`, "\"aliquots\": {aliquots}"))
+  Schedule.new(plan, List.filled_by(past.size, index => {
+    (name, outcome) = past[index]
+    test = plan.samples[0].tests.first_where(test => test.name == name) else panic("slow or fast")
+    PastRun {
+      sample: "hdpe",
+      test: name,
+      shear_rate: test.shear_rate,
+      gaps_mm: test.gaps_mm,
+      tolerance: 5,
+      run: Run { rheometer: "sold", aliquot: index + 1, fixture: "lost", outcome },
+    }
+  }))
 }
 
 // Starts the next test and finishes it at once. Returns what was run.
@@ -67,7 +80,7 @@ test "only slip leads to a repeat" {
   var schedule = new_schedule(4)
   for outcome in [Outcome.out_of_range, :interrupted, clean] { _ = schedule.play(outcome) }
   expect not schedule.has_waiting_tests()
-  expect schedule.records[..2].map(record => record.status) == [:out_of_range, :unfinished]
+  expect schedule.records[..2].map(record => record.status) == [:out_of_range, :on_hold]
 }
 
 test "a test that's put back runs next" {
@@ -75,4 +88,37 @@ test "a test that's put back runs next" {
   job = schedule.start_next(all_fixtures) else panic("every fixture is free")
   schedule.put_back(job.id)
   expect schedule.play(clean) == "slow on plate-25"
+}
+
+test "a test that was settled on an earlier day isn't run again" {
+  fast: List<(Str, Outcome)> = each(
+    [("fast", clean)],
+    [("fast", :out_of_range)],
+    [("fast", slipped), ("fast", slipped)],
+    [("fast", :interrupted), ("fast", slipped), ("fast", :interrupted), ("fast", clean)],
+  )
+  var schedule = new_schedule(9, fast)
+  expect schedule.play(clean) == "slow on plate-25"
+  expect schedule.play(clean) == "flow on plate-40"
+  expect schedule.play(clean) == "nothing"
+}
+
+test "a first run that was cut short is done over, and can still be repeated" {
+  var schedule = new_schedule(5, [("slow", clean), ("fast", :interrupted), ("fast", :interrupted)])
+  expect schedule.play(slipped) == "fast on plate-25"
+  expect schedule.play(clean) == "flow on plate-40"
+  expect schedule.play(slipped) == "fast on serrated-25"
+  expect schedule.records[1].status is :slipped_again
+}
+
+test "a repeat that was cut short is done over on a roughened fixture, after the first runs" {
+  var schedule = new_schedule(4, [("fast", slipped), ("fast", :interrupted)])
+  expect schedule.play(clean) == "slow on plate-25"
+  expect schedule.play(clean) == "flow on plate-40"
+  expect schedule.play(clean) == "fast on serrated-25"
+}
+
+test "the last aliquot goes to a first run, and not to an earlier day's repeat" {
+  schedule = new_schedule(3, [("fast", slipped), ("slow", :interrupted)])
+  expect schedule.records[..2].map(record => record.status) == [:unfinished, :out_of_aliquots]
 }
