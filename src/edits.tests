@@ -1,0 +1,54 @@
+import ./schedule { Run }
+
+const example: Str = embed "../examples/campaign.json"
+
+// The example's hdpe/fast, cut short on aliquot 3.
+const earlier = PastRun {
+  sample: "hdpe",
+  test: "fast",
+  shear_rate: 10.0,
+  gaps_mm: [1.0, 0.5],
+  tolerance: 5,
+  run: Run { rheometer: "north", aliquot: 3, fixture: "plate-25", outcome: :interrupted },
+}
+
+// Why the example is refused once a piece of it is replaced, or none if it isn't.
+fn complaint(piece: Str, replacement: Str) -> Text? {
+  expect example.contains(piece)
+  plan = campaign.parse(example.replace(piece, replacement))
+  check(plan, [earlier]) catch e { return e.message }
+  none
+}
+
+test "a test that has been run can't be removed, or have other settings" {
+  rate = `"shear_rate": 10`
+  (piece, replacement, rule) = each(
+    (`"fast"`, `"quick"`, "it can't be removed"),
+    (`"hdpe"`, `"HDPE"`, "it can't be removed"),
+    (rate, "{rate}.000000000000002", "its shear rate must stay 10"),
+    (rate, "{rate}, \"gaps_mm\": [1, 0.4]", "its gaps must stay 1 and then 0.5 mm"),
+    (rate, "{rate}, \"gaps_mm\": [0.5, 1]", "its gaps must stay 1 and then 0.5 mm"),
+    (`"tolerance_percent": 5`, `"tolerance_percent": 5.01`, "its sample's tolerance must stay 5%"),
+  )
+  expect complaint(piece, replacement) == "hdpe/fast: it has a run in the ledger, so {rule}"
+}
+
+test "a sample's aliquots go by the highest number that's spent, and not by how many are" {
+  expect complaint(`"aliquots": 4`, `"aliquots": 3`) is none
+  expect complaint(`"aliquots": 4`, `"aliquots": 2`)
+    == "hdpe: the ledger has aliquot 3 as spent, but `aliquots` is 2"
+}
+
+test "anything else may change" {
+  (piece, replacement) = each(
+    (`"north"`, `"east"`),
+    (`"plate-25"`, `"cone"`),
+    (`"viscosity": 8000`, `"viscosity": 9000`),
+    (`"shear_rate": 10`, `"shear_rate": 1e1, "gaps_mm": [1.0, 0.50], "seconds_per_gap": 1`),
+    (`"tolerance_percent": 5`, `"tolerance_percent": 5.00`),
+    (`"slow"`, `"creep"`),
+    (`"shear_rate": 0.1`, `"shear_rate": 0.2`),
+    (`"tolerance_percent": 3`, `"tolerance_percent": 4`),
+  )
+  expect complaint(piece, replacement) is none
+}
