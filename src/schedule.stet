@@ -1,4 +1,5 @@
 // Which test runs next, and what follows from its readings. Nothing here waits or uses a port.
+import json { Json }
 import ./campaign { Campaign, Positive, Sample, Test }
 import ./slip { Percent, Viscosity }
 
@@ -19,6 +20,8 @@ pub data PastRun {
   tolerance: Percent,
   run: Run,
 }
+
+pub PastRun is Json { is_saved = true }
 
 pub type Status =
   | unfinished  // It's in the queue, or on a rheometer.

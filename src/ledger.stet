@@ -1,0 +1,118 @@
+// The ledger's file, which remembers every aliquot that's spent and what its run showed.
+//
+// It's a header, and then lines of JSON. A run is written as cut short before its aliquot is
+// loaded, and again if it ends otherwise. Only the lines that the header counts are part of the
+// ledger, and each is on the disk before the header counts it. So a kill or a power cut can only
+// leave extra bytes at the end, and any other flaw is damage. That relies on the disk to write a
+// sector whole.
+import crc
+import io
+import json
+import system
+import ./campaign { Campaign, Invalid }
+import ./edits
+import ./schedule { PastRun }
+
+const title = "labrun ledger 1 "
+
+// The lines' size in bytes, and their checksum.
+data Header { size: Size = 0, checksum: u32 = 0 }
+
+// It's always the same length, so that it can be written over in place.
+fn Header.line(self) -> Text { "{title}{@size.hex(16)} {@checksum.hex(8)}\n" }
+
+const header_size = Header {}.line().size
+
+fn Header.adding(self, lines: [u8]) -> Header {
+  Header { size: @size + lines.size, checksum: crc.crc32(@checksum, lines) }
+}
+
+// An open ledger. No other campaign can open it until this is dropped.
+pub unique type Book { file: io.File, header: Header }
+
+// Returns the ledger and its runs, in the order that they ended. If it fails, as it does when the
+// campaign goes against one of those runs, the file holds what it did before.
+pub fn open(path: Path, plan: Campaign) -> (Book, List<PastRun>) {
+  claim if succeeds {
+    every earlier in result.1 { edits.is_still_planned(plan, earlier) }
+  }
+
+  file = io.open_to_write(path)
+  if file.stat().kind is not :file { fail file.error(:not_file) }
+  file.lock(wait: 0s) catch io.Error { reason: :busy, .. } {
+    fail refusal(file, "the ledger is in use by another campaign")
+  }
+
+  size = file.size()
+  lines = if is_blank(file, size) { [] } else { read_lines(file, size) }
+  past = parse_runs(lines) else fail damage(file)
+  edits.check(plan, past)
+
+  // Even an old header is saved again. Its writer may have ended before it reached the disk, and
+  // then a power cut would take back a run that today's report has shown.
+  header = Header {}.adding(lines)
+  save(file, 0, header.line()) catch e {
+    if size == 0 { _ = Disk.truncate_and_reopen(file.handle, 0) }
+    fail e
+  }
+
+  if size > header_size + header.size { file.resize(header_size + header.size) }
+  (Book { file, header }, past)
+}
+
+// A power cut as a ledger is created can leave zeros in place of its header.
+fn is_blank(file: io.File, size: Size) -> Bool {
+  size == 0 or (size == header_size and file.read_all().all(byte => byte == 0))
+}
+
+// Returns the lines that the header counts.
+fn read_lines(file: io.File, size: Size) -> List<u8> {
+  start = file.read_exact(0, min(size, header_size)) else fail file.error(:changed)
+  fields = start.strip_prefix(title) else fail refusal(file, "it isn't a ledger")
+  counted = fields.cut(' ').0.parse_digits(16) else fail damage(file)
+  if counted > size - header_size { fail damage(file) }
+
+  lines = file.read_exact(header_size, Int(counted)) else fail file.error(:changed)
+  if start != Header {}.adding(lines).line().bytes { fail damage(file) }
+  lines
+}
+
+// The last line for an aliquot says how its run ended.
+fn parse_runs(lines: [u8]) -> List<PastRun>? {
+  var runs = List<PastRun>(), seen = Set<(Text, Int)>()
+  for line in reverse (try lines.utf8()).lines() {
+    earlier = json.decode_saved<PastRun>(line) catch _ { return none }
+    if seen.add((earlier.sample, earlier.run.aliquot)) { runs.push(earlier) }
+  }
+
+  runs.reverse()
+  runs
+}
+
+// Once this returns, the run will outlast a kill or a power cut. If it fails, the run may be in the
+// ledger or not. It doesn't let other tasks run.
+pub fn Book.add(edit self, run: PastRun) {
+  end = header_size + @header.size
+  if @file.size() != end { fail @file.error(:changed) }
+
+  line = "{json.encode(run)}\n"
+  header = @header.adding(line)
+  save(@file, end, line)
+  save(@file, 0, header.line()) catch e {
+    // A write that failed may have left half a header, which would be taken for damage.
+    save(@file, 0, @header.line()) catch _ {}
+    fail e
+  }
+
+  @header = header
+}
+
+// File.sync would let other tasks run, and would give up once the campaign is stopped.
+fn save(file: io.File, at: Size, text: Str) {
+  file.write_at(at, text)
+  if Disk.sync(file.handle, false) is :failed(reason) { fail file.error(reason) }
+}
+
+fn damage(file: io.File) -> Invalid { refusal(file, "the ledger is damaged") }
+
+fn refusal(file: io.File, why: Str) -> Invalid { Invalid { message: "{file.name}: {why}" } }
