@@ -2,8 +2,9 @@
 // Each method is one step that no other task can come between, so a claim on Lab holds in any order
 // of events.
 import ./campaign { Campaign }
+import ./ledger { Ledger }
 import ./rheometers { Rheometers }
-import ./schedule { Job, Outcome, Record, Run, Schedule, list_entries, planned_entries }
+import ./schedule { Job, Outcome, PastRun, Record, Run, Schedule, list_entries, planned_entries }
 import ./stock { Aliquot, Inventory, Reservation }
 
 // What one rheometer has reserved, and for which test.
@@ -99,13 +100,20 @@ spec fn Lab.mounted_on(self, rheometer: Str) -> Text? {
   if @holdings.get(rheometer) is some(held) and held.is_loaded { held.fixture } else { none }
 }
 
-pub fn Lab.new(plan: Campaign) -> Lab {
+// Carries on from the runs of earlier days, which are in the order that they ended.
+pub fn Lab.new(plan: Campaign, past: [PastRun]) -> Lab {
   proved require plan.is_valid()
-  claim result.loaded.is_empty() and result.holdings.is_empty()
+  claim result.loaded == past.map(spent_on) and result.holdings.is_empty()
   claim identical(result.schedule.plan, plan)
   claim identical(list_entries(result.schedule.records), planned_entries(plan.samples))
 
-  Lab { stock: Inventory.new(plan), schedule: Schedule.new(plan, []) }
+  var stock = Inventory.new(plan)
+  for earlier in past { stock.write_off(spent_on(earlier)) }
+  Lab { stock, schedule: Schedule.new(plan, past), loaded: proof_only(past.map(spent_on)) }
+}
+
+fn spent_on(earlier: PastRun) -> Aliquot {
+  Aliquot { sample: earlier.sample, number: earlier.run.aliquot }
 }
 
 pub fn Lab.list_records(self) -> List<Record> {
@@ -143,11 +151,12 @@ pub fn Lab.reserve_next(edit self, rheometer: Str) -> (Job, Reservation)? {
   (job, reservation)
 }
 
-// Puts on the rheometer what it has reserved.
-pub fn Lab.load(edit self, rheometer: Str) {
+// Puts on the rheometer what it has reserved. Returns false, and loads nothing, if the ledger can't
+// be written.
+pub fn Lab.load(edit self, rheometer: Str) -> Bool {
   require @holdings.get(rheometer) is some(held) and not held.is_loaded
   spec reserved = (old @holdings)[rheometer]
-  claim Rheometers.load.calls.size == 1
+  claim Rheometers.load.calls.size == Int(result)
   claim before Rheometers.load(loaded, aliquot, fixture) {
     loaded == rheometer and aliquot == reserved.aliquot and fixture == reserved.fixture
   }
@@ -159,13 +168,17 @@ pub fn Lab.load(edit self, rheometer: Str) {
       and every other: Text { (old self).mounted_on(other) != fixture }
   }
 
+  // Until the ledger is told otherwise, the run counts as cut short.
+  if not @save_run(rheometer, :interrupted) { return false }
   edit holding = @holdings[rheometer]
   holding.is_loaded = true
   @loaded = proof_only(@loaded + [holding.aliquot])
   Rheometers.load(rheometer, holding.aliquot, holding.fixture)
+  true
 }
 
-// Unloads the rheometer, frees its fixture and records the run.
+// Unloads the rheometer, frees its fixture and records the run. If the ledger can't be written, the
+// run will be done over, so it's recorded as cut short.
 pub fn Lab.finish(edit self, rheometer: Str, take reservation: Reservation, outcome: Outcome) {
   require @holdings.get(rheometer) is some(held) and held.is_for(reservation) and held.is_loaded
   claim never panics
@@ -177,12 +190,16 @@ pub fn Lab.finish(edit self, rheometer: Str, take reservation: Reservation, outc
   claim @schedule.records[held.id].sample == held.aliquot.sample
   claim @schedule.records[held.id].runs
     == (old @schedule.records)[held.id].runs
-      + [Run { rheometer, aliquot: held.aliquot.number, fixture: held.fixture, outcome }]
+      + [held.run_on(rheometer, if Ledger.record returned false { :interrupted } else { outcome })]
 
-  Holding { id, aliquot, fixture, .. } = @holdings[rheometer]
+  is_saved = outcome is :interrupted or @save_run(rheometer, outcome)
+  holding = @holdings[rheometer]
   Rheometers.unload(rheometer)
   @stock.finish(take reservation)
-  @schedule.finish(id, Run { rheometer, aliquot: aliquot.number, fixture, outcome })
+  @schedule.finish(
+    holding.id,
+    holding.run_on(rheometer, if is_saved { outcome } else { :interrupted }),
+  )
   @holdings.swap_remove(rheometer)
 }
 
@@ -194,6 +211,15 @@ pub fn Lab.hand_back(edit self, rheometer: Str, take reservation: Reservation) {
   @stock.hand_back(take reservation)
   @schedule.put_back(@holdings[rheometer].id)
   @holdings.swap_remove(rheometer)
+}
+
+fn Lab.save_run(self, rheometer: Str, outcome: Outcome) -> Bool {
+  holding = @holdings[rheometer]
+  Ledger.record(@schedule.records[holding.id].to_past_run(holding.run_on(rheometer, outcome)))
+}
+
+fn Holding.run_on(self, rheometer: Str, outcome: Outcome) -> Run {
+  Run { rheometer, aliquot: @aliquot.number, fixture: @fixture, outcome }
 }
 
 fn Holding.is_for(self, reservation: Reservation) -> Bool {

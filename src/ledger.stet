@@ -13,6 +13,30 @@ import ./campaign { Campaign, Invalid }
 import ./edits
 import ./schedule { PastRun }
 
+pub port Ledger {
+  // Returns whether the run is saved. Once that has failed, nothing more is saved.
+  record(run: PastRun) -> Bool
+
+  failure() -> io.Error?
+}
+
+// With no book, it accepts every run and saves none.
+pub shared type Keeper { book: Book?, error: io.Error? = none }
+
+pub fn Keeper.new(take book: Book?) -> Keeper { Keeper { book } }
+
+pub Keeper is Ledger {
+  fn record(edit self, run: PastRun) -> Bool {
+    if @error is none and edit @book is some(book) {
+      book.add(run) catch e { @error = e }
+    }
+
+    @error is none
+  }
+
+  fn failure(self) -> io.Error? { @error }
+}
+
 const title = "labrun ledger 1 "
 
 // The lines' size in bytes, and their checksum.
@@ -91,7 +115,7 @@ fn parse_runs(lines: [u8]) -> List<PastRun>? {
 
 // Once this returns, the run will outlast a kill or a power cut. If it fails, the run may be in the
 // ledger or not. It doesn't let other tasks run.
-pub fn Book.add(edit self, run: PastRun) {
+fn Book.add(edit self, run: PastRun) {
   end = header_size + @header.size
   if @file.size() != end { fail @file.error(:changed) }
 

@@ -4,6 +4,7 @@ import sockets
 import system
 import ./campaign
 import ./lab { Lab }
+import ./ledger { Keeper, Ledger }
 import ./report
 import ./rheometers { Rheometers, Simulator }
 import ./runner
@@ -18,26 +19,26 @@ data Options {
 Options is cli.Cli { file as "CAMPAIGN" }
 
 // There's one Lab, and nothing else loads or unloads a rheometer. So its claims cover the campaign.
-claim before Lab.new(_) { Lab.new never called }
+claim before Lab.new(_, _) { Lab.new never called }
 claim never uses Rheometers.load except [Lab.load]
 claim never uses Rheometers.unload except [Lab.finish]
 
 fn main() -> u8 {
   // A file with no mistake is run, just as it was read.
   claim campaign.parse never returned _ or runner.run_campaign called
-  claim before runner.run_campaign(plan, _) {
+  claim before runner.run_campaign(plan, _, _) {
     last campaign.parse returned parsed and identical(parsed, plan)
   }
 
   // A campaign that has run is always reported, and exits with 0 only if every test has a result.
-  claim after runner.run_campaign(_, _) returned _ { io.write_stdout called }
+  claim after runner.run_campaign(_, _, _) returned _ { io.write_stdout called }
   claim before io.write_stdout(printed) {
-    any runner.run_campaign(plan, _) returned records {
+    any runner.run_campaign(plan, _, _) returned records {
       printed == report.render(plan.samples, records).bytes
     }
   }
 
-  claim every runner.run_campaign(_, _) returned records {
+  claim every runner.run_campaign(_, _, _) returned records {
     (result == 0)
       == (io.write_stdout returned _ and records.all(record => record.status is :measured(_)))
   }
@@ -54,7 +55,9 @@ fn main() -> u8 {
 
   // A signal stops the rheometers. The report is still printed, to say which aliquots are spent.
   (records, received) = sockets.until_signal([:int, :term, :hup], 5s, () => {
-    with Rheometers = Simulator.new(plan) { runner.run_campaign(plan, options.speed) }
+    with Rheometers = Simulator.new(plan), Ledger = Keeper.new(none) {
+      runner.run_campaign(plan, options.speed)
+    }
   })
 
   io.write_stdout(report.render(plan.samples, records)) catch e {

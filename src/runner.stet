@@ -2,8 +2,9 @@
 import tasks
 import ./campaign { Campaign }
 import ./lab { Lab }
+import ./ledger { Ledger }
 import ./rheometers { Rheometers }
-import ./schedule { Job, Outcome, Readings, Record }
+import ./schedule { Job, Outcome, PastRun, Readings, Record }
 import ./slip { Viscosity }
 import ./stock { Reservation }
 
@@ -26,16 +27,17 @@ shared port SharedLab = Lab {
   list_records,
 }
 
-// Returns what became of each test. If it's canceled, it unloads the rheometers and returns early.
-pub fn run_campaign(plan: Campaign, speed: Speed) -> List<Record> {
+// Returns what became of each test. If it's canceled, or the ledger can't be written, it unloads
+// the rheometers and returns early.
+pub fn run_campaign(plan: Campaign, speed: Speed, past: [PastRun] = []) -> List<Record> {
   proved require plan.is_valid()
 
   // The Lab has the campaign as it was given, and its final records are returned as they are.
-  claim before Lab.new(given) { identical(given, plan) }
+  claim before Lab.new(given, recalled) { identical(given, plan) and identical(recalled, past) }
   claim last Lab.list_records returned records and identical(result, records)
   claim before drive(_, _) { Lab.list_records never called }
 
-  with SharedLab = Lab.new(plan) {
+  with SharedLab = Lab.new(plan, past) {
     tasks.each_index(plan.rheometers.size, index => drive(plan.rheometers[index], speed))
     SharedLab.list_records()
   }
@@ -55,6 +57,7 @@ fn drive(rheometer: Str, speed: Speed) {
   while SharedLab.has_waiting_tests() and not tasks.is_canceled() {
     if SharedLab.reserve_next(rheometer) is some((job, reservation)) {
       run_job(rheometer, job, take reservation, speed)
+      if Ledger.failure() is not none { return tasks.cancel_siblings() }
     } else {
       _ = fixture_freed.wait_until(() => {
         not SharedLab.has_waiting_tests() or SharedLab.can_start()
@@ -67,9 +70,9 @@ fn run_job(rheometer: Str, job: Job, take reservation: Reservation, speed: Speed
   // It loads its own rheometer at most once, and then finishes the run. Otherwise it hands back.
   claim before SharedLab.load(loaded) { loaded == rheometer and SharedLab.finish never called }
   claim SharedLab.load.calls.size <= 1
-  claim if SharedLab.load called { SharedLab.hand_back never called }
-  claim before SharedLab.finish(_, _, _) { SharedLab.load(rheometer) called }
-  claim after SharedLab.load(loaded) returned _ { SharedLab.finish(loaded) called }
+  claim if SharedLab.load returned true { SharedLab.hand_back never called }
+  claim before SharedLab.finish(_, _, _) { SharedLab.load(rheometer) returned true }
+  claim after SharedLab.load(loaded) returned true { SharedLab.finish(loaded) called }
   claim SharedLab.finish(rheometer) called or SharedLab.hand_back(rheometer) called
 
   // The outcome that's recorded is what this rheometer read for this job.
@@ -78,9 +81,8 @@ fn run_job(rheometer: Str, job: Job, take reservation: Reservation, speed: Speed
     last read_both_gaps returned found and found == outcome
   }
 
-  if wait(warm_up_time, speed) {
+  if wait(warm_up_time, speed) and SharedLab.load(rheometer) {
     aliquot = reservation.aliquot.number
-    SharedLab.load(rheometer)
     Log.line(
       "running {job.sample} {job.test.name} on {rheometer} (aliquot {aliquot}, {job.fixture})"
     )

@@ -1,3 +1,4 @@
+import io
 import sim
 import ./campaign { Sample }
 import ./made_up { DrawnCampaign, HalfMinutes, foresee, is_in_range, is_rough, lab, sample, slips }
@@ -25,7 +26,25 @@ FakeRheometers is Rheometers {
   fn unload(edit self, rheometer: Str) { @mounted.retain(mount => mount.rheometer != rheometer) }
 }
 
-with Rheometers = FakeRheometers {}
+// A ledger that can be written `room` more times.
+shared type FakeLedger { runs: List<PastRun> = [], room: Size = 1000, is_full: Bool = false }
+
+FakeLedger is Ledger {
+  fn record(edit self, entry: PastRun) -> Bool {
+    @is_full = @room == 0
+    if @is_full { return false }
+    @room -= 1
+    @runs.retain(other => other.sample != entry.sample or other.run.aliquot != entry.run.aliquot)
+    @runs.push(entry)
+    true
+  }
+
+  fn failure(self) -> io.Error? {
+    if @is_full { io.error("ledger", :full) } else { none }
+  }
+}
+
+with Rheometers = FakeRheometers {}, Ledger = FakeLedger {}
 
 // These differ by aliquot and by gap, so that readings from another run or in the wrong order show.
 fn readings_of(aliquot: Aliquot, fixture: Str) -> Readings {
@@ -52,11 +71,15 @@ fn is_safe() -> Bool {
     and Set.of(history.map(mount => mount.aliquot)).size == history.size
 }
 
-// Every rheometer is empty, and the records name just the runs that the rheometers saw.
+// Every rheometer is empty, and the records and the ledger name just the runs that the rheometers
+// saw.
 fn expect_tidy_end(records: [Record]) {
   expect Rheometers.mounted.is_empty()
   expect records.sum(record => record.runs.size) == Rheometers.history.size
+  expect Ledger.runs.size == Rheometers.history.size
   for record in records {
+    own = Ledger.runs.filter(past => past.sample == record.sample and past.test == record.test.name)
+    expect own.map(past => past.run) == record.runs
     for run in record.runs {
       aliquot = Aliquot { sample: record.sample, number: run.aliquot }
       expect Rheometers.history.has(Mount {
@@ -192,4 +215,49 @@ test "any campaign keeps the rules if it's stopped" (drawn: DrawnCampaign, stop:
   }))
 
   expect_rules_kept(plan, records, was_stopped: true)
+}
+
+test "a ledger that can't be written stops every rheometer, and only what it saved is a result" {
+  Ledger.room = each(0..16)  // The campaign has up to eight runs, and writes each twice.
+  records = always(is_safe, () => simulate(() => run_campaign(busy_lab(), 1)))
+  expect Ledger.is_full == records.any(record => record.status is :unfinished | :on_hold)
+  expect_rules_kept(busy_lab(), records, was_stopped: Ledger.is_full)
+}
+
+test "they stop at once, and not when their runs end" {
+  var sticky = sample("sticky", 2, [["smooth-a"], ["smooth-b"]])
+  sticky.tests[1].seconds_per_gap = 3600
+  Ledger.room = 2
+  expect minutes_to_run(lab(2, [sticky])) == 6
+}
+
+// A day that's stopped at this time, or when its ledger has been written this often.
+data Day { stop: HalfMinutes, room: Writes }
+type Writes = Int where 0 <= it <= 30
+type Days = List<Day> where it.size <= 3
+
+test "any campaign keeps the rules over several days" (drawn: DrawnCampaign, days: Days) {
+  plan = drawn.plan()
+  var settled = Map<Int, Record>()
+  for day in days.map(day => some(day)) + [none] {
+    (Ledger.room, Ledger.is_full) = (day?.room else 1000, false)
+    past = copy Ledger.runs
+    records = always(is_safe, () => simulate(() => {
+      tasks.limit_waits(
+        day.map(it => 30s * it.stop) else forever,
+        () => run_campaign(plan, 1, past),
+      )
+    }))
+
+    expect_tidy_end(records)
+    for id, record in settled {
+      expect records[id].runs == record.runs and records[id].status == record.status
+    }
+
+    for id, record in records {
+      expect record.runs.count(run => run.outcome != :interrupted) <= 2
+      if day is none { expect record.status is not :unfinished | :on_hold }
+      if record.status is :measured(_) | :slipped_again | :out_of_range { settled[id] = record }
+    }
+  }
 }

@@ -96,6 +96,17 @@ pub fn Record.has_slipped(self) -> Bool {
   @runs.any(run => @slipped_in(run))
 }
 
+pub fn Record.to_past_run(self, run: Run) -> PastRun {
+  PastRun {
+    sample: @sample,
+    test: @test.name,
+    shear_rate: @test.shear_rate,
+    gaps_mm: @test.gaps_mm,
+    tolerance: @tolerance,
+    run,
+  }
+}
+
 // The status that this run leads to, if it's the test's next.
 fn Record.status_after(self, run: Run) -> Status {
   match run.outcome {
