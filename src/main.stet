@@ -2,21 +2,23 @@ import cli
 import io
 import sockets
 import system
-import ./campaign
+import ./campaign { Campaign }
 import ./lab { Lab }
 import ./ledger { Keeper, Ledger }
 import ./report
 import ./rheometers { Rheometers, Simulator }
 import ./runner
+import ./schedule { PastRun }
 
 // Runs a campaign of flow tests on simulated rheometers, repeats those that show wall slip, and
 // prints a report.
 data Options {
   file: cli.File,             // the campaign, in JSON
   speed: runner.Speed = 600,  // run N times as fast as a real lab
+  ledger: cli.File?,          // remember spent aliquots and results in FILE, and carry on from it
 }
 
-Options is cli.Cli { file as "CAMPAIGN" }
+Options is cli.Cli { file as "CAMPAIGN", ledger as "--ledger FILE" }
 
 // There's one Lab, and nothing else loads or unloads a rheometer. So its claims cover the campaign.
 claim before Lab.new(_, _) { Lab.new never called }
@@ -25,7 +27,7 @@ claim never uses Rheometers.unload except [Lab.finish]
 
 fn main() -> u8 {
   // A file with no mistake is run, just as it was read.
-  claim campaign.parse never returned _ or runner.run_campaign called
+  claim campaign.parse never returned _ or ledger.open failed _ or runner.run_campaign called
   claim before runner.run_campaign(plan, _, _) {
     last campaign.parse returned parsed and identical(parsed, plan)
   }
@@ -34,19 +36,21 @@ fn main() -> u8 {
   claim after runner.run_campaign(_, _, _) returned _ { io.write_stdout called }
   claim before io.write_stdout(printed) {
     any runner.run_campaign(plan, _, _) returned records {
-      printed == report.render(plan.samples, records).bytes
+      printed == report.render(plan.samples, records, ledger.open called).bytes
     }
   }
 
   claim every runner.run_campaign(_, _, _) returned records {
     (result == 0)
-      == (io.write_stdout returned _ and records.all(record => record.status is :measured(_)))
+      == (io.write_stdout returned _
+        and Ledger.failure never returned some(_)
+        and records.all(record => record.status is :measured(_)))
   }
 
   claim if result == 0 { Signals.exit_with_signal never called }
 
   options = cli.read<Options>("labrun") catch e { return cli.report(e) }
-  plan = campaign.parse(io.read_text(options.file.path())) catch e {
+  (plan, keeper, past) = prepare(options) catch e {
     return match e {
       campaign.Invalid(invalid) => io.report(2, "labrun: {system.unquoted_line(invalid.message)}")
       io.Error(error) => io.report(2, "labrun: {error}")
@@ -54,17 +58,31 @@ fn main() -> u8 {
   }
 
   // A signal stops the rheometers. The report is still printed, to say which aliquots are spent.
-  (records, received) = sockets.until_signal([:int, :term, :hup], 5s, () => {
-    with Rheometers = Simulator.new(plan), Ledger = Keeper.new(none) {
-      runner.run_campaign(plan, options.speed)
+  with Rheometers = Simulator.new(plan), Ledger = take keeper {
+    (records, received) = sockets.until_signal([:int, :term, :hup], 5s, () => {
+      runner.run_campaign(plan, options.speed, past)
+    })
+
+    failure = Ledger.failure()
+    if failure is some(e) {
+      io.print_error("labrun: stopped, as the ledger can't be written: {e}")
     }
-  })
 
-  io.write_stdout(report.render(plan.samples, records)) catch e {
-    return io.report(3, "labrun: the report was lost: {e}")
+    io.write_stdout(report.render(plan.samples, records, options.ledger is not none)) catch e {
+      return io.report(3, "labrun: the report was lost: {e}")
+    }
+
+    if failure is not none { return 3 }
+    if records.all(record => record.status is :measured(_)) { return 0 }
+    if received is some(signal) { Signals.exit_with_signal(signal) }
+    1
   }
+}
 
-  if records.all(record => record.status is :measured(_)) { return 0 }
-  if received is some(signal) { Signals.exit_with_signal(signal) }
-  1
+// Reads the campaign and then any ledger, so that a mistake in the campaign creates no ledger.
+fn prepare(options: Options) -> (Campaign, Keeper, List<PastRun>) {
+  plan = campaign.parse(io.read_text(options.file.path()))
+  file = options.ledger else return (plan, Keeper.new(none), [])
+  (book, past) = ledger.open(file.path(), plan)
+  (plan, Keeper.new(take book), past)
 }

@@ -1,8 +1,8 @@
 // These tests run the real main on a simulated machine.
 import json
 import unix { SignalKind }
-import server/scenarios { CommandResult, run_command, start_command, wait, write_file }
-import ./campaign { Campaign, Material, Name, Sample, Surface, Test }
+import server/scenarios { CommandResult, read_file, run_command, start_command, wait, write_file }
+import ./campaign { Campaign, Material, Name, Positive, Sample, Surface, Test }
 import ./made_up { DrawnCampaign, HalfMinutes, foresee, is_rough }
 
 const example: Str = embed "../examples/campaign.json"
@@ -470,5 +470,244 @@ test "so does the report of any campaign that a signal stops" (
     exit_code = process.wait_for_exit(1s)
     is_complete = expect_true_report(drawn.plan(), process.stdout(), process.stderr())
     expect exit_code == if was_running { 130 } else if is_complete { 0 } else { 1 }
+  })
+}
+
+fn planned(name: Name, shear_rate: Positive, fixtures: List<Name> = ["plate", "serrated"]) -> Test {
+  Test { name, shear_rate, fixtures }
+}
+
+const paste = Sample {
+  name: "paste",
+  aliquots: 2,
+  tolerance_percent: 5,
+  material: Material { viscosity: 300.0, slip_length_mm: 0.25 },
+  tests: [planned("low", 1.0), planned("mid", 2.0), planned("high", 4.0)],
+}
+
+const gel = Sample {
+  name: "gel",
+  aliquots: 4,
+  tolerance_percent: 5,
+  material: Material {
+    viscosity: 60.0,
+    slips_above_pa: 30.0,
+    slip_length_mm: 0.5,
+    roughened_slip_length_mm: 0.25,
+  },
+  tests: [planned("flow", 1.0)],
+}
+
+const melt = Sample {
+  name: "melt",
+  aliquots: 3,
+  tolerance_percent: 5,
+  material: Material { viscosity: 1200.0, slips_above_pa: 5000.0, slip_length_mm: 0.25 },
+  tests: [planned("slow", 1.0, ["plate"]), planned("fast", 10.0, ["plate"])],
+}
+
+// Writes today.json, for one rheometer with a smooth plate and a roughened fixture.
+fn write_day(rheometer: Name, samples: List<Sample>, roughened: Name = "serrated") {
+  fixtures = Map<Name, Surface>.of_pairs([("plate", :smooth), (roughened, :roughened)])
+  write_file("today.json", json.encode(Campaign { rheometers: [rheometer], fixtures, samples }))
+}
+
+fn run_today() -> CommandResult {
+  run_command("today.json --ledger lab.ledger --speed 1000000")
+}
+
+fn expect_refusal(message: Str) {
+  before = read_file("lab.ledger")
+  expect run_today() == CommandResult { exit_code: 2, stderr: "labrun: {message}\n" }
+  expect read_file("lab.ledger") == before
+}
+
+test "a campaign goes on over three days, as its file is edited" with scenarios {
+  with_tool(() => {
+    write_day("north", [paste, gel, melt])
+    first = run_today()
+    expect first.exit_code == 1
+    expect first.stdout == """
+      Results
+      sample  test  viscosity (Pa·s)                                   aliquot  fixture  rheometer
+      paste   low   none (out of aliquots)
+      paste   mid   none (out of aliquots)
+      paste   high  none (out of aliquots)
+      gel     flow  none (slipped again when repeated)
+      melt    slow  1200 at 1 mm, 1200 at 0.5 mm                       1        plate    north
+      melt    fast  none (slipped, and no roughened fixture suits it)
+
+      Wall slip and repeats
+      sample  test  viscosity (Pa·s)            difference   aliquot  fixture   rheometer  repeat
+      paste   low   200 at 1 mm, 150 at 0.5 mm  25% > 5%     1        plate     north      none (out of aliquots)
+      paste   mid   200 at 1 mm, 150 at 0.5 mm  25% > 5%     2        plate     north      none (out of aliquots)
+      gel     flow  30 at 1 mm, 20 at 0.5 mm    33.34% > 5%  1        plate     north      aliquot 2 with serrated
+      gel     flow  40 at 1 mm, 30 at 0.5 mm    25% > 5%     2        serrated  north      none (slipped again when repeated)
+      melt    fast  800 at 1 mm, 600 at 0.5 mm  25% > 5%     2        plate     north      none (slipped, and no roughened fixture suits it)
+
+      Samples that ran out
+      sample  aliquots  tests that needed more
+      paste   2         low, mid, high
+
+      Aliquots left
+      sample  left  cut short
+      paste   0     0
+      gel     2     0
+      melt    1     0
+
+      Tests with a result: 1 of 6
+
+      """
+
+    var more_paste = Sample { ..paste, aliquots: 4 }
+    write_day("south", [more_paste, gel, melt])
+    second = run_today()
+    expect second.exit_code == 1
+    expect second.stderr == """
+      running paste high on south (aliquot 3, plate)
+      running paste low on south (aliquot 4, serrated)
+
+      """
+    expect second.stdout == """
+      Results
+      sample  test  viscosity (Pa·s)                                   aliquot  fixture   rheometer
+      paste   low   300 at 1 mm, 300 at 0.5 mm                         4        serrated  south
+      paste   mid   none (out of aliquots)
+      paste   high  none (out of aliquots)
+      gel     flow  none (slipped again when repeated)
+      melt    slow  1200 at 1 mm, 1200 at 0.5 mm                       1        plate     north
+      melt    fast  none (slipped, and no roughened fixture suits it)
+
+      Wall slip and repeats
+      sample  test  viscosity (Pa·s)            difference   aliquot  fixture   rheometer  repeat
+      paste   low   200 at 1 mm, 150 at 0.5 mm  25% > 5%     1        plate     north      aliquot 4 with serrated
+      paste   mid   200 at 1 mm, 150 at 0.5 mm  25% > 5%     2        plate     north      none (out of aliquots)
+      paste   high  200 at 1 mm, 150 at 0.5 mm  25% > 5%     3        plate     south      none (out of aliquots)
+      gel     flow  30 at 1 mm, 20 at 0.5 mm    33.34% > 5%  1        plate     north      aliquot 2 with serrated
+      gel     flow  40 at 1 mm, 30 at 0.5 mm    25% > 5%     2        serrated  north      none (slipped again when repeated)
+      melt    fast  800 at 1 mm, 600 at 0.5 mm  25% > 5%     2        plate     north      none (slipped, and no roughened fixture suits it)
+
+      Samples that ran out
+      sample  aliquots  tests that needed more
+      paste   4         mid, high
+
+      Aliquots left
+      sample  left  cut short
+      paste   0     0
+      gel     2     0
+      melt    1     0
+
+      Tests with a result: 2 of 6
+
+      """
+
+    // With nothing left to run, the report is printed again.
+    more_paste.tests[0].seconds_per_gap = 60
+    write_day("west", [more_paste, gel, melt])
+    expect run_today() == CommandResult { exit_code: 1, stdout: second.stdout }
+
+    var other_rate = melt
+    other_rate.tests[0].shear_rate = 2.0
+    write_day("south", [more_paste, gel, other_rate])
+    expect_refusal("melt/slow: it has a run in the ledger, so its shear rate must stay 1")
+    write_day("south", [Sample { ..paste, aliquots: 3 }, gel, melt])
+    expect_refusal("paste: the ledger has aliquot 4 as spent, but `aliquots` is 3")
+
+    var samples: List<Sample> = [
+      Sample { ..paste, aliquots: 7, tests: paste.tests.reversed() },
+      Sample { ..gel, tests: gel.tests + [planned("creep", 0.1)] },
+      melt,
+    ]
+    for edit sample in samples {
+      for edit test in sample.tests { test.fixtures = ["plate", "sanded"] }
+    }
+
+    write_day("east", samples, roughened: "sanded")
+    third = run_today()
+    expect third.exit_code == 1
+    expect third.stdout == """
+      Results
+      sample  test   viscosity (Pa·s)                    aliquot  fixture   rheometer
+      paste   high   300 at 1 mm, 300 at 0.5 mm          6        sanded    east
+      paste   mid    300 at 1 mm, 300 at 0.5 mm          5        sanded    east
+      paste   low    300 at 1 mm, 300 at 0.5 mm          4        serrated  south
+      gel     flow   none (slipped again when repeated)
+      gel     creep  60 at 1 mm, 60 at 0.5 mm            3        plate     east
+      melt    slow   1200 at 1 mm, 1200 at 0.5 mm        1        plate     north
+      melt    fast   1200 at 1 mm, 1200 at 0.5 mm        3        sanded    east
+
+      Wall slip and repeats
+      sample  test  viscosity (Pa·s)            difference   aliquot  fixture   rheometer  repeat
+      paste   high  200 at 1 mm, 150 at 0.5 mm  25% > 5%     3        plate     south      aliquot 6 with sanded
+      paste   mid   200 at 1 mm, 150 at 0.5 mm  25% > 5%     2        plate     north      aliquot 5 with sanded
+      paste   low   200 at 1 mm, 150 at 0.5 mm  25% > 5%     1        plate     north      aliquot 4 with serrated
+      gel     flow  30 at 1 mm, 20 at 0.5 mm    33.34% > 5%  1        plate     north      aliquot 2 with serrated
+      gel     flow  40 at 1 mm, 30 at 0.5 mm    25% > 5%     2        serrated  north      none (slipped again when repeated)
+      melt    fast  800 at 1 mm, 600 at 0.5 mm  25% > 5%     2        plate     north      aliquot 3 with sanded
+
+      Samples that ran out
+      sample  aliquots  tests that needed more
+      melt    3         -
+
+      Aliquots left
+      sample  left  cut short
+      paste   1     0
+      gel     1     0
+      melt    0     0
+
+      Tests with a result: 6 of 7
+
+      """
+  })
+}
+
+test "an empty file starts a ledger, and every sample has a row for what's left" with scenarios {
+  with_tool(() => {
+    write_file("lab.ledger", "")
+    write_day("north", [
+      Sample { ..paste, aliquots: 3, tests: paste.tests[..1] },
+      Sample { ..gel, tests: [] },
+    ])
+    result = run_today()
+    expect result.exit_code == 0
+    expect result.stdout == """
+      Results
+      sample  test  viscosity (Pa·s)            aliquot  fixture   rheometer
+      paste   low   300 at 1 mm, 300 at 0.5 mm  2        serrated  north
+
+      Wall slip and repeats
+      sample  test  viscosity (Pa·s)            difference  aliquot  fixture  rheometer  repeat
+      paste   low   200 at 1 mm, 150 at 0.5 mm  25% > 5%    1        plate    north      aliquot 2 with serrated
+
+      Samples that ran out: none
+
+      Aliquots left
+      sample  left  cut short
+      paste   1     0
+      gel     4     0
+
+      Tests with a result: 1 of 1
+
+      """
+    expect run_today() == CommandResult { stdout: result.stdout }
+  })
+}
+
+test "a file that isn't a ledger, or can't be made, runs nothing" with scenarios {
+  with_tool(() => {
+    write_day("north", [paste])
+    write_file("lab.ledger", "order more serrated plates")
+    expect_refusal("lab.ledger: it isn't a ledger")
+    expect run_command("today.json --ledger today.json")
+      == CommandResult { exit_code: 2, stderr: "labrun: today.json: it isn't a ledger\n" }
+    expect run_command("today.json --ledger no/lab")
+      == CommandResult { exit_code: 2, stderr: "labrun: \"no/lab\": no such file or folder\n" }
+  })
+}
+
+test "a mistake in the campaign file creates no ledger" with scenarios {
+  with_tool(() => {
+    write_day("north", [paste, paste])
+    expect_refusal("two samples are named paste")
   })
 }

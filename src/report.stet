@@ -4,7 +4,7 @@ import ./campaign { Sample }
 import ./schedule { Readings, Record, Run, Status, shows_slip }
 import ./slip
 
-pub fn render(samples: [Sample], records: [Record]) -> Text {
+pub fn render(samples: [Sample], records: [Record], has_ledger: Bool) -> Text {
   results = section(
     "Results",
     ["sample", "test", "viscosity (Pa·s)", "aliquot", "fixture", "rheometer"],
@@ -24,8 +24,14 @@ pub fn render(samples: [Sample], records: [Record]) -> Text {
     ran_out_rows(samples, records),
   )
 
+  var sections: List<Text> = [results, repeats, ran_out]
+  if has_ledger {
+    headings: List<Text> = ["sample", "left", "cut short"]
+    sections.push(section("Aliquots left", headings, left_rows(samples, records)))
+  }
+
   measured = records.count(record => record.status is :measured(_))
-  "{results}\n{repeats}\n{ran_out}\nTests with a result: {measured} of {records.size}\n"
+  "{sections.join("\n")}\nTests with a result: {measured} of {records.size}\n"
 }
 
 fn section(title: Str, headings: List<Text>, rows: List<List<Text>>) -> Text {
@@ -89,8 +95,8 @@ fn slip_rows(record: Record) -> List<List<Text>> {
     if run.outcome is :readings(pair) and record.slipped_in(run) {
       difference = slip.difference(pair.first, pair.second).text().without_trailing_zeros()
       tolerance = record.tolerance.text().without_trailing_zeros()
-      repeat = if record.runs.get(index + 1) is some(next) {
-        "aliquot {next.aliquot} with {next.fixture}"
+      repeat = if record.runs[index + 1..].last() is some(latest) {
+        "aliquot {latest.aliquot} with {latest.fixture}"
       } else {
         "none ({describe_status(record.status)})"
       }
@@ -119,11 +125,9 @@ fn ran_out_rows(samples: [Sample], records: [Record]) -> List<List<Text>> {
   claim result.map(row => row.first() else "")
     == samples.filter(sample => has_run_out(sample, records)).map(sample => sample.name)
 
-  var used = Map<Text, Int>(), short = Map<Text, List<Text>>()
-  for done, record in records {
-    invariant every name: Text { (used.get(name) else 0) == count_runs(records[..done], name) }
-
-    used.get_or_insert(record.sample, 0) += record.runs.size
+  used = count_spent(records)
+  var short = Map<Text, List<Text>>()
+  for record in records {
     if record.status is :out_of_aliquots {
       short.get_or_insert(record.sample, []).push(record.test.name)
     }
@@ -138,6 +142,55 @@ fn ran_out_rows(samples: [Sample], records: [Record]) -> List<List<Text>> {
   }
 
   rows
+}
+
+spec fn count_cut_short(records: [Record], sample: Str) -> Int {
+  records.sum(record => {
+    if record.sample == sample { record.runs.count(run => run.is_cut_short()) } else { 0 }
+  })
+}
+
+fn left_rows(samples: [Sample], records: [Record]) -> List<List<Text>> {
+  claim result.size == samples.size
+  claim every index, sample in samples {
+    result[index] == [
+      sample.name,
+      "{sample.aliquots - count_runs(records, sample.name)}",
+      "{count_cut_short(records, sample.name)}",
+    ]
+  }
+
+  used = count_spent(records)
+  var cut_short = Map<Text, Int>()
+  for done, record in records {
+    invariant every name: Text {
+      (cut_short.get(name) else 0) == count_cut_short(records[..done], name)
+    }
+
+    cut_short.get_or_insert(record.sample, 0) += record.runs.count(
+      run => run.outcome is :interrupted
+    )
+  }
+
+  samples.map(sample => [
+    sample.name,
+    "{sample.aliquots - (used.get(sample.name) else 0)}",
+    "{cut_short.get(sample.name) else 0}",
+  ])
+}
+
+// How many aliquots have been loaded, by sample.
+fn count_spent(records: [Record]) -> Map<Text, Int> {
+  claim every name: Text { (result.get(name) else 0) == count_runs(records, name) }
+
+  var used = Map<Text, Int>()
+  for done, record in records {
+    invariant every name: Text { (used.get(name) else 0) == count_runs(records[..done], name) }
+
+    used.get_or_insert(record.sample, 0) += record.runs.size
+  }
+
+  used
 }
 
 fn setup_cells(run: Run) -> List<Text> { ["{run.aliquot}", run.fixture, run.rheometer] }
