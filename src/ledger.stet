@@ -75,6 +75,7 @@ pub fn open(path: Path, plan: Campaign) -> (Book, List<PastRun>) {
   // Even an old header is saved again. Its writer may have ended before it reached the disk, and
   // then a power cut would take back a run that today's report has shown.
   header = Header {}.adding(lines)
+  if size == 0 { file.resize(header_size) }
   save(file, 0, header.line()) catch e {
     if size == 0 { _ = Disk.truncate_and_reopen(file.handle, 0) }
     fail e
@@ -84,9 +85,11 @@ pub fn open(path: Path, plan: Campaign) -> (Book, List<PastRun>) {
   (Book { file, header }, past)
 }
 
-// A power cut as a ledger is created can leave zeros in place of its header.
+// A new ledger is filled with zeros before its header is written. So one whose creation was cut off
+// can be told from one that has lost its end.
 fn is_blank(file: io.File, size: Size) -> Bool {
-  size == 0 or (size == header_size and file.read_all().all(byte => byte == 0))
+  if size != header_size { return size == 0 }
+  Header {}.line().bytes.starts_with(file.read_all().trim_chars("\0"))
 }
 
 // Returns the lines that the header counts.

@@ -68,7 +68,7 @@ test "a missing or empty file starts a ledger, which keeps its runs in the order
 }
 
 test "a ledger opens after a power cut at any point, with all that was saved, and can go on" {
-  Disk.power_loss_after = each(0..=24)
+  Disk.power_loss_after = each(0..=25)
   saved = write_from(0)
   Disk.restart(each(0..8))
   found = read_back()
@@ -80,15 +80,15 @@ test "a ledger opens after a power cut at any point, with all that was saved, an
 }
 
 test "so it does after a write or a sync that fails" {
-  failing = each(0..24)
+  failing = each(0..25)
   Fs.failing_changes = [failing]
   saved = write_from(0)
   found = read_back()
 
-  // Opening makes four changes, and so does each run. The last syncs the header, which still reads
+  // Opening makes five changes, and each run four. The last syncs the header, which still reads
   // back if that fails.
-  expect saved == max(failing / 4 - 1, 0)
-  expect found == runs_after(saved + Int(failing >= 4 and failing % 4 == 3))
+  expect saved == max(failing - 5, 0) / 4
+  expect found == runs_after(saved + Int(failing > 5 and (failing - 5) % 4 == 3))
 
   expect write_from(saved) == 5
   Disk.restart(0)
@@ -118,6 +118,12 @@ test "a ledger is refused if any byte has changed, or it has lost its end" {
   }
 
   expect complaint(List.filled(whole.size, u8(0))) == "lab: it isn't a ledger"
+}
+
+test "a ledger whose creation was cut off is new" {
+  Fs.files["lab"] = Header {}.line().bytes[..each(0..header_size)]
+  Fs.files["lab"].grow_to(header_size, 0)
+  expect write_from(0) == 5 and read_back() == runs_after(5)
 }
 
 test "a refused edit leaves even a torn end alone" {

@@ -1,7 +1,9 @@
 // These tests run the real main on a simulated machine.
 import json
 import unix { SignalKind }
-import server/scenarios { CommandResult, read_file, run_command, start_command, wait, write_file }
+import server/scenarios {
+  CommandResult, main_host, read_file, run_command, set_disk_fault, start_command, wait, write_file,
+}
 import ./campaign { Campaign, Material, Name, Positive, Sample, Surface, Test }
 import ./made_up { DrawnCampaign, HalfMinutes, foresee, is_rough }
 
@@ -709,5 +711,181 @@ test "a mistake in the campaign file creates no ledger" with scenarios {
   with_tool(() => {
     write_day("north", [paste, paste])
     expect_refusal("two samples are named paste")
+  })
+}
+
+// Starts today's campaign at the lab's own speed, at which a run takes six minutes, and waits.
+fn start_today(time: Duration) -> scenarios.HostProcess {
+  process = start_command("today.json --ledger lab.ledger --speed 1")
+  wait(time)
+  process
+}
+
+test "a repeat that a stop, a kill or a power cut ends is done over on a fresh aliquot"
+    with scenarios {
+  how = each("stop", "kill", "power cut")
+  with_tool(() => {
+    write_day("north", [Sample { ..paste, aliquots: 4, tests: paste.tests[..1] }])
+    process = start_today(9m)
+    if how == "power cut" {
+      main_host().power_loss()
+      main_host().start()
+    } else {
+      process.signal(if how == "stop" { :int } else { :kill })
+    }
+
+    expect process.wait_for_exit(1s) == if how == "stop" { 130 } else { 137 }
+    expect run_today() == CommandResult {
+      stdout: """
+        Results
+        sample  test  viscosity (Pa·s)            aliquot  fixture   rheometer
+        paste   low   300 at 1 mm, 300 at 0.5 mm  3        serrated  north
+
+        Wall slip and repeats
+        sample  test  viscosity (Pa·s)            difference  aliquot  fixture  rheometer  repeat
+        paste   low   200 at 1 mm, 150 at 0.5 mm  25% > 5%    1        plate    north      aliquot 3 with serrated
+
+        Samples that ran out: none
+
+        Aliquots left
+        sample  left  cut short
+        paste   1     1
+
+        Tests with a result: 1 of 1
+
+        """,
+      stderr: "running paste low on north (aliquot 3, serrated)\n",
+    }
+  })
+}
+
+test "a kill in the warm-up spends nothing, and a later one can use up a sample" with scenarios {
+  with_tool(() => {
+    write_day("north", [Sample { ..paste, aliquots: 1, tests: paste.tests[..1] }])
+    start_today(1m).signal(:kill)
+    process = start_today(3m)
+    process.signal(:kill)
+    expect process.stderr() == "running paste low on north (aliquot 1, plate)\n"
+    expect run_today() == CommandResult {
+      exit_code: 1,
+      stdout: """
+        Results
+        sample  test  viscosity (Pa·s)        aliquot  fixture  rheometer
+        paste   low   none (out of aliquots)  1        plate    north
+
+        Wall slip and repeats: none
+
+        Samples that ran out
+        sample  aliquots  tests that needed more
+        paste   1         low
+
+        Aliquots left
+        sample  left  cut short
+        paste   0     1
+
+        Tests with a result: 0 of 1
+
+        """,
+    }
+  })
+}
+
+test "a ledger that another campaign is using is refused, and that one goes on" with scenarios {
+  with_tool(() => {
+    write_day("north", [gel])
+    first = start_today(each(1m, 3m))
+    expect_refusal("lab.ledger: the ledger is in use by another campaign")
+    expect first.wait_for_exit(1h) == 1
+    expect run_today() == CommandResult { exit_code: 1, stdout: first.stdout() }
+  })
+}
+
+test "a ledger that can't be written stops the campaign, with a report and code 3" with scenarios {
+  with_tool(() => {
+    write_day("north", [Sample { ..melt, tests: melt.tests[..1] }])
+    process = start_today(3m)
+    set_disk_fault(:full)
+    expect process.wait_for_exit(1h) == 3
+    expect process.stderr().ends_with(
+      "labrun: stopped, as the ledger can't be written: \"lab.ledger\": the disk is full\n"
+    )
+
+    // The run's readings weren't saved, so they aren't shown.
+    expect process.stdout().contains("melt    slow  none (stopped)    1        plate    north\n")
+    expect process.stdout().contains("melt    2     1\n")
+    set_disk_fault(:ok)
+    expect run_today().stderr == "running melt slow on north (aliquot 2, plate)\n"
+  })
+}
+
+// Judges a campaign by what each of its days printed. The last day ran to its end.
+fn expect_true_days(plan: Campaign, days: [CommandResult]) {
+  runs = days.flat_map(day => {
+    read_log(day.stderr.lines().filter(line => line.starts_with("running")).join("\n"))
+  })
+
+  expect Set.of(runs.map(run => (run.sample, run.aliquot))).size == runs.size
+
+  // A settled test keeps its row, and isn't in the log again.
+  var settled = List<List<Text>>()
+  for day in days {
+    for row in settled { expect not day.stderr.contains("running {row[0]} {row[1]} ") }
+    if not day.stdout.contains("Tests with a result") { continue }
+    rows = read_rows(day.stdout.cut_text("\n\n").0)
+    for row in settled { expect rows.has(row) }
+    settled = rows.filter(row => {
+      not row[2].starts_with("none") or row[2].contains("again") or row[2].contains("range")
+    })
+  }
+
+  // Each aliquot is left, or was cut short, or has a row that says what its run showed.
+  last = days[days.size - 1]
+  expect last.exit_code is 0 | 1 and not last.stdout.contains("stopped")
+  [results, slips, _, left, _] = last.stdout.split_text("\n\n").list() else panic("five parts")
+  ended = read_rows(slips) + settled.filter(row => row.size > 3)
+  for index, sample in plan.samples {
+    row = read_rows(left)[index]
+    (some(unspent), some(cut_short)) = (row[1].to_int(), row[2].to_int()) else panic("two counts")
+    expect unspent + cut_short + ended.count(other => other[0] == sample.name) == sample.aliquots
+    expect runs.count(run => run.sample == sample.name) <= sample.aliquots - unspent
+  }
+
+  for row in read_rows(results) { expect ended.count(other => other[..2] == row[..2]) <= 2 }
+}
+
+test "whatever fails, no aliquot is loaded twice and no settled test changes" with scenarios {
+  plan = made_up.lab(2, [
+    made_up.sample("sticky", 3, [["smooth-a"]]),
+    made_up.sample("slick", 4, [["smooth-b", "rough-a"]]),
+  ])
+  with_tool(() => {
+    write_file("today.json", json.encode(plan))
+    days = simulate(() => [run_today(), run_today()])
+    before_cut = run_today()
+    main_host().power_loss()
+    main_host().start()
+    expect run_today() == CommandResult { stdout: before_cut.stdout }
+    expect_true_days(plan, [days[0], days[1], before_cut])
+  })
+}
+
+data Break { after: HalfMinutes, is_kill: Bool }
+type Breaks = List<Break> where it.size <= 3
+
+test "so it is for any campaign that's stopped or killed again and again" (
+  drawn: DrawnCampaign,
+  breaks: Breaks,
+) with scenarios {
+  with_tool(() => {
+    write_file("today.json", json.encode(drawn.plan()))
+    var days = List<CommandResult>()
+    for next in breaks {
+      process = start_today(30s * next.after + 10s)
+      process.signal(if next.is_kill { :kill } else { :int })
+      exit_code = process.wait_for_exit(1s) else panic("it has been stopped")
+      days.push(CommandResult { exit_code, stdout: process.stdout(), stderr: process.stderr() })
+    }
+
+    expect_true_days(drawn.plan(), days + [run_today()])
   })
 }

@@ -1,5 +1,6 @@
 #!/bin/sh
-# Runs the built program, $PROGRAM, on the real clock: a large campaign, a signal and a full disk.
+# Runs the built program, $PROGRAM, on the real clock: a large campaign, a signal, a ledger and a full
+# disk.
 set -eu
 
 fail() { echo "$*"; exit 1; }
@@ -47,6 +48,43 @@ code=0
 wait "$pid" || code=$?
 [ "$code" = 143 ] || fail "a stopped campaign exited with $code"
 grep -q 'none (stopped)' out || fail "a stopped campaign has no report"
+
+# With a ledger, the same campaign is killed, stopped, runs out of room, and then goes on to its end.
+for signal in KILL TERM; do
+  "$PROGRAM" campaign.json --ledger lab.ledger --speed 6000 > out 2> "log.$signal" &
+  pid=$!
+  until [ -f "log.$signal" ] && [ "$(wc -l < "log.$signal")" -gt 20 ]; do sleep 0.1; done
+  code=0
+  "$PROGRAM" campaign.json --ledger lab.ledger > second 2> log || code=$?
+  kill "-$signal" "$pid"
+  wait "$pid" || true
+  [ "$code" = 2 ] && [ ! -s second ] || fail "a second campaign on the ledger exited with $code"
+done
+
+# The limit on a file's size would hold for the report too, so that goes through a pipe.
+(
+  ulimit -f $(($(wc -c < lab.ledger) / 512 + 20))
+  "$PROGRAM" campaign.json --ledger lab.ledger --speed 1000000 2> log.full || echo "exit $?"
+) | tail -n 2 > out
+grep -q '^Tests with a result' out && grep -qx 'exit 3' out || fail "a full ledger gave: $(cat out)"
+
+"$PROGRAM" campaign.json --ledger lab.ledger --speed 1000000 > out 2> log.last || true
+[ "$(count_rows 4)" = 1000 ] || fail "the report says what's left of $(count_rows 4) samples"
+! grep -q 'none (stopped)' out || fail "the campaign didn't go on to its end"
+[ -z "$(awk '$1 == "running" { print $2, $7 }' log.* | sort | uniq -d)" ] ||
+  fail "an aliquot was loaded on two days"
+
+# The picky tests aren't settled, so they're judged afresh. The easy ones are.
+"$PROGRAM" campaign.json --ledger lab.ledger > again 2> log || true
+easy_rows() { awk '$2 == "easy" { $1 = $1; print }' "$1"; }
+[ ! -s log ] && [ "$(easy_rows out)" = "$(easy_rows again)" ] || fail "a finished campaign changed"
+
+mkfifo pipe
+for ledger in pipe /dev/null .; do
+  code=0
+  "$PROGRAM" campaign.json --ledger "$ledger" > out 2> log || code=$?
+  [ "$code" = 2 ] && [ ! -s out ] || fail "$ledger as a ledger exited with $code"
+done
 
 if [ -w /dev/full ]; then
   write_campaign 1
