@@ -40,13 +40,15 @@ pub Campaign is Json
 pub data Invalid { message: Text }
 
 // What the rest of the program relies on. The stock is kept by name, so two samples with one name
-// would share their aliquots, and a test with no known fixture would wait forever.
+// would share their aliquots. Two tests with one name would share their past, and a test with no
+// known fixture would wait forever.
 pub spec fn Campaign.is_valid(self) -> Bool {
   not @rheometers.is_empty()
     and @rheometers.all_distinct(name => name)
     and @samples.all_distinct(sample => sample.name)
     and every sample in @samples {
-      every test in sample.tests { test.can_run_on(@fixtures) }
+      sample.tests.all_distinct(test => test.name)
+        and every test in sample.tests { test.can_run_on(@fixtures) }
     }
 }
 

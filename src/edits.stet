@@ -24,16 +24,30 @@ pub fn check(plan: Campaign, past: [PastRun]) {
 
   var places = Map<(Text, Text), (Size, Size)>()
   for sample_index, sample in plan.samples {
+    invariant are_true_places(plan, places)
+
     for test_index, test in sample.tests {
+      invariant are_true_places(plan, places)
+
       places[(sample.name, test.name)] = (sample_index, test_index)
     }
   }
 
-  for earlier in past {
+  for done, earlier in past {
+    invariant every other in past[..done] { is_still_planned(plan, other) }
+
     (sample_index, test_index) =
       places.get((earlier.sample, earlier.test)) else fail refusal(earlier, "it can't be removed")
     sample = plan.samples[sample_index]
     check_run(earlier, sample, sample.tests[test_index])
+  }
+}
+
+spec fn are_true_places(plan: Campaign, places: Map<(Text, Text), (Size, Size)>) -> Bool {
+  every names, place in places {
+    plan.samples.get(place.0) is some(sample)
+      and sample.name == names.0
+      and sample.tests.get(place.1)?.name == names.1
   }
 }
 

@@ -4,7 +4,9 @@
 import ./campaign { Campaign }
 import ./ledger { Ledger }
 import ./rheometers { Rheometers }
-import ./schedule { Job, Outcome, PastRun, Record, Run, Schedule, list_entries, planned_entries }
+import ./schedule {
+  runs_of, Job, Outcome, PastRun, Record, Run, Schedule, list_entries, planned_entries,
+}
 import ./stock { Aliquot, Inventory, Reservation }
 
 // What one rheometer has reserved, and for which test.
@@ -60,6 +62,15 @@ pub unique type Lab {
     identical(@schedule.plan, old @schedule.plan)
       and identical(list_entries(@schedule.records), list_entries(old @schedule.records))
   }
+  // A settled test's record never changes, and a test is only on hold if it was cut short today.
+  claim every method {
+    every id, record in old @schedule.records {
+      if record.is_settled() { identical(@schedule.records.get(id), some(record)) }
+    }
+  }
+  claim every record in @schedule.records {
+    record.status is not :on_hold or record.was_cut_short_today()
+  }
   // No test is lost or run twice at once: one that's open is in the queue or on just one rheometer.
   claim every id in 0..@schedule.records.size {
     @schedule.is_running(id) == any _, held in @holdings { held.id == id }
@@ -106,10 +117,33 @@ pub fn Lab.new(plan: Campaign, past: [PastRun]) -> Lab {
   claim result.loaded == past.map(spent_on) and result.holdings.is_empty()
   claim identical(result.schedule.plan, plan)
   claim identical(list_entries(result.schedule.records), planned_entries(plan.samples))
+  claim every record in result.schedule.records { record.recalls(past) }
 
   var stock = Inventory.new(plan)
-  for earlier in past { stock.write_off(spent_on(earlier)) }
-  Lab { stock, schedule: Schedule.new(plan, past), loaded: proof_only(past.map(spent_on)) }
+  for done, earlier in past {
+    invariant past[..done].all_distinct(spent_on)
+    invariant every other in past[..done] { not stock.has(spent_on(other)) }
+    invariant every sample in plan.samples {
+      stock.count(sample.name)
+        == sample.aliquots - past[..done].count(other => other.sample == sample.name)
+    }
+
+    stock.write_off(spent_on(earlier))
+  }
+
+  schedule = Schedule.new(plan, past)
+  prove every record in schedule.records { record.runs.all_distinct(run => run.aliquot) } by {
+    spends_each_once(past, record.sample, record.test.name)
+  }
+
+  Lab { stock, schedule, loaded: proof_only(past.map(spent_on)) }
+}
+
+proof fn spends_each_once(past: [PastRun], sample: Str, test: Str) {
+  require past.all_distinct(spent_on)
+  claim runs_of(past, sample, test).all_distinct(run => run.aliquot)
+
+  if not past.is_empty() { spends_each_once(past[..past.size - 1], sample, test) }
 }
 
 fn spent_on(earlier: PastRun) -> Aliquot {
@@ -168,7 +202,17 @@ pub fn Lab.load(edit self, rheometer: Str) -> Bool {
       and every other: Text { (old self).mounted_on(other) != fixture }
   }
 
-  // Until the ledger is told otherwise, the run counts as cut short.
+  // The ledger has the aliquot before the rheometer does, as a run that was cut short.
+  claim result == (Ledger.record returned true) and Ledger.record.calls.size == 1
+  claim before Rheometers.load(_, aliquot, _) {
+    any Ledger.record(saved) returned true { spent_on(saved) == aliquot }
+  }
+
+  claim before Ledger.record(saved) {
+    (old @schedule.records)[reserved.id].is_saved_as(saved)
+      and saved.run == reserved.run_on(rheometer, :interrupted)
+  }
+
   if not @save_run(rheometer, :interrupted) { return false }
   edit holding = @holdings[rheometer]
   holding.is_loaded = true
@@ -191,6 +235,13 @@ pub fn Lab.finish(edit self, rheometer: Str, take reservation: Reservation, outc
   claim @schedule.records[held.id].runs
     == (old @schedule.records)[held.id].runs
       + [held.run_on(rheometer, if Ledger.record returned false { :interrupted } else { outcome })]
+
+  // What a run showed is only kept if the ledger has it too.
+  claim outcome is :interrupted or Ledger.record called
+  claim before Ledger.record(saved) {
+    (old @schedule.records)[held.id].is_saved_as(saved)
+      and saved.run == held.run_on(rheometer, outcome)
+  }
 
   is_saved = outcome is :interrupted or @save_run(rheometer, outcome)
   holding = @holdings[rheometer]
@@ -219,6 +270,9 @@ fn Lab.save_run(self, rheometer: Str, outcome: Outcome) -> Bool {
 }
 
 fn Holding.run_on(self, rheometer: Str, outcome: Outcome) -> Run {
+  claim result.rheometer == rheometer and result.outcome == outcome
+  claim result.aliquot == @aliquot.number and result.fixture == @fixture
+
   Run { rheometer, aliquot: @aliquot.number, fixture: @fixture, outcome }
 }
 

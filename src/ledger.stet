@@ -40,7 +40,7 @@ pub Keeper is Ledger {
 const title = "labrun ledger 1 "
 
 // The lines' size in bytes, and their checksum.
-data Header { size: Size = 0, checksum: u32 = 0 }
+data Header { size: Int = 0, checksum: u32 = 0 }
 
 // It's always the same length, so that it can be written over in place.
 fn Header.line(self) -> Text { "{title}{@size.hex(16)} {@checksum.hex(8)}\n" }
@@ -119,8 +119,8 @@ fn parse_runs(lines: [u8]) -> List<PastRun>? {
 // Once this returns, the run will outlast a kill or a power cut. If it fails, the run may be in the
 // ledger or not. It doesn't let other tasks run.
 fn Book.add(edit self, run: PastRun) {
-  end = header_size + @header.size
-  if @file.size() != end { fail @file.error(:changed) }
+  end = @file.size()
+  if end - header_size != @header.size { fail @file.error(:changed) }
 
   line = "{json.encode(run)}\n"
   header = @header.adding(line)

@@ -24,12 +24,24 @@ Options is cli.Cli { file as "CAMPAIGN", ledger as "--ledger FILE" }
 claim before Lab.new(_, _) { Lab.new never called }
 claim never uses Rheometers.load except [Lab.load]
 claim never uses Rheometers.unload except [Lab.finish]
+claim never uses Ledger.record except [Lab.load, Lab.finish]
 
 fn main() -> u8 {
   // A file with no mistake is run, just as it was read.
   claim campaign.parse never returned _ or ledger.open failed _ or runner.run_campaign called
   claim before runner.run_campaign(plan, _, _) {
     last campaign.parse returned parsed and identical(parsed, plan)
+  }
+
+  // It carries on from just the runs in the ledger, which were checked against that file.
+  claim before runner.run_campaign(plan, _, past) {
+    if ledger.open called {
+      any ledger.open(_, checked) returned opened {
+        identical(checked, plan) and identical(opened.1, past)
+      }
+    } else {
+      past.is_empty()
+    }
   }
 
   // A campaign that has run is always reported, and exits with 0 only if every test has a result.
@@ -43,7 +55,7 @@ fn main() -> u8 {
   claim every runner.run_campaign(_, _, _) returned records {
     (result == 0)
       == (io.write_stdout returned _
-        and Ledger.failure never returned some(_)
+        and report_ledger_failure returned false
         and records.all(record => record.status is :measured(_)))
   }
 
@@ -63,16 +75,12 @@ fn main() -> u8 {
       runner.run_campaign(plan, options.speed, past)
     })
 
-    failure = Ledger.failure()
-    if failure is some(e) {
-      io.print_error("labrun: stopped, as the ledger can't be written: {e}")
-    }
-
+    has_ledger_failed = report_ledger_failure()
     io.write_stdout(report.render(plan.samples, records, options.ledger is not none)) catch e {
       return io.report(3, "labrun: the report was lost: {e}")
     }
 
-    if failure is not none { return 3 }
+    if has_ledger_failed { return 3 }
     if records.all(record => record.status is :measured(_)) { return 0 }
     if received is some(signal) { Signals.exit_with_signal(signal) }
     1
@@ -85,4 +93,11 @@ fn prepare(options: Options) -> (Campaign, Keeper, List<PastRun>) {
   file = options.ledger else return (plan, Keeper.new(none), [])
   (book, past) = ledger.open(file.path(), plan)
   (plan, Keeper.new(take book), past)
+}
+
+// Says why the ledger couldn't be written. Returns false if it always could.
+fn report_ledger_failure() -> Bool {
+  failure = Ledger.failure() else return false
+  io.print_error("labrun: stopped, as the ledger can't be written: {failure}")
+  true
 }

@@ -73,6 +73,10 @@ pub spec fn Record.needs_run(self) -> Bool {
 // Whether the test is waiting for a run, or is in one.
 pub spec fn Record.is_open(self) -> Bool { @status is :unfinished }
 
+pub spec fn Record.was_cut_short_today(self) -> Bool {
+  @runs.size > @recalled and @runs.last()?.outcome == :interrupted
+}
+
 pub spec fn Record.is_settled(self) -> Bool {
   @status is :measured(_) | :slipped_again | :out_of_range
 }
@@ -94,6 +98,14 @@ pub fn Record.has_slipped(self) -> Bool {
   claim result == any run in @runs { shows_slip(run, @tolerance) }
 
   @runs.any(run => @slipped_in(run))
+}
+
+// Whether the run is saved under this test's name, and with its settings.
+pub spec fn Record.is_saved_as(self, saved: PastRun) -> Bool {
+  @owns(saved)
+    and identical(saved.shear_rate, @test.shear_rate)
+    and identical(saved.gaps_mm, @test.gaps_mm)
+    and saved.tolerance == @tolerance
 }
 
 pub fn Record.to_past_run(self, run: Run) -> PastRun {
@@ -134,6 +146,12 @@ pub type Schedule {
   // A test keeps its place in the list, its sample and its settings.
   claim every method except [add_test] {
     identical(@plan, old @plan) and identical(list_entries(@records), list_entries(old @records))
+  }
+  // A settled test's record, from which its row in Results is made, never changes.
+  claim every method {
+    every id, record in old @records {
+      if record.is_settled() { identical(@records.get(id), some(record)) }
+    }
   }
   // Only open tests are queued, and each at most once.
   claim every id in @queue { id < @records.size and @records[id].is_open() }
@@ -203,6 +221,12 @@ pub spec fn Schedule.is_running(self, id: Int) -> Bool {
     and not any queued in @queue { queued == id }
 }
 
+// Whether every record but one is as it was.
+spec fn Schedule.has_only_changed(self, before: [Record], id: Int) -> Bool {
+  @records.size == before.size
+    and every other in 0..@records.size { other == id or identical(@records[other], before[other]) }
+}
+
 // What the file says about one test.
 pub spec data Entry { sample: Text, test: Test, tolerance: Percent }
 
@@ -227,6 +251,35 @@ pub spec fn Schedule.is_unstarted(self) -> Bool {
   every id, record in @records { record.runs.size == record.recalled and not @is_running(id) }
 }
 
+pub spec fn Record.owns(self, earlier: PastRun) -> Bool {
+  earlier.sample == @sample and earlier.test == @test.name
+}
+
+// Whether the test has had just the runs that are its own among these.
+pub spec fn Record.recalls(self, past: [PastRun]) -> Bool {
+  @runs == runs_of(past, @sample, @test.name)
+}
+
+pub spec fn runs_of(past: [PastRun], sample: Str, test: Str) -> [Run] {
+  claim every run in result {
+    any earlier in past {
+      earlier.sample == sample and earlier.test == test and earlier.run == run
+    }
+  }
+
+  last = past.last() else return []
+  before = runs_of(past[..past.size - 1], sample, test)
+  if last.sample == sample and last.test == test { before + [last.run] } else { before }
+}
+
+pub spec fn are_named_apart(records: [Record]) -> Bool {
+  every id, record in records {
+    every earlier in 0..id {
+      records[earlier].sample != record.sample or records[earlier].test.name != record.test.name
+    }
+  }
+}
+
 // Carries on from the runs of earlier days, which are in the order that they ended.
 pub fn Schedule.new(plan: Campaign, past: [PastRun]) -> Schedule {
   proved require plan.is_valid()
@@ -237,16 +290,23 @@ pub fn Schedule.new(plan: Campaign, past: [PastRun]) -> Schedule {
       == sample.aliquots - past.count(earlier => earlier.sample == sample.name)
   }
 
+  // Each test has its own earlier runs, and has been judged.
+  claim are_named_apart(result.records)
+  claim every record in result.records { record.recalls(past) and record.status is not :on_hold }
+
   var schedule = Schedule {
     unpromised: Map.of(plan.samples, sample => (sample.name, sample.aliquots)),
     roughened: Set.of(plan.fixtures.keys().filter(name => plan.fixtures[name] is :roughened)),
     plan: proof_only(plan),
   }
 
-  var ids = Map<(Text, Text), Size>()
   for done, sample in plan.samples {
     invariant identical(list_entries(schedule.records), planned_entries(plan.samples[..done]))
     invariant every other in plan.samples { schedule.expected_stock(other.name) == other.aliquots }
+    invariant are_named_apart(schedule.records)
+    invariant every record in schedule.records {
+      record.runs.is_empty() and plan.samples[..done].any(other => other.name == record.sample)
+    }
 
     for added, test in sample.tests {
       invariant identical(
@@ -255,26 +315,115 @@ pub fn Schedule.new(plan: Campaign, past: [PastRun]) -> Schedule {
           + sample.tests[..added].map(earlier => planned_entry(sample, earlier)),
       )
       invariant schedule.is_unstarted() and identical(schedule.plan, plan)
+      invariant are_named_apart(schedule.records)
+      invariant every record in schedule.records {
+        record.runs.is_empty()
+          and (plan.samples[..done].any(other => other.name == record.sample)
+            or (record.sample == sample.name
+              and sample.tests[..added].any(other => other.name == record.test.name)))
+      }
 
-      ids[(sample.name, test.name)] = schedule.records.size
       schedule.add_test(sample, test)
     }
   }
 
-  var slipped = List<Size>()
-  for earlier in past {
-    id = ids.get((earlier.sample, earlier.test)) else panic("a test with a run is still planned")
-    schedule.recall(id, earlier.run)
-    if schedule.records[id].slipped_in(earlier.run) { slipped.push(id) }
-  }
-
-  // First runs come first, in the order of the file, and then repeats, in the order of their slips.
-  for id in 0..schedule.records.size {
-    if not schedule.records[id].has_slipped() { schedule.judge(id) }
-  }
-
-  for id in slipped { schedule.judge(id) }
+  slipped = schedule.recall_all(past)
+  schedule.judge_all(slipped)
   schedule
+}
+
+// Returns the tests that slipped, in the order that they did.
+fn Schedule.recall_all(edit self, past: [PastRun]) -> List<Size> {
+  proved require @is_unstarted() and are_named_apart(@records)
+  proved require every record in @records { record.runs.is_empty() }
+  claim @is_unstarted() and are_named_apart(@records)
+  claim every record in @records { record.recalls(past) }
+  claim every id in result { id < @records.size }
+  claim every id, record in @records {
+    not record.has_slipped() or result.any(other => other == id)
+  }
+
+  claim every name: Text {
+    @expected_stock(name)
+      == (old self).expected_stock(name) - past.count(earlier => earlier.sample == name)
+  }
+
+  var ids = Map<(Text, Text), Size>()
+  for id, record in @records {
+    invariant every names, other in ids {
+      other < @records.size and names == (@records[other].sample, @records[other].test.name)
+    }
+
+    ids[(record.sample, record.test.name)] = id
+  }
+
+  var slipped = List<Size>()
+  for done, earlier in past {
+    invariant @is_unstarted() and identical(@plan, old @plan)
+    invariant identical(list_entries(@records), list_entries(old @records))
+    invariant @records.size == (old @records).size and every id, record in @records {
+      record.sample == (old @records)[id].sample
+        and record.test.name == (old @records)[id].test.name
+    }
+
+    invariant every record in @records { record.recalls(past[..done]) }
+    invariant every id in slipped { id < @records.size }
+    invariant every id, record in @records {
+      not record.has_slipped() or slipped.any(other => other == id)
+    }
+
+    invariant every name: Text {
+      @expected_stock(name)
+        == (old self).expected_stock(name) - past[..done].count(other => other.sample == name)
+    }
+
+    id = ids.get((earlier.sample, earlier.test)) else panic("a test with a run is still planned")
+    prove every other, record in @records { record.owns(earlier) == (other == id) }
+    @recall(id, earlier.run)
+    if @records[id].slipped_in(earlier.run) { slipped.push(id) }
+  }
+
+  slipped
+}
+
+// First runs come first, in the order of the file, and then repeats, in the order of their slips.
+fn Schedule.judge_all(edit self, slipped: [Size]) {
+  proved require @is_unstarted() and every id in slipped { id < @records.size }
+  proved require every id, record in @records {
+    not record.has_slipped() or slipped.any(other => other == id)
+  }
+
+  claim @is_unstarted()
+  claim every id, record in @records {
+    record.runs == (old @records)[id].runs and record.status is not :on_hold
+  }
+
+  claim every name: Text { @expected_stock(name) == (old self).expected_stock(name) }
+
+  var order = List<Size>()
+  for id, record in @records {
+    invariant every other in order { other < @records.size }
+    invariant every other in 0..id {
+      @records[other].has_slipped() or order.any(it => it == other)
+    }
+
+    if not record.has_slipped() { order.push(id) }
+  }
+
+  order.extend(slipped)
+  for done, id in order {
+    invariant @is_unstarted() and identical(@plan, old @plan)
+    invariant identical(list_entries(@records), list_entries(old @records))
+    invariant every other, record in @records { record.runs == (old @records)[other].runs }
+    invariant every other, record in old @records {
+      if record.is_settled() { identical(@records[other], record) }
+    }
+
+    invariant every other in order[..done] { @records[other].status is not :on_hold }
+    invariant every name: Text { @expected_stock(name) == (old self).expected_stock(name) }
+
+    @judge(id)
+  }
 }
 
 fn Schedule.add_test(edit self, sample: Sample, test: Test) {
@@ -294,6 +443,11 @@ fn Schedule.add_test(edit self, sample: Sample, test: Test) {
 fn Schedule.recall(edit self, id: Size, run: Run) {
   require @records.get(id) is some(record) and record.status is :on_hold
   proved require @is_unstarted()
+  claim @is_unstarted() and @queue == old @queue
+  claim @records[id].runs == (old @records)[id].runs + [run] and @has_only_changed(old @records, id)
+  claim every name: Text {
+    @expected_stock(name) == (old self).expected_stock(name) - Int(name == @records[id].sample)
+  }
 
   edit record = @records[id]
   @unpromised[record.sample] -= 1
@@ -305,6 +459,30 @@ fn Schedule.recall(edit self, id: Size, run: Run) {
 
 // Queues a test that's on hold, or marks why it can't run.
 fn Schedule.judge(edit self, id: Size) {
+  proved require @records.get(id) is some(held) and not held.was_cut_short_today()
+  spec record = (old @records)[id]
+  spec is_due = record.status is :on_hold
+  spec has_aliquot = (old @unpromised)[record.sample] > 0
+  spec has_fixture =
+    not record.has_slipped() or record.test.fixtures.any(name => (old self).roughened.has(name))
+  claim @queue
+    == if is_due and has_aliquot and has_fixture { old @queue + [id] } else { old @queue }
+  claim @records[id].status
+    == if not is_due {
+      record.status
+    } else if not has_aliquot {
+      :out_of_aliquots
+    } else if not has_fixture {
+      :no_roughened_fixture
+    } else {
+      :unfinished
+    }
+
+  claim @records[id].runs == record.runs and @records[id].recalled == record.recalled
+  claim @has_only_changed(old @records, id)
+  claim every other: Int { @is_running(other) == (old self).is_running(other) }
+  claim every name: Text { @expected_stock(name) == (old self).expected_stock(name) }
+
   if @records[id].status is not :on_hold { return }
   status = @refuse_run(id) else :unfinished
   @records[id].status = status
@@ -431,10 +609,7 @@ pub fn Schedule.finish(edit self, id: Size, run: Run) {
 
   claim every sample: Text { @expected_stock(sample) == (old self).expected_stock(sample) }
 
-  // No other test's record changes.
-  claim @records.size == old @records.size and every other in 0..@records.size {
-    other == id or identical(@records[other], (old @records)[other])
-  }
+  claim @has_only_changed(old @records, id)
 
   status = @records[id].status_after(run)
   @records[id].runs.push(run)

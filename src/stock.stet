@@ -162,7 +162,14 @@ fn Shelf.take_aliquot(edit self) -> Int? {
 fn Shelf.take_number(edit self, number: Int) {
   require @issued < number <= @total or @returned.has(number)
 
+  claim @total == old @total and @returned.size - @issued == (old @returned).size - old @issued - 1
+  claim every other: Int { @has(other) == ((old self).has(other) and other != number) }
+
   while @issued < number {
+    invariant @total == old @total
+      and @returned.size - @issued == (old @returned).size - old @issued
+    invariant every other: Int { @has(other) == (old self).has(other) }
+
     @issued += 1
     @returned.add(@issued)
   }
