@@ -27,15 +27,11 @@ pub fn check(plan: Campaign, past: [PastRun]) {
     invariant are_true_places(plan, places)
 
     for test_index, test in sample.tests {
-      invariant are_true_places(plan, places)
-
       places[(sample.name, test.name)] = (sample_index, test_index)
     }
   }
 
-  for done, earlier in past {
-    invariant every other in past[..done] { is_still_planned(plan, other) }
-
+  for earlier in past {
     (sample_index, test_index) =
       places.get((earlier.sample, earlier.test)) else fail refusal(earlier, "it can't be removed")
     sample = plan.samples[sample_index]

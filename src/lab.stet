@@ -122,7 +122,6 @@ pub fn Lab.new(plan: Campaign, past: [PastRun]) -> Lab {
   var stock = Inventory.new(plan)
   for done, earlier in past {
     invariant past[..done].all_distinct(spent_on)
-    invariant every other in past[..done] { not stock.has(spent_on(other)) }
     invariant every sample in plan.samples {
       stock.count(sample.name)
         == sample.aliquots - past[..done].count(other => other.sample == sample.name)

@@ -303,10 +303,6 @@ pub fn Schedule.new(plan: Campaign, past: [PastRun]) -> Schedule {
   for done, sample in plan.samples {
     invariant identical(list_entries(schedule.records), planned_entries(plan.samples[..done]))
     invariant every other in plan.samples { schedule.expected_stock(other.name) == other.aliquots }
-    invariant are_named_apart(schedule.records)
-    invariant every record in schedule.records {
-      record.runs.is_empty() and plan.samples[..done].any(other => other.name == record.sample)
-    }
 
     for added, test in sample.tests {
       invariant identical(
@@ -359,15 +355,13 @@ fn Schedule.recall_all(edit self, past: [PastRun]) -> List<Size> {
 
   var slipped = List<Size>()
   for done, earlier in past {
-    invariant @is_unstarted() and identical(@plan, old @plan)
-    invariant identical(list_entries(@records), list_entries(old @records))
     invariant @records.size == (old @records).size and every id, record in @records {
       record.sample == (old @records)[id].sample
         and record.test.name == (old @records)[id].test.name
     }
 
+    // Each test has its own share of the runs so far.
     invariant every record in @records { record.recalls(past[..done]) }
-    invariant every id in slipped { id < @records.size }
     invariant every id, record in @records {
       not record.has_slipped() or slipped.any(other => other == id)
     }
@@ -402,7 +396,6 @@ fn Schedule.judge_all(edit self, slipped: [Size]) {
 
   var order = List<Size>()
   for id, record in @records {
-    invariant every other in order { other < @records.size }
     invariant every other in 0..id {
       @records[other].has_slipped() or order.any(it => it == other)
     }
@@ -412,15 +405,8 @@ fn Schedule.judge_all(edit self, slipped: [Size]) {
 
   order.extend(slipped)
   for done, id in order {
-    invariant @is_unstarted() and identical(@plan, old @plan)
-    invariant identical(list_entries(@records), list_entries(old @records))
     invariant every other, record in @records { record.runs == (old @records)[other].runs }
-    invariant every other, record in old @records {
-      if record.is_settled() { identical(@records[other], record) }
-    }
-
     invariant every other in order[..done] { @records[other].status is not :on_hold }
-    invariant every name: Text { @expected_stock(name) == (old self).expected_stock(name) }
 
     @judge(id)
   }

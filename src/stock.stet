@@ -166,8 +166,6 @@ fn Shelf.take_number(edit self, number: Int) {
   claim every other: Int { @has(other) == ((old self).has(other) and other != number) }
 
   while @issued < number {
-    invariant @total == old @total
-      and @returned.size - @issued == (old @returned).size - old @issued
     invariant every other: Int { @has(other) == (old self).has(other) }
 
     @issued += 1
