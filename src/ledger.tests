@@ -67,6 +67,12 @@ test "a missing or empty file starts a ledger, which keeps its runs in the order
   expect read_back() == runs_after(5)
 }
 
+test "a ledger that the first version wrote still opens" {
+  line = `{"sample":"slick","test":"test-0","shear_rate":1,"gaps_mm":[1,0.5],"tolerance":5.00,"run":{"rheometer":"r0","aliquot":1,"fixture":"smooth-a","outcome":{"readings":{"first":100.000000,"second":99.500000}}}}`
+  Fs.files["lab"] = "labrun ledger 1 00000000000000ce 6c319ae5\n{line}\n".bytes
+  expect read_back() == [run_of(0, 1, :readings(Readings { first: 100, second: 99.5 }))]
+}
+
 test "a ledger opens after a power cut at any point, with all that was saved, and can go on" {
   Disk.power_loss_after = each(0..=25)
   saved = write_from(0)
