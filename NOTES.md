@@ -57,8 +57,8 @@ None.
   earlier day. A `repeat` cell names a repeat that was cut short too, until it's done over.
 - A test that isn't settled can show another reason the next day, with the same file. One that no
   roughened fixture suits becomes `none (out of aliquots)` once the others have used up its sample.
-- A run whose ending can't be written to the ledger is reported as cut short, since it will be done
-  over. If its start can't be written, its aliquot isn't loaded.
+- A run whose ending can't be written to the ledger is reported as cut short, and one whose start
+  can't be isn't loaded. A failing disk may have kept the entry even so, and the next day goes by it.
 - A ledger that's removed, replaced or changed in size during a campaign counts as one that can't be
   written. That exit code, 3, comes before a signal's.
 - A ledger that has lost its end, or in which any byte has changed, is damaged. Extra bytes after its

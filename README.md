@@ -13,8 +13,63 @@ samples that ran out.
 The report goes to standard output, and a line for each run to standard error. `--speed N` runs N
 times as fast as a real lab, and is 600 by default. Ctrl-C, SIGTERM or SIGHUP unloads the rheometers
 and reports what was done so far. The exit code is 0 if every test has a result, 1 if some don't, 2
-for a mistake in the file or the options, and 3 if the report couldn't be written. In place of 1, a
-stopped campaign ends by its signal, which a shell shows as 130 for Ctrl-C.
+for a mistake in the file or the options or a ledger that's refused, and 3 if the report or the
+ledger couldn't be written. In place of 1, a stopped campaign ends by its signal, which a shell shows
+as 130 for Ctrl-C.
+
+## Stopping and carrying on
+`--ledger FILE` remembers every aliquot that's spent and what its run showed. A missing or empty FILE
+starts a new ledger. Without the option, nothing is saved. Here a campaign is stopped, and then the
+same command carries it on, with both reports shortened.
+
+    $ tmp/main examples/campaign.json --ledger lab.ledger
+    running hdpe slow on north (aliquot 1, plate-25)
+    running hdpe fast on south (aliquot 2, serrated-25)
+    ^C
+    Results
+    sample      test  viscosity (Pa·s)                    aliquot  fixture      rheometer
+    hdpe        slow  none (stopped)                      1        plate-25     north
+    hdpe        fast  3184.86 at 1 mm, 3184.86 at 0.5 mm  2        serrated-25  south
+    clay-paste  flow  none (stopped)
+    …
+    Aliquots left
+    sample      left  cut short
+    hdpe        2     1
+    clay-paste  2     0
+
+    Tests with a result: 1 of 3
+
+    $ tmp/main examples/campaign.json --ledger lab.ledger
+    running hdpe slow on north (aliquot 3, plate-25)
+    running clay-paste flow on south (aliquot 1, plate-40)
+    running clay-paste flow on south (aliquot 2, serrated-25)
+    Results
+    sample      test  viscosity (Pa·s)                    aliquot  fixture      rheometer
+    hdpe        slow  20095.1 at 1 mm, 20095.1 at 0.5 mm  3        plate-25     north
+    hdpe        fast  3184.86 at 1 mm, 3184.86 at 0.5 mm  2        serrated-25  south
+    clay-paste  flow  242.953 at 2 mm, 236.693 at 1 mm    2        serrated-25  south
+    …
+    Aliquots left
+    sample      left  cut short
+    hdpe        1     1
+    clay-paste  0     0
+
+    Tests with a result: 3 of 3
+
+- A test that has a result, slipped again when repeated or read outside the rheometer's range is
+  settled, and never runs again. The others are judged afresh against today's file, so raising
+  `aliquots` or listing a roughened fixture lets them go on.
+- A run that a stop, a kill or a power cut ends after loading is cut short. Its aliquot is spent, and
+  it's done over on a fresh one. It doesn't count toward the test's limit of two.
+- The report and the exit code cover the whole campaign. The log has only the new runs.
+- Samples and tests are matched by name. A test that has a run in the ledger can't be removed, and
+  nor can its shear rate, its gaps, their order or its sample's tolerance change. A sample's
+  `aliquots` can't be below the number on a spent one. Anything else may change.
+- A FILE that can't be opened, isn't a ledger, is damaged or is in use by another campaign is refused,
+  and left as it was. If it can't be written later, the campaign stops and prints its report.
+
+Don't edit a ledger, which would count as damage. An older copy of one still opens, but doesn't know
+of the aliquots that have been spent since.
 
 ## The campaign file
 It's JSON, like [examples/campaign.json](examples/campaign.json). A field with no default is required.
@@ -44,16 +99,21 @@ rule out all slip, which can lower both and still leave them within the toleranc
 ## What's proved
 **For the whole campaign,** with any number of rheometers, in any order of events, and wherever it's
 stopped. The rheometers share one `Lab` ([src/lab.stet](src/lab.stet)), each of whose steps keeps
-these rules, and nothing else loads or unloads a rheometer.
-- No aliquot is loaded twice, no fixture is on two rheometers, and no rheometer is loaded while it's
-  already loaded.
-- The stock and the schedule start with just the file's aliquots, fixtures and tests. No fixture or
-  test is lost, and no test is on two rheometers.
+these rules, and nothing else loads or unloads a rheometer. They take the earlier runs to be those
+that were read from the ledger. That its file keeps what it's given is only tested.
+- No aliquot is loaded twice, today or after an earlier run. No fixture is on two rheometers, and no
+  rheometer is loaded while it's already loaded.
+- The stock and the schedule start with just the file's fixtures and tests, and its aliquots that
+  aren't spent. Each test starts with just its own earlier runs, and is settled, queued or marked with
+  why it can't run. No fixture or test is lost, and no test is on two rheometers.
+- A settled test is never run again, and its record, from which its row in Results is made, doesn't
+  change during a campaign.
 - Each of a sample's aliquots is spare, set aside for one test, or spent on a run. The stock agrees
   with that count, so a queued test always finds an aliquot.
-- Every run has a fixture that suits its test. Only slip leads to a repeat, and each repeat has a
-  fresh aliquot and a roughened fixture.
-- No test uses more than two aliquots. It's marked as having slipped again exactly when both slipped.
+- Every new run has a fresh aliquot and a fixture that suits its test, and a roughened one if the test
+  has ever slipped. A run only follows one that slipped, or was cut short on an earlier day.
+- No test has more than two runs that weren't cut short, or uses more than two aliquots in one run of
+  the command. It's marked as having slipped again exactly when two slipped.
 - A test is only marked as out of aliquots if its sample has none to spare.
 - A test has a result exactly when its last run gave two readings that didn't slip, and the result
   is those readings.
@@ -64,21 +124,26 @@ these rules, and nothing else loads or unloads a rheometer.
 - A file that's accepted has a rheometer, and no two rheometers or samples with one name. Each of its
   tests lists at least one fixture and no unknown one, and has gaps that passed the 1.5 times check.
   No other test is ever run. That check's own arithmetic is only tested.
+- A ledger only opens if the file still has each of its runs' aliquots, and their tests with the same
+  rate, gaps and tolerance. The campaign carries on from just those runs.
+- An aliquot is only loaded once the ledger has accepted its run as cut short. A run only ends as
+  anything else once the ledger has accepted that too.
 - The stock gives out an aliquot and a fixture together or not at all, and only ones that are free.
   Neither is free again until the reservation ends, and the aliquot only if it's handed back.
 - Starting a test takes just that one off the queue, and it's the first that has a fixture to run on.
 - A run loads just what it reserved, at most once. It never hands back an aliquot that it loaded, and
   it unloads the rheometer before it frees the fixture.
-- A run reads at its test's rate and gaps. It's recorded for that test, with those readings and with
-  the rheometer, aliquot and fixture that were loaded.
-- A finished run is queued again exactly when it was the test's first, it slipped, the sample has an
-  aliquot to spare and a roughened fixture suits it. A first run that slipped with no aliquot to
-  spare is marked as out of aliquots.
+- A run reads at its test's rate and gaps. It's recorded for that test, with the rheometer, aliquot
+  and fixture that were loaded, and with those readings if the ledger accepted them.
+- A finished run is queued again exactly when it was the test's first to slip, the sample has an
+  aliquot to spare and a roughened fixture suits it. With no aliquot to spare, it's marked as out of
+  aliquots.
 - A test's row in the report names it, and shows no readings that slipped. Its rows of wall slip are
   one for each run that slipped. A sample gets a row for running out exactly when each of its
-  aliquots has a recorded run.
+  aliquots has a recorded run. Its counts of those left and cut short are true to those runs.
 - Once a campaign has returned, the command tries to write its report, which it makes from the
-  `Lab`'s records. It then exits with 0 exactly when that worked and every test has a result.
+  `Lab`'s records. It then exits with 0 exactly when that worked, the ledger reported no failure and
+  every test has a result.
 
 The types ensure that a rheometer is loaded and unloaded with an aliquot and a fixture together, and
 that every reservation is finished or handed back.
@@ -86,17 +151,23 @@ that every reservation is finished or handed back.
 ## What's checked at run time
 Each step of the `Lab` checks that it's that rheometer's turn for it: to reserve while it holds
 nothing, to load or hand back what it has reserved, or to finish what it has loaded. A step out of
-turn would end the program with no report. It wouldn't break one of the rules above.
+turn would end the program with no report. It wouldn't break one of the rules above. So would a
+ledger with a good checksum and a run that can't have happened, such as one after its test was settled.
 
 ## What's only tested
 Generated campaigns run in many orders of events, with readings in and out of range, both to their
-end and with a stop. They also go through the whole command, whose report is compared with its log.
-Those tests, and some fixed ones, are all that covers the following.
+end and with a stop. They also go through the whole command, whose report is compared with its log,
+and over several days with stops and kills. A small campaign meets kills, power cuts and disk failures
+as its ledger is written. Those tests, and some fixed ones, are all that covers the following.
+- That the ledger keeps every run through a kill or a power cut, so that the rules above hold from one
+  day to the next. That relies on the disk to write a sector whole, and to keep what it has synced.
+- That a damaged or busy ledger is refused and left alone, that other edits to the campaign file are
+  accepted, and that a ledger that can't be written stops the campaign.
 - That waiting rheometers are woken, so that the campaign ends with every test settled, and that a
   stop leaves every rheometer empty.
-- That the report's rows all end up in the three tables, how they're worded and laid out, and which
+- That the report's rows all end up in its tables, how they're worded and laid out, and which
   tests are named as needing more.
 - That the check on gaps accepts just those where the wider is at least 1.5 times the narrower.
-- That first runs get aliquots in the order of the file, and that a test gets the first free fixture
-  in its list.
+- That first runs get aliquots in the order of the file, and then repeats in the order that they
+  slipped. That a run gets the lowest free aliquot, and the first free fixture in its list.
 - Decoding the JSON, that a good file is accepted, the simulated readings and the other exit codes.
