@@ -151,8 +151,9 @@ that every reservation is finished or handed back.
 ## What's checked at run time
 Each step of the `Lab` checks that it's that rheometer's turn for it: to reserve while it holds
 nothing, to load or hand back what it has reserved, or to finish what it has loaded. A step out of
-turn would end the program with no report. It wouldn't break one of the rules above. So would a
-ledger with a good checksum and a run that can't have happened, such as one after its test was settled.
+turn would end the program with no report. It wouldn't break one of the rules above. The program also
+ends, before it loads anything, if a ledger has a good checksum but a run that can't have happened,
+such as one after its test was settled.
 
 ## What's only tested
 Generated campaigns run in many orders of events, with readings in and out of range, both to their
