@@ -55,7 +55,7 @@ fn Header.adding(self, lines: [u8]) -> Header {
 pub unique type Book { file: io.File, header: Header }
 
 // Returns the ledger and its runs, in the order that they ended. If it fails, as it does when the
-// campaign goes against one of those runs, the file holds what it did before.
+// campaign goes against one of those runs, the ledger holds what it did before.
 pub fn open(path: Path, plan: Campaign) -> (Book, List<PastRun>) {
   claim if succeeds {
     every earlier in result.1 { edits.is_still_planned(plan, earlier) }
@@ -75,14 +75,25 @@ pub fn open(path: Path, plan: Campaign) -> (Book, List<PastRun>) {
   // Even an old header is saved again. Its writer may have ended before it reached the disk, and
   // then a power cut would take back a run that today's report has shown.
   header = Header {}.adding(lines)
-  if size == 0 { file.resize(header_size) }
-  save(file, 0, header.line()) catch e {
-    if size == 0 { _ = Disk.truncate_and_reopen(file.handle, 0) }
-    fail e
+  if size > 0 { save(file, 0, header.line()) }
+  if size <= header_size {
+    create(file)
+  } else if size > header_size + header.size {
+    file.resize(header_size + header.size)
   }
 
-  if size > header_size + header.size { file.resize(header_size + header.size) }
   (Book { file, header }, past)
+}
+
+// Even a ledger that only has a header is made again. If its first sync failed, the disk may lose
+// whatever is written there until the file has been emptied.
+fn create(file: io.File) {
+  file.resize(0)
+  file.resize(header_size)
+  save(file, 0, Header {}.line()) catch e {
+    _ = Disk.truncate_and_reopen(file.handle, 0)
+    fail e
+  }
 }
 
 // A new ledger is filled with zeros before its header is written. So one whose creation was cut off

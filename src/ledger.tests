@@ -74,7 +74,7 @@ test "a ledger that the first version wrote still opens" {
 }
 
 test "a ledger opens after a power cut at any point, with all that was saved, and can go on" {
-  Disk.power_loss_after = each(0..=25)
+  Disk.power_loss_after = each(0..=26)
   saved = write_from(0)
   Disk.restart(each(0..8))
   found = read_back()
@@ -86,15 +86,15 @@ test "a ledger opens after a power cut at any point, with all that was saved, an
 }
 
 test "so it does after a write or a sync that fails" {
-  failing = each(0..25)
+  failing = each(0..26)
   Fs.failing_changes = [failing]
   saved = write_from(0)
   found = read_back()
 
-  // Opening makes five changes, and each run four. The last syncs the header, which still reads
+  // Opening makes six changes, and each run four. The last syncs the header, which still reads
   // back if that fails.
-  expect saved == max(failing - 5, 0) / 4
-  expect found == runs_after(saved + Int(failing > 5 and (failing - 5) % 4 == 3))
+  expect saved == max(failing - 6, 0) / 4
+  expect found == runs_after(saved + Int(failing > 6 and (failing - 6) % 4 == 3))
 
   expect write_from(saved) == 5
   Disk.restart(0)
@@ -130,6 +130,28 @@ test "a ledger whose creation was cut off is new" {
   Fs.files["lab"] = Header {}.line().bytes[..each(0..header_size)]
   Fs.files["lab"].grow_to(header_size, 0)
   expect write_from(0) == 5 and read_back() == runs_after(5)
+}
+
+test "so is one whose first sync failed just before a kill" {
+  file = io.open_to_write("lab")
+  Fs.failing_syncs = 1
+  expect save(file, 0, Header {}.line()) fails io.Error { .. }
+  _ = take file
+
+  expect write_from(0) == 5
+  Disk.restart(0)
+  expect read_back() == runs_after(5)
+}
+
+test "a ledger with no runs opens after a power cut as it's opened again" {
+  expect read_back().is_empty()
+  torn_end = each("", `{"sam`)
+  Fs.files["lab"].extend(torn_end)
+  io.sync("lab")
+  Disk.power_loss_after = each(0..12)
+  _ = write_from(writes.size)
+  Disk.restart(each(0..16))
+  expect read_back().is_empty()
 }
 
 test "a refused edit leaves even a torn end alone" {
