@@ -1,7 +1,14 @@
 # Notes
 
 ## Open questions
-None.
+A test runs on the aliquot that it names, but no aliquot is loaded twice (rule 1). Where the two
+clash, rule 1 is kept as follows. Is each of these what the lab wants?
+- A test whose named aliquot slipped, or was cut short, goes on with the lowest-numbered free one that
+  isn't kept. That one may not be like the one it named. For a run that was cut short, it could
+  instead wait until the file names another.
+- A file in which two of a sample's tests name one aliquot is refused, even if one is settled.
+- A test that has no run yet, and names an aliquot that the ledger has as spent, is refused with its
+  file. The other tests could instead go on without it.
 
 ## Rules that must always hold
 1. An aliquot is loaded into at most one test, ever. With a ledger, that holds across all runs of the
@@ -21,11 +28,20 @@ None.
 11. A test that has a result, slipped again when repeated or read outside the rheometer's range is
     settled. It's never run again, and its row in Results never changes.
 12. A refusal loads nothing, and leaves an existing ledger as it was.
+13. An aliquot that's kept for one test is never loaded for another.
+14. A campaign in which no test names an aliquot runs and reports as it would if there were no such
+    field.
 
 ## Other rules
-- Each test's first run gets an aliquot before any repeat, in the order of the file. Repeats get
-  what's left, in the order that they slipped. A run that's done over keeps its place in that order.
-- A run takes its sample's lowest-numbered free aliquot, even if a higher one is already spent.
+- A test that names an unspent aliquot gets it first, even for a repeat. Of the other tests, each
+  first run gets an aliquot before any repeat, in the order of the file. Repeats get what's left, in
+  the order that they slipped. A run that's done over keeps its place in that order.
+- A run that has no aliquot kept for it takes its sample's lowest-numbered free one that isn't kept,
+  even if a higher one is already spent.
+- Nothing is kept for a test that's settled, or that slipped and has no roughened fixture, since it
+  isn't waiting to run. So another test may spend the aliquot that it names.
+- Once a test has had a run, naming a spent aliquot is the same as naming none, whoever spent it.
+- An `aliquot` of `null` is a mistake, as it is in other fields.
 - The first test in the queue that has a free fixture starts next, on the first such fixture in its
   list. So a first run may get a roughened one. Repeats join the back of the queue.
 - Which rheometer, fixture and aliquot a test gets can depend on timing, and so can whether it slips.
