@@ -18,11 +18,17 @@ pub type Inventory { shelves: Map<Text, Shelf>, pub readonly free_fixtures: Set<
   }
 
 // One sample's aliquots. The first `issued` have left the shelf, and `returned` came back unused.
-type Shelf { total: Size, issued: Size = 0, returned: Set<Int> = Set() }
+// `picked` are higher ones that left out of turn.
+type Shelf { total: Size, issued: Size = 0, returned: Set<Int> = Set(), picked: Set<Int> = Set() }
   claim @issued <= @total
   claim every number in @returned { 1 <= number <= @issued }
+  claim every number in @picked { @issued < number <= @total }
 
-spec fn Shelf.has(self, number: Int) -> Bool { @issued < number <= @total or @returned.has(number) }
+spec fn Shelf.has(self, number: Int) -> Bool {
+  (@issued < number <= @total and not @picked.has(number)) or @returned.has(number)
+}
+
+spec fn Shelf.count(self) -> Int { @total - @issued + @returned.size - @picked.size }
 
 // Whether the aliquot is on its shelf.
 pub spec fn Inventory.has(self, aliquot: Aliquot) -> Bool {
@@ -37,7 +43,7 @@ pub spec fn Inventory.knows(self, aliquot: Aliquot) -> Bool {
 // How many of the sample's aliquots are on its shelf.
 pub spec fn Inventory.count(self, sample: Str) -> Int {
   shelf = @shelves.get(sample) else return 0
-  shelf.total - shelf.issued + shelf.returned.size
+  shelf.count()
 }
 
 // Starts with just the campaign's aliquots and fixtures, all of them free.
@@ -153,30 +159,26 @@ fn Shelf.take_aliquot(edit self) -> Int? {
     return number
   }
 
-  if @issued >= @total { return none }
-  @issued += 1
-  @issued
+  while @issued < @total {
+    @issued += 1
+    if not @picked.swap_remove(@issued) { return @issued }
+  }
+
+  none
 }
 
 // Any lower numbers that this skips stay free.
 fn Shelf.take_number(edit self, number: Int) {
-  require @issued < number <= @total or @returned.has(number)
+  require (@issued < number <= @total and not @picked.has(number)) or @returned.has(number)
 
-  claim @total == old @total and @returned.size - @issued == (old @returned).size - old @issued - 1
+  claim @total == old @total and @count() == (old self).count() - 1
   claim every other: Int { @has(other) == ((old self).has(other) and other != number) }
 
-  while @issued < number {
-    invariant every other: Int { @has(other) == (old self).has(other) }
-
-    @issued += 1
-    @returned.add(@issued)
-  }
-
-  @returned.swap_remove(number)
+  if number > @issued { @picked.add(number) } else { @returned.swap_remove(number) }
 }
 
 fn Shelf.put_back(edit self, number: Int) {
-  require 1 <= number <= @issued
+  require 1 <= number <= @total
 
-  @returned.add(number)
+  if number > @issued { @picked.swap_remove(number) } else { @returned.add(number) }
 }

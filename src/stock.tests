@@ -43,3 +43,11 @@ test "aliquots that were written off are skipped, and the lowest free one comes 
   expect inventory.try_out("hdpe", "plate-25", is_loaded: true) is none
   expect inventory.try_out("clay-paste", "plate-25", is_loaded: true) == 1
 }
+
+test "writing off a high number doesn't visit the ones below it" {
+  many = 1_000_000_000_000
+  plan = campaign.parse(example.replace(`"aliquots": 4`, "\"aliquots\": {many}"))
+  var inventory = Inventory.new(plan)
+  inventory.write_off(Aliquot { sample: "hdpe", number: many })
+  expect inventory.try_out("hdpe", "plate-25", is_loaded: true) == 1
+}
