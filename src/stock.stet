@@ -11,7 +11,12 @@ pub unique type Reservation {
   pub readonly fixture: Text,
 } must finish
 
-pub type Inventory { shelves: Map<Text, Shelf>, pub readonly free_fixtures: Set<Text> }
+pub type Inventory {
+  shelves: Map<Text, Shelf>,
+  pub readonly kept: Set<Aliquot> = Set(),  // off their shelves, until they're asked for by number
+  pub readonly free_fixtures: Set<Text>,
+}
+  claim every aliquot in @kept { @knows(aliquot) and not @is_shelved(aliquot) }
   // The aliquots that the campaign began with are the only ones that there ever are.
   claim every method {
     every aliquot: Aliquot { @knows(aliquot) == (old self).knows(aliquot) }
@@ -30,9 +35,13 @@ spec fn Shelf.has(self, number: Int) -> Bool {
 
 spec fn Shelf.count(self) -> Int { @total - @issued + @returned.size - @picked.size }
 
-// Whether the aliquot is on its shelf.
-pub spec fn Inventory.has(self, aliquot: Aliquot) -> Bool {
+spec fn Inventory.is_shelved(self, aliquot: Aliquot) -> Bool {
   @shelves.get(aliquot.sample) is some(shelf) and shelf.has(aliquot.number)
+}
+
+// Whether the aliquot is on its shelf, or kept.
+pub spec fn Inventory.has(self, aliquot: Aliquot) -> Bool {
+  @is_shelved(aliquot) or @kept.has(aliquot)
 }
 
 // Whether the aliquot is one of the campaign's, wherever it is now.
@@ -51,6 +60,7 @@ pub fn Inventory.new(campaign: Campaign) -> Inventory {
   claim every name: Text { result.free_fixtures.has(name) == campaign.has_fixture(name) }
 
   claim every aliquot: Aliquot { result.has(aliquot) == result.knows(aliquot) }
+  claim result.kept.is_empty()
   claim if campaign.is_valid() {
     every aliquot: Aliquot {
       result.knows(aliquot) == any sample in campaign.samples {
@@ -80,22 +90,63 @@ pub fn Inventory.write_off(edit self, spent: Aliquot) {
     @count(name) == (old self).count(name) - Int(name == spent.sample)
   }
 
-  claim identical(@free_fixtures, old @free_fixtures)
+  claim identical(@free_fixtures, old @free_fixtures) and identical(@kept, old @kept)
 
   @shelves[spent.sample].take_number(spent.number)
 }
 
-// Takes the fixture and one of the sample's aliquots, or neither if either is lacking.
-pub fn Inventory.reserve(edit self, sample: Str, fixture: Str) -> Reservation? {
-  claim if (old @free_fixtures).has(fixture) {
+// Takes an aliquot off its shelf, so that only a reservation that names it can have it.
+pub fn Inventory.keep(edit self, wanted: Aliquot) {
+  claim (old self).has(wanted) and not (old @kept).has(wanted)
+  claim every aliquot: Aliquot { @has(aliquot) == (old self).has(aliquot) }
+  claim every aliquot: Aliquot {
+    @kept.has(aliquot) == ((old @kept).has(aliquot) or aliquot == wanted)
+  }
+
+  claim every name: Text {
+    @count(name) == (old self).count(name) - Int(name == wanted.sample)
+  }
+
+  claim identical(@free_fixtures, old @free_fixtures)
+
+  @shelves[wanted.sample].take_number(wanted.number)
+  @kept.add(wanted)
+}
+
+// Takes the fixture and one of the sample's aliquots, or neither if either is lacking. The aliquot
+// is the kept one that's named, or else the lowest on the shelf.
+pub fn Inventory.reserve(edit self, sample: Str, fixture: Str, named: Int? = none) -> Reservation? {
+  claim if named is none and (old @free_fixtures).has(fixture) {
     every aliquot: Aliquot {
-      if aliquot.sample == sample and (old self).has(aliquot) { result is not none }
+      if aliquot.sample == sample and (old self).is_shelved(aliquot) { result is not none }
     }
   }
 
-  claim (result is not none) == ((old @free_fixtures).has(fixture) and (old self).count(sample) > 0)
+  spec has_aliquot = if named is some(number) {
+    (old @kept).has(Aliquot { sample, number })
+  } else {
+    (old self).count(sample) > 0
+  }
+
+  claim (result is not none) == ((old @free_fixtures).has(fixture) and has_aliquot)
   claim every name: Text {
-    @count(name) == (old self).count(name) - Int(name == sample and result is not none)
+    @count(name)
+      == (old self).count(name) - Int(name == sample and named is none and result is not none)
+  }
+
+  // A kept aliquot only leaves by its number.
+  claim if result is some(held) {
+    if named is some(number) {
+      held.aliquot.number == number
+    } else {
+      not (old @kept).has(held.aliquot)
+    }
+  }
+
+  claim if result is some(held) {
+    every aliquot: Aliquot {
+      @kept.has(aliquot) == ((old @kept).has(aliquot) and aliquot != held.aliquot)
+    }
   }
 
   claim if result is none { identical(self, old self) }
@@ -113,8 +164,7 @@ pub fn Inventory.reserve(edit self, sample: Str, fixture: Str) -> Reservation? {
   }
 
   if not @free_fixtures.has(fixture) { return none }
-  edit shelf = @shelves.get(sample) else return none
-  number = try shelf.take_aliquot()
+  number = try @take_aliquot(sample, named)
   @free_fixtures.swap_remove(fixture)
   Reservation { aliquot: Aliquot { sample, number }, fixture }
 }
@@ -123,6 +173,7 @@ pub fn Inventory.reserve(edit self, sample: Str, fixture: Str) -> Reservation? {
 pub fn Inventory.finish(edit self, take reservation: Reservation) {
   claim every aliquot: Aliquot { @has(aliquot) == (old self).has(aliquot) }
   claim every sample: Text { @count(sample) == (old self).count(sample) }
+  claim identical(@kept, old @kept)
   claim every name: Text {
     @free_fixtures.has(name) == ((old @free_fixtures).has(name) or name == old reservation.fixture)
   }
@@ -131,8 +182,11 @@ pub fn Inventory.finish(edit self, take reservation: Reservation) {
   @free_fixtures.add(fixture)
 }
 
-// Ends a reservation whose aliquot was never loaded. Both can be used again.
+// Ends a reservation whose aliquot was never loaded. Both can be used again, and the aliquot goes
+// on its shelf even if it had been kept.
 pub fn Inventory.hand_back(edit self, take reservation: Reservation) {
+  require not @kept.has(reservation.aliquot)
+  claim identical(@kept, old @kept)
   claim every aliquot: Aliquot {
     @has(aliquot) == ((old self).has(aliquot) or aliquot == old reservation.aliquot)
   }
@@ -153,7 +207,16 @@ pub fn Inventory.hand_back(edit self, take reservation: Reservation) {
   @free_fixtures.add(fixture)
 }
 
-fn Shelf.take_aliquot(edit self) -> Int? {
+fn Inventory.take_aliquot(edit self, sample: Str, named: Int?) -> Int? {
+  if named is some(number) {
+    return if @kept.swap_remove(Aliquot { sample, number }) { number } else { none }
+  }
+
+  edit shelf = @shelves.get(sample) else return none
+  shelf.take_lowest()
+}
+
+fn Shelf.take_lowest(edit self) -> Int? {
   if @returned.keys().min() is some(number) {
     @returned.swap_remove(number)
     return number

@@ -5,8 +5,14 @@ const example: Str = embed "../examples/campaign.json"
 fn new_inventory() -> Inventory { Inventory.new(campaign.parse(example)) }
 
 // Reserves and ends the reservation at once. Returns the aliquot's number, if there was one.
-fn Inventory.try_out(edit self, sample: Str, fixture: Str, is_loaded: Bool) -> Int? {
-  reservation = try @reserve(sample, fixture)
+fn Inventory.try_out(
+  edit self,
+  sample: Str,
+  fixture: Str,
+  is_loaded: Bool,
+  named: Int? = none,
+) -> Int? {
+  reservation = try @reserve(sample, fixture, named)
   number = reservation.aliquot.number
   if is_loaded { @finish(take reservation) } else { @hand_back(take reservation) }
   number
@@ -50,4 +56,24 @@ test "writing off a high number doesn't visit the ones below it" {
   var inventory = Inventory.new(plan)
   inventory.write_off(Aliquot { sample: "hdpe", number: many })
   expect inventory.try_out("hdpe", "plate-25", is_loaded: true) == 1
+}
+
+test "a kept aliquot is only given out by its number, and only once" {
+  var inventory = new_inventory()
+  inventory.keep(Aliquot { sample: "clay-paste", number: 1 })
+  expect inventory.try_out("hdpe", "plate-25", is_loaded: true, named: 1) is none
+  expect inventory.try_out("clay-paste", "cone", is_loaded: true, named: 1) is none
+  expect inventory.try_out("clay-paste", "plate-25", is_loaded: true) == 2
+  expect inventory.try_out("clay-paste", "plate-25", is_loaded: true) is none
+  expect inventory.try_out("clay-paste", "plate-25", is_loaded: true, named: 1) == 1
+  expect inventory.try_out("clay-paste", "plate-25", is_loaded: true, named: 1) is none
+}
+
+test "a kept aliquot that's handed back goes to its place on the shelf" {
+  var inventory = new_inventory()
+  inventory.keep(Aliquot { sample: "hdpe", number: 2 })
+  expect inventory.try_out("hdpe", "plate-25", is_loaded: false, named: 2) == 2
+  for number in 1..=4 {
+    expect inventory.try_out("hdpe", "plate-25", is_loaded: true) == number
+  }
 }
