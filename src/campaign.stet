@@ -33,23 +33,35 @@ pub data Test {
   fixtures: List<Name>,  // those that suit the test, best first
   gaps_mm: [Positive; 2] = [1.0, 0.5],
   seconds_per_gap: Size = 120,
+  aliquot: Int? = none,  // the one that it's to run on
 }
 
 pub Campaign is Json
+pub Test is Json { null_is_none = false }
 
 pub data Invalid { message: Text }
 
 // What the rest of the program relies on. The stock is kept by name, so two samples with one name
 // would share their aliquots. Two tests with one name would share their past, and a test with no
-// known fixture would wait forever.
+// known fixture would wait forever. An aliquot can only be kept if it exists, and for one test.
 pub spec fn Campaign.is_valid(self) -> Bool {
   not @rheometers.is_empty()
     and @rheometers.all_distinct(name => name)
     and @samples.all_distinct(sample => sample.name)
     and every sample in @samples {
       sample.tests.all_distinct(test => test.name)
+        and sample.can_keep_aliquots()
         and every test in sample.tests { test.can_run_on(@fixtures) }
     }
+}
+
+// Whether each test that names an aliquot names one of the sample's, which no other test does.
+pub spec fn Sample.can_keep_aliquots(self) -> Bool {
+  every index, test in @tests {
+    if test.aliquot is some(number) {
+      1 <= number <= @aliquots and every earlier in 0..index { @tests[earlier].aliquot != number }
+    }
+  }
 }
 
 pub spec fn Test.can_run_on(self, fixtures: Map<Name, Surface>) -> Bool {
@@ -71,6 +83,7 @@ pub fn parse(source: Str) -> Campaign {
   claim if succeeds { result.is_valid() }
 
   campaign = json.decode_strict<Campaign>(source, accepts_non_finite: false) catch e {
+    check_huge_aliquot(source, e.path) catch json.Error(_) {}
     fail Invalid { message: "{e}" }
   }
 
@@ -82,9 +95,46 @@ pub fn parse(source: Str) -> Campaign {
     for test in sample.tests {
       check_test(test, "{sample.name}/{test.name}", campaign.fixtures)
     }
+
+    check_aliquots(sample)
   }
 
   campaign
+}
+
+fn check_aliquots(sample: Sample) {
+  claim succeeds == sample.can_keep_aliquots()
+
+  var owners = Map<Int, Text>()
+  for test in sample.tests {
+    number = test.aliquot else continue
+    label = "{sample.name}/{test.name}"
+    if not (1 <= number <= sample.aliquots) { fail no_such_aliquot(label, "{number}") }
+    if owners.get(number) is some(owner) {
+      fail Invalid { message: "{label}: {sample.name}/{owner} names aliquot {number} too" }
+    }
+
+    owners[number] = test.name
+  }
+}
+
+// A whole number that's too long for an Int stops the decoding, at `path`. If it's a test's
+// aliquot, this fails with the message that a shorter one would get.
+fn check_huge_aliquot(source: Str, path: Str) {
+  file = json.parse(source)
+  for sample_index, sample in file.at("samples").items().list() {
+    for test_index, test in sample.at("tests").items().list() {
+      if path == "samples[{sample_index}].tests[{test_index}].aliquot"
+          and test.at("aliquot").value() is :number(number)
+          and number.trim_prefix("-").bytes.all(byte => byte.is_digit()) {
+        fail no_such_aliquot("{sample.at("name").text()}/{test.at("name").text()}", number)
+      }
+    }
+  }
+}
+
+fn no_such_aliquot(label: Str, number: Str) -> Invalid {
+  Invalid { message: "{label}: its sample has no aliquot {number}" }
 }
 
 fn check_test(test: Test, label: Str, fixtures: Map<Name, Surface>) {

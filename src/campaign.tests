@@ -92,3 +92,29 @@ test accepts_gaps {
   "1e308", "1.5e308"                 => true
   "1.2e308", "1.7e308"               => false
 }
+
+// What's said about the example once hdpe/fast names this aliquot. The sample has four.
+fn aliquot_complaint(value: Str) -> Text { complaint(`"fast"`, "\"fast\", \"aliquot\": {value}") }
+
+test aliquot_complaint {
+  "1"                     => "accepted"
+  "4"                     => "accepted"
+  "5"                     => "hdpe/fast: its sample has no aliquot 5"
+  "0"                     => "hdpe/fast: its sample has no aliquot 0"
+  "-1"                    => "hdpe/fast: its sample has no aliquot -1"
+  "99999999999999999999"  => "hdpe/fast: its sample has no aliquot 99999999999999999999"
+  "-99999999999999999999" => "hdpe/fast: its sample has no aliquot -99999999999999999999"
+}
+
+test "an aliquot that isn't a whole number is refused as it is in other fields" {
+  value = each("1.5", "2.0", "1e0", `"2"`, "null", "true", "[1]")
+  other = complaint(`"fast"`, "\"fast\", \"seconds_per_gap\": {value}")
+  expect other != "accepted"
+  expect aliquot_complaint(value) == other.replace("seconds_per_gap", "aliquot")
+}
+
+test "two tests can only name the same number if their samples differ" {
+  expect complaint(`"shear_rate"`, `"aliquot": 2, "shear_rate"`)
+    == "hdpe/fast: hdpe/slow names aliquot 2 too"
+  expect complaint(`"shear_rate": 1`, `"aliquot": 2, "shear_rate": 1`) == "accepted"
+}
