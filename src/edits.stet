@@ -16,11 +16,23 @@ pub spec fn is_still_planned(plan: Campaign, earlier: PastRun) -> Bool {
   }
 }
 
+// Whether a test that has had no run names an aliquot that another has spent.
+pub spec fn names_spent_aliquot(plan: Campaign, past: [PastRun]) -> Bool {
+  any sample in plan.samples {
+    any test in sample.tests {
+      past.any(earlier => earlier.sample == sample.name and earlier.run.aliquot == test.aliquot)
+        and not past.any(earlier => earlier.sample == sample.name and earlier.test == test.name)
+    }
+  }
+}
+
 // Fails with the first edit that goes against an earlier run.
 pub fn check(plan: Campaign, past: [PastRun]) {
   claim if succeeds {
     every earlier in past { is_still_planned(plan, earlier) }
   }
+
+  claim if succeeds { not names_spent_aliquot(plan, past) }
 
   var places = Map<(Text, Text), (Size, Size)>()
   for sample_index, sample in plan.samples {
@@ -36,6 +48,26 @@ pub fn check(plan: Campaign, past: [PastRun]) {
       places.get((earlier.sample, earlier.test)) else fail refusal(earlier, "it can't be removed")
     sample = plan.samples[sample_index]
     check_run(earlier, sample, sample.tests[test_index])
+  }
+
+  check_named_aliquots(plan, past)
+}
+
+// A test that has had a run may go on naming a spent aliquot, since that's often its own.
+fn check_named_aliquots(plan: Campaign, past: [PastRun]) {
+  claim fails == names_spent_aliquot(plan, past)
+
+  spenders = Map.of(past, earlier => ((earlier.sample, earlier.run.aliquot), earlier.test))
+  have_run = Set.of(past.map(earlier => (earlier.sample, earlier.test)))
+  for sample in plan.samples {
+    for test in sample.tests {
+      number = test.aliquot else continue
+      spender = spenders.get((sample.name, number)) else continue
+      if not have_run.has((sample.name, test.name)) {
+        spent = "the ledger has aliquot {number} as spent on {sample.name}/{spender}"
+        fail Invalid { message: "{sample.name}/{test.name}: {spent}" }
+      }
+    }
   }
 }
 

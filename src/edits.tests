@@ -39,6 +39,11 @@ test "a sample's aliquots go by the highest number that's spent, and not by how 
     == "hdpe: the ledger has aliquot 3 as spent, but `aliquots` is 2"
 }
 
+test "a test that has had no run can't name an aliquot that's spent" {
+  expect complaint(`"slow"`, `"slow", "aliquot": 3`)
+    == "hdpe/slow: the ledger has aliquot 3 as spent on hdpe/fast"
+}
+
 test "anything else may change" {
   (piece, replacement) = each(
     (`"north"`, `"east"`),
@@ -47,6 +52,9 @@ test "anything else may change" {
     (`"shear_rate": 10`, `"shear_rate": 1e1, "gaps_mm": [1.0, 0.50], "seconds_per_gap": 1`),
     (`"tolerance_percent": 5`, `"tolerance_percent": 5.00`),
     (`"slow"`, `"creep"`),
+    (`"slow"`, `"slow", "aliquot": 2`),
+    (`"fast"`, `"fast", "aliquot": 3`),
+    (`"fast"`, `"fast", "aliquot": 4`),
     (`"shear_rate": 0.1`, `"shear_rate": 0.2`),
     (`"tolerance_percent": 3`, `"tolerance_percent": 4`),
   )

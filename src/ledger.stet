@@ -61,6 +61,8 @@ pub fn open(path: Path, plan: Campaign) -> (Book, List<PastRun>) {
     every earlier in result.1 { edits.is_still_planned(plan, earlier) }
   }
 
+  claim if succeeds { not edits.names_spent_aliquot(plan, result.1) }
+
   file = io.open_to_write(path)
   if file.stat().kind is not :file { fail file.error(:not_file) }
   file.lock(wait: 0s) catch io.Error { reason: :busy, .. } {
