@@ -90,7 +90,7 @@ pub unique type Lab {
   claim every id, record in @schedule.records {
     every earlier in 0..id { are_apart(@schedule.records[earlier], record) }
   }
-  // The stock has the spare aliquots, and one for each queued test.
+  // The shelves have the spare aliquots, and one for each queued test that has none kept for it.
   claim every sample in @schedule.plan.samples {
     @stock.count(sample.name) == @schedule.expected_stock(sample.name)
   }
@@ -133,6 +133,10 @@ pub fn Lab.new(plan: Campaign, past: [PastRun]) -> Lab {
   schedule = Schedule.new(plan, past)
   prove every record in schedule.records { record.runs.all_distinct(run => run.aliquot) } by {
     spends_each_once(past, record.sample, record.test.name)
+  }
+
+  for record in schedule.records {
+    if record.kept is some(number) { stock.keep(Aliquot { sample: record.sample, number }) }
   }
 
   Lab { stock, schedule, loaded: proof_only(past.map(spent_on)) }
@@ -178,8 +182,8 @@ pub fn Lab.reserve_next(edit self, rheometer: Str) -> (Job, Reservation)? {
   }
 
   job = try @schedule.start_next(@stock.free_fixtures)
-  reservation =
-    @stock.reserve(job.sample, job.fixture) else panic("a queued test has been promised an aliquot")
+  reservation = @stock.reserve(job.sample, job.fixture, job.kept)
+    else panic("a queued test has been promised an aliquot")
   @holdings[rheometer] = Holding { id: job.id, aliquot: reservation.aliquot, fixture: job.fixture }
   (job, reservation)
 }
@@ -253,13 +257,15 @@ pub fn Lab.finish(edit self, rheometer: Str, take reservation: Reservation, outc
   @holdings.swap_remove(rheometer)
 }
 
-// Returns an aliquot that was never loaded, its fixture and its test.
+// Returns an aliquot that was never loaded, its fixture and its test. If it was kept, it still is.
 pub fn Lab.hand_back(edit self, rheometer: Str, take reservation: Reservation) {
   require @holdings.get(rheometer) is some(held) and held.is_for(reservation) and not held.is_loaded
   claim never panics
 
+  holding = @holdings[rheometer]
   @stock.hand_back(take reservation)
-  @schedule.put_back(@holdings[rheometer].id)
+  if @schedule.records[holding.id].kept is not none { @stock.keep(holding.aliquot) }
+  @schedule.put_back(holding.id)
   @holdings.swap_remove(rheometer)
 }
 

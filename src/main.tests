@@ -889,3 +889,201 @@ test "so it is for any campaign that's stopped or killed again and again" (
     expect_true_days(drawn.plan(), days + [run_today()])
   })
 }
+
+const oil = Sample {
+  name: "oil",
+  aliquots: 5,
+  tolerance_percent: 5,
+  material: Material { viscosity: 250.0 },
+  tests: [],
+}
+
+const wax = Sample { ..oil, name: "wax", material: Material { viscosity: 40.0 } }
+
+fn Sample.having(self, aliquots: Size, tests: List<Test>) -> Sample {
+  Sample { ..self, aliquots, tests }
+}
+
+// A test that either 25 mm fixture suits.
+fn narrow(name: Name, shear_rate: Positive, aliquot: Int? = none) -> Test {
+  Test { name, shear_rate, fixtures: ["plate-25", "serrated-25"], aliquot }
+}
+
+fn wide(shear_rate: Positive, aliquot: Int) -> Test {
+  Test { name: "wide", shear_rate, fixtures: ["plate-40"], aliquot }
+}
+
+// Writes today.json, for one rheometer and the example's fixtures.
+fn write_samples(samples: List<Sample>) {
+  plan = Campaign { ..campaign.parse(example), rheometers: ["north"], samples }
+  write_file("today.json", json.encode(plan))
+}
+
+fn run_samples(samples: List<Sample>) -> CommandResult {
+  write_samples(samples)
+  run_command("today.json --speed 1000000")
+}
+
+test "a test runs on the aliquot that it names, and in its turn" with scenarios {
+  with_tool(() => {
+    result = run_samples([
+      oil.having(5, [narrow("a", 1.0), wide(2.0, 1), narrow("bottom", 5.0, 5), narrow("b", 10.0)]),
+      wax.having(2, [narrow("a", 1.0), narrow("b", 2.0, 1)]),
+    ])
+    expect result == CommandResult {
+      stdout: """
+        Results
+        sample  test    viscosity (Pa·s)            aliquot  fixture   rheometer
+        oil     a       250 at 1 mm, 250 at 0.5 mm  2        plate-25  north
+        oil     wide    250 at 1 mm, 250 at 0.5 mm  1        plate-40  north
+        oil     bottom  250 at 1 mm, 250 at 0.5 mm  5        plate-25  north
+        oil     b       250 at 1 mm, 250 at 0.5 mm  3        plate-25  north
+        wax     a       40 at 1 mm, 40 at 0.5 mm    2        plate-25  north
+        wax     b       40 at 1 mm, 40 at 0.5 mm    1        plate-25  north
+
+        Wall slip and repeats: none
+
+        Samples that ran out
+        sample  aliquots  tests that needed more
+        wax     2         -
+
+        Tests with a result: 6 of 6
+
+        """,
+      stderr: """
+        running oil a on north (aliquot 2, plate-25)
+        running oil wide on north (aliquot 1, plate-40)
+        running oil bottom on north (aliquot 5, plate-25)
+        running oil b on north (aliquot 3, plate-25)
+        running wax a on north (aliquot 2, plate-25)
+        running wax b on north (aliquot 1, plate-25)
+
+        """,
+    }
+  })
+}
+
+test "with too few aliquots, a test that names one gets it first" with scenarios {
+  with_tool(() => {
+    result = run_samples([oil.having(2, [narrow("a", 1.0), narrow("b", 2.0), wide(5.0, 1)])])
+    expect result.exit_code == 1
+    expect result.stdout == """
+      Results
+      sample  test  viscosity (Pa·s)            aliquot  fixture   rheometer
+      oil     a     250 at 1 mm, 250 at 0.5 mm  2        plate-25  north
+      oil     b     none (out of aliquots)
+      oil     wide  250 at 1 mm, 250 at 0.5 mm  1        plate-40  north
+
+      Wall slip and repeats: none
+
+      Samples that ran out
+      sample  aliquots  tests that needed more
+      oil     2         b
+
+      Tests with a result: 2 of 3
+
+      """
+  })
+}
+
+test "a first run and its repeat both pass over the aliquots that are named" with scenarios {
+  hdpe = campaign.parse(example).samples[0]
+  with_tool(() => {
+    result = run_samples([
+      hdpe.having(4, [narrow("fast", 10.0), narrow("slow", 0.1, 1), narrow("medium", 1.0, 3)]),
+    ])
+    expect result.exit_code == 0
+    expect result.stdout == """
+      Results
+      sample  test    viscosity (Pa·s)                    aliquot  fixture      rheometer
+      hdpe    fast    3184.86 at 1 mm, 3184.86 at 0.5 mm  4        serrated-25  north
+      hdpe    slow    20095.1 at 1 mm, 20095.1 at 0.5 mm  1        plate-25     north
+      hdpe    medium  8000 at 1 mm, 8000 at 0.5 mm        3        plate-25     north
+
+      Wall slip and repeats
+      sample  test  viscosity (Pa·s)                    difference  aliquot  fixture   rheometer  repeat
+      hdpe    fast  2602.63 at 1 mm, 2238.34 at 0.5 mm  14% > 5%    2        plate-25  north      aliquot 4 with serrated-25
+
+      Samples that ran out
+      sample  aliquots  tests that needed more
+      hdpe    4         -
+
+      Tests with a result: 3 of 3
+
+      """
+  })
+}
+
+test "an aliquot that the sample doesn't have runs nothing" with scenarios {
+  (value, message) = each(
+    ("5", "oil/wide: its sample has no aliquot 5"),
+    ("0", "oil/wide: its sample has no aliquot 0"),
+    ("1.5", `"samples[0].tests[1].aliquot": must be a whole number`),
+  )
+  with_tool(() => {
+    write_samples([oil.having(4, [narrow("a", 1.0), narrow("wide", 2.0, 99)])])
+    written = read_file("today.json") else panic("it was just written")
+    write_file("today.json", written.replace("99", value))
+    expect run_command("today.json")
+      == CommandResult { exit_code: 2, stderr: "labrun: {message}\n" }
+  })
+}
+
+test "aliquots can be named from one day to the next" with scenarios {
+  bottom = narrow("bottom", 1.0, 3)
+  with_tool(() => {
+    write_samples([oil.having(5, [bottom]), wax.having(1, [narrow("a", 1.0), narrow("b", 2.0)])])
+    first = run_today()
+    expect first.exit_code == 1
+    expect first.stdout == """
+      Results
+      sample  test    viscosity (Pa·s)            aliquot  fixture   rheometer
+      oil     bottom  250 at 1 mm, 250 at 0.5 mm  3        plate-25  north
+      wax     a       40 at 1 mm, 40 at 0.5 mm    1        plate-25  north
+      wax     b       none (out of aliquots)
+
+      Wall slip and repeats: none
+
+      Samples that ran out
+      sample  aliquots  tests that needed more
+      wax     1         b
+
+      Aliquots left
+      sample  left  cut short
+      oil     4     0
+      wax     0     0
+
+      Tests with a result: 2 of 3
+
+      """
+
+    write_samples([
+      oil.having(5, [bottom, narrow("a", 2.0), wide(5.0, 1), narrow("b", 10.0)]),
+      wax.having(3, [narrow("a", 1.0), narrow("b", 2.0, 3)]),
+    ])
+    second = run_today()
+    expect second.exit_code == 0
+    expect second.stdout == """
+      Results
+      sample  test    viscosity (Pa·s)            aliquot  fixture   rheometer
+      oil     bottom  250 at 1 mm, 250 at 0.5 mm  3        plate-25  north
+      oil     a       250 at 1 mm, 250 at 0.5 mm  2        plate-25  north
+      oil     wide    250 at 1 mm, 250 at 0.5 mm  1        plate-40  north
+      oil     b       250 at 1 mm, 250 at 0.5 mm  4        plate-25  north
+      wax     a       40 at 1 mm, 40 at 0.5 mm    1        plate-25  north
+      wax     b       40 at 1 mm, 40 at 0.5 mm    3        plate-25  north
+
+      Wall slip and repeats: none
+
+      Samples that ran out: none
+
+      Aliquots left
+      sample  left  cut short
+      oil     1     0
+      wax     1     0
+
+      Tests with a result: 6 of 6
+
+      """
+  })
+}

@@ -25,7 +25,7 @@ pub PastRun is Json { is_saved = true }
 
 pub type Status =
   | unfinished  // It's in the queue, or on a rheometer.
-  | on_hold     // It was cut short, or has yet to be judged. No aliquot is set aside for it.
+  | on_hold     // It was cut short, or has yet to be judged.
   | measured(Readings)
   | slipped_again
   | out_of_aliquots
@@ -40,7 +40,12 @@ pub type Record {
   pub readonly runs: List<Run> = [],
   pub readonly recalled: Size = 0,  // how many of those runs are from earlier days
   pub readonly status: Status = :on_hold,
+  pub readonly kept: Int? = none,  // the aliquot that its next run must use
 }
+  // Only the aliquot that a test names is kept for it, and only for its first run of the day.
+  claim if @kept is not none {
+    @kept == @test.aliquot and @runs.size == @recalled and @status is :unfinished | :on_hold
+  }
   // Readings that slipped are never a result.
   claim if @status is :measured(pair) { not slip.is_slip(pair.first, pair.second, @tolerance) }
   // No test has more than two runs that weren't cut short, or uses more than two aliquots in a day.
@@ -72,6 +77,10 @@ pub spec fn Record.needs_run(self) -> Bool {
 
 // Whether the test is waiting for a run, or is in one.
 pub spec fn Record.is_open(self) -> Bool { @status is :unfinished }
+
+pub spec fn Record.keeps(self, sample: Str, number: Int) -> Bool {
+  @sample == sample and @kept == number
+}
 
 pub spec fn Record.was_cut_short_today(self) -> Bool {
   @runs.size > @recalled and @runs.last()?.outcome == :interrupted
@@ -129,11 +138,13 @@ fn Record.status_after(self, run: Run) -> Status {
   }
 }
 
-// A test that has left the queue, and the fixture that it's to run on.
-pub data Job { id: Size, sample: Text, test: Test, fixture: Text }
+// A test that has left the queue, the fixture that it's to run on and any aliquot that's kept for
+// it.
+pub data Job { id: Size, sample: Text, test: Test, fixture: Text, kept: Int? }
 
 // A test is promised an aliquot as it joins the queue. So a repeat can't take the one that a first
-// run is waiting to use, and no test waits for an aliquot that will never come.
+// run is waiting to use, and no test waits for an aliquot that will never come. An aliquot
+// that's kept for a test is promised before any other.
 pub type Schedule {
   pub readonly records: List<Record> = [],  // indexed by a Job's id
   pub readonly queue: List<Size> = [],
@@ -156,7 +167,7 @@ pub type Schedule {
   // Only open tests are queued, and each at most once.
   claim every id in @queue { id < @records.size and @records[id].is_open() }
   claim @queue.all_distinct(id => id)
-  // Each of a sample's aliquots is spare, promised to an open test, or spent on a run.
+  // Each of a sample's aliquots is spare, promised to a test, or spent on a run.
   claim every sample in @plan.samples {
     @unpromised.get(sample.name) is some(spare)
       and spare + spoken_for(@records, sample.name) == sample.aliquots
@@ -181,13 +192,17 @@ pub type Schedule {
       record.has_slipped() and every name in record.test.fixtures { not @plan.is_roughened(name) }
     }
   }
-  // An open test has a fixture to wait for.
+  // A test that's been promised an aliquot has a fixture to wait for.
   claim every record in @records { record.test.can_run_on(@plan.fixtures) }
   claim every record in @records {
-    if record.is_open() {
-      any name in record.test.fixtures { fits(@plan, record, name, record.runs.size) }
-    }
+    if record.is_promised() { has_fitting_fixture(@plan, record) }
   }
+
+pub spec fn Record.is_promised(self) -> Bool { @is_open() or @kept is not none }
+
+pub spec fn has_fitting_fixture(plan: Campaign, record: Record) -> Bool {
+  any name in record.test.fixtures { fits(plan, record, name, record.runs.size) }
+}
 
 // Whether the fixture will do for the test once it has had this many of its runs.
 pub spec fn fits(plan: Campaign, record: Record, fixture: Str, earlier_runs: Int) -> Bool {
@@ -204,14 +219,30 @@ pub spec fn Schedule.fits_next_run(self, id: Int, fixture: Str) -> Bool {
 // How many of the sample's aliquots have been spent or promised.
 pub spec fn spoken_for(records: [Record], sample: Str) -> Int {
   records.sum(record => {
-    if record.sample == sample { record.runs.size + Int(record.is_open()) } else { 0 }
+    if record.sample == sample { record.runs.size + Int(record.is_promised()) } else { 0 }
   })
 }
 
-// How many of the sample's aliquots the stock should have: the spare ones, and one for each test
-// that's queued.
+// How many of the sample's aliquots should be on its shelf: the spare ones, and one for each queued
+// test that has none kept for it.
 pub spec fn Schedule.expected_stock(self, sample: Str) -> Int {
-  (@unpromised.get(sample) else 0) + @queue.count(id => @records.get(id)?.sample == sample)
+  (@unpromised.get(sample) else 0)
+    + @queue.count(id => @records.get(id) is some(record) and record.draws_on(sample))
+}
+
+// Whether the test's next aliquot comes from this sample's shelf.
+pub spec fn Record.draws_on(self, sample: Str) -> Bool { @sample == sample and @kept is none }
+
+pub spec fn count_kept(records: [Record], sample: Str) -> Int {
+  records.count(record => record.sample == sample and record.kept is not none)
+}
+
+// Whether the test names an aliquot that's unspent, and lacks nothing else for a run.
+pub spec fn Record.awaits_named_aliquot(self, plan: Campaign, past: [PastRun]) -> Bool {
+  @test.aliquot is some(number)
+    and not past.any(earlier => earlier.sample == @sample and earlier.run.aliquot == number)
+    and not @is_settled()
+    and has_fitting_fixture(plan, self)
 }
 
 // Whether the test has left the queue for a run that hasn't ended.
@@ -287,7 +318,14 @@ pub fn Schedule.new(plan: Campaign, past: [PastRun]) -> Schedule {
   claim identical(list_entries(result.records), planned_entries(plan.samples))
   claim every sample in plan.samples {
     result.expected_stock(sample.name)
-      == sample.aliquots - past.count(earlier => earlier.sample == sample.name)
+      == sample.aliquots
+        - past.count(earlier => earlier.sample == sample.name)
+        - count_kept(result.records, sample.name)
+  }
+
+  // A test gets the aliquot that it names, however few the sample has.
+  claim every record in result.records {
+    (record.kept is not none) == record.awaits_named_aliquot(plan, past)
   }
 
   // Each test has its own earlier runs, and has been judged.
@@ -324,6 +362,7 @@ pub fn Schedule.new(plan: Campaign, past: [PastRun]) -> Schedule {
   }
 
   slipped = schedule.recall_all(past)
+  schedule.keep_named_aliquots(past)
   schedule.judge_all(slipped)
   schedule
 }
@@ -378,6 +417,20 @@ fn Schedule.recall_all(edit self, past: [PastRun]) -> List<Size> {
   }
 
   slipped
+}
+
+// A test whose named aliquot is spent, as it is after slip, shares the rest with those that name
+// none.
+fn Schedule.keep_named_aliquots(edit self, past: [PastRun]) {
+  spent = Set.of(past.map(earlier => (earlier.sample, earlier.run.aliquot)))
+  for id in 0..@records.size {
+    number = @records[id].test.aliquot else continue
+    is_due = @records[id].status is :on_hold and @has_usable_fixture(id)
+    if is_due and not spent.has((@records[id].sample, number)) {
+      @unpromised[@records[id].sample] -= 1
+      @records[id].kept = number
+    }
+  }
 }
 
 // First runs come first, in the order of the file, and then repeats, in the order of their slips.
@@ -448,7 +501,7 @@ fn Schedule.judge(edit self, id: Size) {
   proved require @records.get(id) is some(held) and not held.was_cut_short_today()
   spec record = (old @records)[id]
   spec is_due = record.status is :on_hold
-  spec has_aliquot = (old @unpromised)[record.sample] > 0
+  spec has_aliquot = record.kept is not none or (old @unpromised)[record.sample] > 0
   spec has_fixture =
     not record.has_slipped() or record.test.fixtures.any(name => (old self).roughened.has(name))
   claim @queue
@@ -473,7 +526,7 @@ fn Schedule.judge(edit self, id: Size) {
   status = @refuse_run(id) else :unfinished
   @records[id].status = status
   if status is :unfinished {
-    @unpromised[@records[id].sample] -= 1
+    if @records[id].kept is none { @unpromised[@records[id].sample] -= 1 }
     @queue.push(id)
   }
 }
@@ -516,7 +569,10 @@ pub fn Schedule.start_next(edit self, free_fixtures: Set<Text>) -> Job? {
     free_fixtures.has(job.fixture) and @records[job.id].test.fixtures.has(job.fixture)
   }
 
-  claim if result is some(job) { job.sample == @records[job.id].sample }
+  claim if result is some(job) {
+    job.sample == @records[job.id].sample and job.kept == @records[job.id].kept
+  }
+
   claim if result is some(job) and @records[job.id].has_slipped() { @roughened.has(job.fixture) }
   claim if result is some(job) {
     identical(job.test, @records[job.id].test) and @fits_next_run(job.id, job.fixture)
@@ -543,7 +599,8 @@ pub fn Schedule.start_next(edit self, free_fixtures: Set<Text>) -> Job? {
   // The test takes its promised aliquot with it.
   claim if result is some(job) {
     @expected_stock(job.sample) >= 0 and every sample: Text {
-      @expected_stock(sample) == (old self).expected_stock(sample) - Int(sample == job.sample)
+      @expected_stock(sample)
+        == (old self).expected_stock(sample) - Int(@records[job.id].draws_on(sample))
     }
   }
 
@@ -552,7 +609,7 @@ pub fn Schedule.start_next(edit self, free_fixtures: Set<Text>) -> Job? {
   position = try @queue.find_where(id => @choose_fixture(id, free_fixtures) is not none)
   id = @queue.remove(position)
   fixture = @choose_fixture(id, free_fixtures) else panic("it was chosen for having a fixture")
-  Job { id, sample: @records[id].sample, test: @records[id].test, fixture }
+  Job { id, sample: @records[id].sample, test: @records[id].test, fixture, kept: @records[id].kept }
 }
 
 // Returns a test that was never loaded to the head of the queue. It keeps its promised aliquot.
@@ -561,7 +618,7 @@ pub fn Schedule.put_back(edit self, id: Size) {
   claim @queue == [id] + old @queue
   claim every sample: Text {
     @expected_stock(sample)
-      == (old self).expected_stock(sample) + Int(sample == @records[id].sample)
+      == (old self).expected_stock(sample) + Int(@records[id].draws_on(sample))
   }
 
   claim identical(self, Schedule { ..old self, queue: @queue })
@@ -576,7 +633,7 @@ pub fn Schedule.finish(edit self, id: Size, run: Run) {
   spec first_slip = record.slipped_in(run) and not record.has_slipped()
   spec has_aliquot = (old self).unpromised[record.sample] > 0
   spec has_fixture = record.test.fixtures.any(name => (old self).roughened.has(name))
-  claim @records[id].runs == record.runs + [run]
+  claim @records[id].runs == record.runs + [run] and @records[id].kept is none
   claim @queue
     == if first_slip and has_aliquot and has_fixture { old @queue + [id] } else { old @queue }
 
@@ -600,15 +657,20 @@ pub fn Schedule.finish(edit self, id: Size, run: Run) {
   status = @records[id].status_after(run)
   @records[id].runs.push(run)
   @records[id].status = status
+  @records[id].kept = none
   if @records[id].slipped_in(run) { @judge(id) }
 }
 
 // Returns why the test can't have its next run, or none if it can.
 fn Schedule.refuse_run(self, id: Size) -> Status? {
-  if @unpromised[@records[id].sample] == 0 { return :out_of_aliquots }
-  if not @records[id].test.fixtures.any(name => @may_use(id, name)) { return :no_roughened_fixture }
+  if @records[id].kept is none and @unpromised[@records[id].sample] == 0 { return :out_of_aliquots }
+  if not @has_usable_fixture(id) { return :no_roughened_fixture }
 
   none
+}
+
+fn Schedule.has_usable_fixture(self, id: Size) -> Bool {
+  @records[id].test.fixtures.any(name => @may_use(id, name))
 }
 
 fn Schedule.choose_fixture(self, id: Size, free_fixtures: Set<Text>) -> Str? {
