@@ -1087,3 +1087,77 @@ test "aliquots can be named from one day to the next" with scenarios {
       """
   })
 }
+
+fn naming(test: Test, aliquot: Int) -> Test { Test { ..test, aliquot } }
+
+// What today's run of the command loads, as in "low 2".
+fn load_today(sample: Sample) -> List<Text> {
+  write_day("north", [sample])
+  read_log(run_today().stderr).map(run => "{run.test} {run.aliquot}")
+}
+
+test "a test that slips on its named aliquot is repeated on a fresh one that isn't kept"
+    with scenarios {
+  with_tool(() => {
+    tests: List<Test> = [naming(planned("low", 1.0), 3), naming(planned("mid", 2.0), 1)]
+    expect load_today(paste.having(3, tests)) == ["low 3", "mid 1", "low 2"]
+
+    // The next day's repeat runs on an aliquot that it names, if that's unspent.
+    expect load_today(paste.having(3, tests)) == []
+    expect load_today(paste.having(6, [tests[0], naming(tests[1], 6)])) == ["mid 6"]
+  })
+}
+
+test "a named aliquot is spent by a kill once it's loaded, and not before" with scenarios {
+  (time, number) = each((1m, 3), (3m, 1))
+  with_tool(() => {
+    sample = melt.having(3, [naming(melt.tests[0], 3)])
+    write_day("north", [sample])
+    start_today(time).signal(:kill)
+    expect load_today(sample) == ["slow {number}"]
+  })
+}
+
+test "a repeat that names an aliquot gets it before a first run does" with scenarios {
+  low_rate = planned("low", 1.0)
+  with_tool(() => {
+    expect load_today(paste.having(1, [low_rate])) == ["low 1"]
+    expect load_today(paste.having(2, [planned("mid", 2.0), naming(low_rate, 2)])) == ["low 2"]
+  })
+}
+
+test "nothing is kept for a test that's settled or has no fixture for its repeat" with scenarios {
+  with_tool(() => {
+    expect load_today(melt) == ["slow 1", "fast 2"]
+    sample = melt.having(4, [
+      naming(melt.tests[0], 3),
+      naming(melt.tests[1], 4),
+      planned("creep", 0.1),
+      planned("flow", 0.2),
+    ])
+    expect load_today(sample) == ["creep 3", "flow 4"]
+
+    // The file is still accepted, though other tests have now spent both.
+    expect run_today().exit_code == 1
+  })
+}
+
+test "an aliquot can't be named by two tests, or by a new one once it's spent" with scenarios {
+  creep = naming(planned("creep", 0.1), 2)
+  with_tool(() => {
+    write_day("north", [melt.having(3, [naming(melt.tests[0], 2), creep])])
+    expect_refusal("melt/creep: melt/slow names aliquot 2 too")
+    expect load_today(melt) == ["slow 1", "fast 2"]
+    write_day("north", [melt.having(3, melt.tests + [creep])])
+    expect_refusal("melt/creep: the ledger has aliquot 2 as spent on melt/fast")
+  })
+}
+
+test "the last of very many aliquots can be named" with scenarios {
+  many = 1_000_000_000_000_000
+  with_tool(() => {
+    slow = naming(melt.tests[0], many)
+    expect load_today(melt.having(many, [slow])) == ["slow {many}"]
+    expect load_today(melt.having(many, [slow, planned("creep", 0.1)])) == ["creep 1"]
+  })
+}
