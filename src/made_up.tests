@@ -74,15 +74,24 @@ table DrawnFixture | label: Str {
 }
 
 type Few = Int where 0 <= it <= 6
-data DrawnTest { best: DrawnFixture, other: DrawnFixture, setting: Setting }
+data DrawnTest { best: DrawnFixture, other: DrawnFixture, setting: Setting, aliquot: Few? }
 type DrawnTests = List<DrawnTest> where it.size <= 4
 data DrawnSample { aliquots: Few, tests: DrawnTests }
 
 fn DrawnSample.named(self, name: Str) -> Sample {
-  tests = List.filled_by(@tests.size, index => {
-    drawn = @tests[index]
-    new_test(index, [Text(drawn.best.label), Text(drawn.other.label)], drawn.setting)
-  })
+  var tests = List<Test>()
+  for index, drawn in @tests {
+    var test = new_test(index, [Text(drawn.best.label), Text(drawn.other.label)], drawn.setting)
+
+    // A file that names a missing aliquot, or one twice, would be refused.
+    if drawn.aliquot is some(number)
+        and 1 <= number <= @aliquots
+        and not tests.any(other => other.aliquot == number) {
+      test.aliquot = number
+    }
+
+    tests.push(test)
+  }
 
   Sample { ..sample(name, @aliquots, []), tests }
 }

@@ -1,6 +1,7 @@
 import io
 import sim
 import ./campaign { Sample }
+import ./edits
 import ./made_up { DrawnCampaign, HalfMinutes, foresee, is_in_range, is_rough, lab, sample, slips }
 import ./slip { Millionths }
 import ./stock { Aliquot }
@@ -187,15 +188,55 @@ fn expect_true_status(record: Record, own: [Record], planned: Sample, was_stoppe
   }
 }
 
+// The aliquot that the test names, if that's unspent after these runs and the test is due another.
+fn awaited_aliquot(record: Record, past: [PastRun]) -> Int? {
+  number = try record.test.aliquot
+  spent = past.filter(earlier => earlier.sample == record.sample)
+  if spent.any(earlier => earlier.run.aliquot == number) { return none }
+
+  endings = spent
+    .filter(earlier => earlier.test == record.test.name and earlier.run.outcome != :interrupted)
+    .map(earlier => foresee(record.sample, record.test, earlier.run.fixture))
+  can_repeat = endings == [:slipped] and record.test.fixtures.any(fixture => is_rough(fixture))
+  if endings.is_empty() or can_repeat { number } else { none }
+}
+
+// A test that awaits an aliquot runs on it. Any other run since `past` takes the lowest that's
+// left, though a stop may have a lower one handed back.
+fn expect_true_aliquots(records: [Record], past: [PastRun], was_stopped: Bool) {
+  for record in records {
+    own = records.filter(other => other.sample == record.sample)
+    kept = own.filter_map(other => awaited_aliquot(other, past))
+    spent = own.flat_map(other => other.runs.map(run => run.aliquot))
+    awaited = awaited_aliquot(record, past)
+    today = record.runs[record.recalled..]
+    if awaited is not none and today.is_empty() {
+      expect was_stopped and record.status is :unfinished
+    }
+
+    for index, run in today {
+      if index == 0 and awaited is not none {
+        expect run.aliquot == awaited
+      } else {
+        expect not kept.has(run.aliquot)
+        for lower in 1..run.aliquot { expect was_stopped or spent.has(lower) }
+      }
+    }
+  }
+}
+
 // The spec's rules, judged by what the rheometers saw.
 fn expect_rules_kept(plan: Campaign, records: [Record], was_stopped: Bool) {
   expect_tidy_end(records)
+  expect_true_aliquots(records, [], was_stopped)
   for planned in plan.samples {
     own = records.filter(record => record.sample == planned.name)
     expect own.map(record => record.test) == planned.tests
+    shared_out = planned.aliquots - planned.tests.count(test => test.aliquot is not none)
     for index, record in own {
       went_without = record.runs.is_empty() and record.status is :out_of_aliquots
-      expect went_without == (index >= planned.aliquots)
+      place = planned.tests[..index].count(test => test.aliquot is none)
+      expect went_without == (record.test.aliquot is none and place >= shared_out)
       expect_true_runs(record, planned, was_stopped)
       expect_true_status(record, own, planned, was_stopped)
     }
@@ -231,13 +272,33 @@ test "they stop at once, and not when their runs end" {
   expect minutes_to_run(lab(2, [sticky])) == 6
 }
 
-// A day that's stopped at this time, or when its ledger has been written this often.
-data Day { stop: HalfMinutes, room: Writes }
+// A day that's stopped at this time, or when its ledger has been written this often. Then the
+// aliquots that the tests name move up by `shift`.
+data Day { stop: HalfMinutes, room: Writes, shift: Shift }
+type Shift = Int where 0 <= it <= 2
 type Writes = Int where 0 <= it <= 30
 type Days = List<Day> where it.size <= 3
 
+// Past a sample's last aliquot comes naming none, from which one test may move on to the first.
+fn shift_names(take plan: Campaign, shift: Shift) -> Campaign {
+  for edit planned in plan.samples {
+    var taken = Set<Int>()
+    for edit test in planned.tests {
+      number = ((test.aliquot else 0) + shift) % (planned.aliquots + 1)
+      test.aliquot = if number > 0 and taken.add(number) { number } else { none }
+    }
+  }
+
+  plan
+}
+
+fn is_accepted(plan: Campaign, past: [PastRun]) -> Bool {
+  edits.check(plan, past) catch _ { return false }
+  true
+}
+
 test "any campaign keeps the rules over several days" (drawn: DrawnCampaign, days: Days) {
-  plan = drawn.plan()
+  var plan = drawn.plan()
   var settled = Map<Int, Record>()
   for day in days.map(day => some(day)) + [none] {
     (Ledger.room, Ledger.is_full) = (day?.room else 1000, false)
@@ -250,6 +311,7 @@ test "any campaign keeps the rules over several days" (drawn: DrawnCampaign, day
     }))
 
     expect_tidy_end(records)
+    expect_true_aliquots(records, past, was_stopped: day is not none)
     for id, record in settled {
       expect records[id].runs == record.runs and records[id].status == record.status
     }
@@ -259,5 +321,24 @@ test "any campaign keeps the rules over several days" (drawn: DrawnCampaign, day
       if day is none { expect record.status is not :unfinished | :on_hold }
       if record.status is :measured(_) | :slipped_again | :out_of_range { settled[id] = record }
     }
+
+    // A file that hasn't been edited is never refused.
+    expect is_accepted(plan, Ledger.runs)
+    edited = shift_names(plan, day?.shift else 0)
+    if is_accepted(edited, Ledger.runs) { plan = edited }
+  }
+}
+
+test "an aliquot that's handed back is still kept for its test" {
+  var sticky = sample("sticky", 2, [["smooth-a"], ["smooth-b"]])
+  sticky.tests[1].aliquot = 1
+  var shared_lab = Lab.new(lab(2, [sticky]), [])
+  for _ in 0..2 {
+    (_, unnamed) = shared_lab.reserve_next("r0") else panic("both tests are queued")
+    (_, named) = shared_lab.reserve_next("r1") else panic("both tests are queued")
+    numbers = [unnamed.aliquot.number, named.aliquot.number]
+    shared_lab.hand_back("r1", take named)
+    shared_lab.hand_back("r0", take unnamed)
+    expect numbers == [2, 1]
   }
 }
