@@ -105,16 +105,22 @@ pub fn parse(source: Str) -> Campaign {
 fn check_aliquots(sample: Sample) {
   claim succeeds == sample.can_keep_aliquots()
 
-  var owners = Map<Int, Text>()
-  for test in sample.tests {
+  var owners = Map<Int, Size>()
+  for index, test in sample.tests {
+    invariant every number, owner in owners {
+      owner < index and sample.tests[owner].aliquot == number
+    }
+
     number = test.aliquot else continue
     label = "{sample.name}/{test.name}"
     if not (1 <= number <= sample.aliquots) { fail no_such_aliquot(label, "{number}") }
     if owners.get(number) is some(owner) {
-      fail Invalid { message: "{label}: {sample.name}/{owner} names aliquot {number} too" }
+      fail Invalid {
+        message: "{label}: {sample.name}/{sample.tests[owner].name} names aliquot {number} too",
+      }
     }
 
-    owners[number] = test.name
+    owners[number] = index
   }
 }
 

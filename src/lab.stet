@@ -5,7 +5,7 @@ import ./campaign { Campaign }
 import ./ledger { Ledger }
 import ./rheometers { Rheometers }
 import ./schedule {
-  runs_of, Job, Outcome, PastRun, Record, Run, Schedule, list_entries, planned_entries,
+  count_kept, runs_of, Job, Outcome, PastRun, Record, Run, Schedule, list_entries, planned_entries,
 }
 import ./stock { Aliquot, Inventory, Reservation }
 
@@ -90,6 +90,23 @@ pub unique type Lab {
   claim every id, record in @schedule.records {
     every earlier in 0..id { are_apart(@schedule.records[earlier], record) }
   }
+  // An aliquot that's kept for a test is apart from the shelves, or reserved for that test.
+  claim every id in @schedule.queue {
+    @schedule.records.get(id) is some(record) and is_kept_in(@stock, record)
+  }
+  claim every _, held in @holdings {
+    @schedule.records.get(held.id) is some(record)
+      and (record.kept is none or record.kept == held.aliquot.number)
+  }
+  claim are_kept_apart(@schedule.records)
+  // It stays kept until the test has run on it.
+  claim every method {
+    every id, before in old @schedule.records {
+      @schedule.records.get(id) is some(record)
+        and (record.kept == before.kept
+          or (record.kept is none and record.runs.last()?.aliquot == before.kept))
+    }
+  }
   // The shelves have the spare aliquots, and one for each queued test that has none kept for it.
   claim every sample in @schedule.plan.samples {
     @stock.count(sample.name) == @schedule.expected_stock(sample.name)
@@ -97,6 +114,20 @@ pub unique type Lab {
 
 spec fn Lab.is_spent(self, aliquot: Aliquot) -> Bool {
   @loaded.has(aliquot) and every _, held in @holdings { held.aliquot != aliquot }
+}
+
+spec fn is_kept_in(stock: Inventory, record: Record) -> Bool {
+  number = record.kept else return true
+  stock.kept.has(Aliquot { sample: record.sample, number })
+}
+
+// Whether no aliquot is kept for two tests.
+spec fn are_kept_apart(records: [Record]) -> Bool {
+  every id, record in records {
+    if record.kept is some(number) {
+      every earlier in 0..id { not records[earlier].keeps(record.sample, number) }
+    }
+  }
 }
 
 // Whether the two tests have no aliquot in common.
@@ -118,6 +149,9 @@ pub fn Lab.new(plan: Campaign, past: [PastRun]) -> Lab {
   claim identical(result.schedule.plan, plan)
   claim identical(list_entries(result.schedule.records), planned_entries(plan.samples))
   claim every record in result.schedule.records { record.recalls(past) }
+  claim every record in result.schedule.records {
+    record.kept == if record.awaits_named_aliquot(plan, past) { record.test.aliquot } else { none }
+  }
 
   var stock = Inventory.new(plan)
   for done, earlier in past {
@@ -135,7 +169,16 @@ pub fn Lab.new(plan: Campaign, past: [PastRun]) -> Lab {
     spends_each_once(past, record.sample, record.test.name)
   }
 
-  for record in schedule.records {
+  for done, record in schedule.records {
+    invariant every other in schedule.records[..done] { is_kept_in(stock, other) }
+    invariant are_kept_apart(schedule.records[..done])
+    invariant every sample in plan.samples {
+      stock.count(sample.name)
+        == sample.aliquots
+          - past.count(other => other.sample == sample.name)
+          - count_kept(schedule.records[..done], sample.name)
+    }
+
     if record.kept is some(number) { stock.keep(Aliquot { sample: record.sample, number }) }
   }
 
@@ -185,6 +228,26 @@ pub fn Lab.reserve_next(edit self, rheometer: Str) -> (Job, Reservation)? {
   reservation = @stock.reserve(job.sample, job.fixture, job.kept)
     else panic("a queued test has been promised an aliquot")
   @holdings[rheometer] = Holding { id: job.id, aliquot: reservation.aliquot, fixture: job.fixture }
+  prove every id in @schedule.queue { id != job.id and (old @schedule.queue).has(id) }
+  prove every id, record in @schedule.records {
+    id == job.id or not record.keeps(job.sample, reservation.aliquot.number) or job.kept is none
+  }
+
+  prove every id in @schedule.queue { is_kept_in((old self).stock, @schedule.records[id]) }
+  prove every id in @schedule.queue { is_kept_in(@stock, @schedule.records[id]) }
+  prove every sample in @schedule.plan.samples {
+    @stock.count(sample.name) == @schedule.expected_stock(sample.name)
+  }
+
+  prove every id in 0..@schedule.records.size {
+    @schedule.is_running(id) == any _, held in @holdings { held.id == id }
+  }
+
+  prove every name: Text {
+    @schedule.plan.has_fixture(name)
+      == (@stock.free_fixtures.has(name) or any _, held in @holdings { held.fixture == name })
+  }
+
   (job, reservation)
 }
 
@@ -203,6 +266,14 @@ pub fn Lab.load(edit self, rheometer: Str) -> Bool {
     (old self).mounted_on(loaded) is none
       and not (old @loaded).has(aliquot)
       and every other: Text { (old self).mounted_on(other) != fixture }
+  }
+
+  // An aliquot that's kept for a test is loaded for that one and no other, and it gets no other.
+  claim before Rheometers.load(_, aliquot, _) {
+    every id, record in old @schedule.records {
+      record.keeps(aliquot.sample, aliquot.number)
+        == (id == reserved.id and record.kept is not none)
+    }
   }
 
   // The ledger has the aliquot before the rheometer does, as a run that was cut short.

@@ -282,6 +282,13 @@ pub spec fn Schedule.is_unstarted(self) -> Bool {
   every id, record in @records { record.runs.size == record.recalled and not @is_running(id) }
 }
 
+// Whether every test is settled or on hold, and has no aliquot kept for it.
+spec fn Schedule.is_unjudged(self) -> Bool {
+  every record in @records {
+    record.kept is none and (record.status is :on_hold or record.is_settled())
+  }
+}
+
 pub spec fn Record.owns(self, earlier: PastRun) -> Bool {
   earlier.sample == @sample and earlier.test == @test.name
 }
@@ -349,7 +356,7 @@ pub fn Schedule.new(plan: Campaign, past: [PastRun]) -> Schedule {
           + sample.tests[..added].map(earlier => planned_entry(sample, earlier)),
       )
       invariant schedule.is_unstarted() and identical(schedule.plan, plan)
-      invariant are_named_apart(schedule.records)
+      invariant are_named_apart(schedule.records) and schedule.is_unjudged()
       invariant every record in schedule.records {
         record.runs.is_empty()
           and (plan.samples[..done].any(other => other.name == record.sample)
@@ -369,9 +376,9 @@ pub fn Schedule.new(plan: Campaign, past: [PastRun]) -> Schedule {
 
 // Returns the tests that slipped, in the order that they did.
 fn Schedule.recall_all(edit self, past: [PastRun]) -> List<Size> {
-  proved require @is_unstarted() and are_named_apart(@records)
+  proved require @is_unstarted() and @is_unjudged() and are_named_apart(@records)
   proved require every record in @records { record.runs.is_empty() }
-  claim @is_unstarted() and are_named_apart(@records)
+  claim @is_unstarted() and @is_unjudged() and are_named_apart(@records)
   claim every record in @records { record.recalls(past) }
   claim every id in result { id < @records.size }
   claim every id, record in @records {
@@ -422,6 +429,17 @@ fn Schedule.recall_all(edit self, past: [PastRun]) -> List<Size> {
 // A test whose named aliquot is spent, as it is after slip, shares the rest with those that name
 // none.
 fn Schedule.keep_named_aliquots(edit self, past: [PastRun]) {
+  proved require @is_unstarted() and @is_unjudged()
+  claim @is_unstarted()
+  claim every id, record in @records {
+    record.runs == (old @records)[id].runs
+      and (record.kept is not none) == record.awaits_named_aliquot(@plan, past)
+  }
+
+  claim every name: Text {
+    @expected_stock(name) == (old self).expected_stock(name) - count_kept(@records, name)
+  }
+
   spent = Set.of(past.map(earlier => (earlier.sample, earlier.run.aliquot)))
   for id in 0..@records.size {
     number = @records[id].test.aliquot else continue
@@ -443,6 +461,11 @@ fn Schedule.judge_all(edit self, slipped: [Size]) {
   claim @is_unstarted()
   claim every id, record in @records {
     record.runs == (old @records)[id].runs and record.status is not :on_hold
+  }
+
+  claim every id, record in @records {
+    record.kept == (old @records)[id].kept
+      and record.is_settled() == (old @records)[id].is_settled()
   }
 
   claim every name: Text { @expected_stock(name) == (old self).expected_stock(name) }
@@ -469,6 +492,7 @@ fn Schedule.add_test(edit self, sample: Sample, test: Test) {
   proved require any planned in @plan.samples { planned.name == sample.name }
   proved require test.can_run_on(@plan.fixtures)
   claim if (old self).is_unstarted() { @is_unstarted() }
+  claim if (old self).is_unjudged() { @is_unjudged() }
   claim identical(
     list_entries(@records),
     list_entries(old @records) + [planned_entry(sample, test)],
@@ -481,8 +505,8 @@ fn Schedule.add_test(edit self, sample: Sample, test: Test) {
 // Records a run from an earlier day, whose fixture need no longer suit the test.
 fn Schedule.recall(edit self, id: Size, run: Run) {
   require @records.get(id) is some(record) and record.status is :on_hold
-  proved require @is_unstarted()
-  claim @is_unstarted() and @queue == old @queue
+  proved require @is_unstarted() and @is_unjudged()
+  claim @is_unstarted() and @is_unjudged() and @queue == old @queue
   claim @records[id].runs == (old @records)[id].runs + [run] and @has_only_changed(old @records, id)
   claim every name: Text {
     @expected_stock(name) == (old self).expected_stock(name) - Int(name == @records[id].sample)
@@ -517,7 +541,7 @@ fn Schedule.judge(edit self, id: Size) {
       :unfinished
     }
 
-  claim @records[id].runs == record.runs and @records[id].recalled == record.recalled
+  claim identical(@records[id], Record { ..record, status: @records[id].status })
   claim @has_only_changed(old @records, id)
   claim every other: Int { @is_running(other) == (old self).is_running(other) }
   claim every name: Text { @expected_stock(name) == (old self).expected_stock(name) }

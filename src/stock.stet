@@ -217,17 +217,34 @@ fn Inventory.take_aliquot(edit self, sample: Str, named: Int?) -> Int? {
 }
 
 fn Shelf.take_lowest(edit self) -> Int? {
+  claim (result is none) == ((old self).count() == 0) and @count() >= 0
+  claim if result is none {
+    identical(self, old self) and every number: Int { not @has(number) }
+  }
+
+  claim if result is some(taken) {
+    (old self).has(taken)
+      and @total == old @total
+      and @count() == (old self).count() - 1
+      and every number: Int { @has(number) == ((old self).has(number) and number != taken) }
+  }
+
+  proof pigeonhole_in_range(@picked.keys(), number => number, @issued + 1, @total + 1)
   if @returned.keys().min() is some(number) {
     @returned.swap_remove(number)
     return number
   }
 
-  while @issued < @total {
+  if @picked.size == @total - @issued { return none }
+  while @picked.swap_remove(@issued + 1) {
+    invariant @issued + @picked.size == old @issued + (old @picked).size
+    invariant every number: Int { @has(number) == (old self).has(number) }
+
     @issued += 1
-    if not @picked.swap_remove(@issued) { return @issued }
   }
 
-  none
+  @issued += 1
+  @issued
 }
 
 // Any lower numbers that this skips stay free.
