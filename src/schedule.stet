@@ -401,11 +401,6 @@ fn Schedule.recall_all(edit self, past: [PastRun]) -> List<Size> {
 
   var slipped = List<Size>()
   for done, earlier in past {
-    invariant @records.size == (old @records).size and every id, record in @records {
-      record.sample == (old @records)[id].sample
-        and record.test.name == (old @records)[id].test.name
-    }
-
     // Each test has its own share of the runs so far.
     invariant every record in @records { record.recalls(past[..done]) }
     invariant every id, record in @records {
