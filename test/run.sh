@@ -1,6 +1,6 @@
 #!/bin/sh
-# Runs the built program, $PROGRAM, on the real clock: a large campaign, a signal, a ledger and a full
-# disk.
+# Runs the built program, $PROGRAM, on the real clock: a large campaign, a signal, a ledger, many named
+# aliquots and a full disk.
 set -eu
 
 fail() { echo "$*"; exit 1; }
@@ -78,6 +78,22 @@ grep -q '^Tests with a result' out && grep -qx 'exit 3' out || fail "a full ledg
 "$PROGRAM" campaign.json --ledger lab.ledger > again 2> log || true
 easy_rows() { awk '$2 == "easy" { $1 = $1; print }' "$1"; }
 [ ! -s log ] && [ "$(easy_rows out)" = "$(easy_rows again)" ] || fail "a finished campaign changed"
+
+# One sample has 2,000 tests. Each odd one names an aliquot, from 1,000 down, so the even ones get
+# theirs from 1,001 up.
+awk 'BEGIN {
+  printf "{\"rheometers\": [\"a\", \"b\"], \"fixtures\": {\"p0\": \"smooth\", \"p1\": \"smooth\"},"
+  printf "\"samples\": [{\"name\": \"oil\", \"aliquots\": 1000000000000, \"tolerance_percent\": 5,"
+  printf "\"material\": {\"viscosity\": 100}, \"tests\": ["
+  for (i = 0; i < 2000; i++) {
+    printf "%s{\"name\": \"%d\", \"shear_rate\": 1, \"fixtures\": [\"p%d\"]", i ? "," : "", i, i % 2
+    print i % 2 ? ", \"aliquot\": " (1000 - (i - 1) / 2) "}" : "}"
+  }
+  print "]}]}"
+}' > named.json
+"$PROGRAM" named.json --speed 1000000 > out 2> log || fail "the named campaign exited with $?"
+right=$(awk '$7 + 0 == ($3 % 2 ? 1000 - ($3 - 1) / 2 : 1001 + $3 / 2)' log | wc -l)
+[ "$right" -eq 2000 ] || fail "only $right tests ran on the right aliquot"
 
 mkfifo pipe
 for ledger in pipe /dev/null .; do
