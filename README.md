@@ -64,7 +64,8 @@ same command carries it on, with both reports shortened.
 - The report and the exit code cover the whole campaign. The log has only the new runs.
 - Samples and tests are matched by name. A test that has a run in the ledger can't be removed, and
   nor can its shear rate, its gaps, their order or its sample's tolerance change. A sample's
-  `aliquots` can't be below the number on a spent one. Anything else may change.
+  `aliquots` can't be below the number on a spent one, and a test that has no run can't name a spent
+  one. Anything else may change, including a test's `aliquot`.
 - A FILE that can't be opened, isn't a ledger, is damaged or is in use by another campaign is refused,
   and left as it was. If it can't be written later, the campaign stops and prints its report.
 
@@ -86,11 +87,18 @@ It's JSON, like [examples/campaign.json](examples/campaign.json). A field with n
 | | `fixtures` | Those that suit it, best first. Include a roughened one, or it can't be repeated | |
 | | `gaps_mm` | Two gaps, in either order. The wider must be at least 1.5 times the narrower | `[1, 0.5]` |
 | | `seconds_per_gap` | How long each reading takes | 120 |
+| | `aliquot` | The one that it runs on, from 1 to its sample's `aliquots`. No two of a sample's tests can name the same one | The lowest free one that isn't kept |
 | a material | `viscosity` | In Pa·s, at a rate of 1/s | |
 | | `flow_index` | The power law's exponent. Below 1, it thins with shear | 1 |
 | | `slips_above_pa` | The stress above which it slips | 0 |
 | | `slip_length_mm` | Its slip length on a smooth fixture | 0 |
 | | `roughened_slip_length_mm` | The same on a roughened one | 0 |
+
+While a test waits to run, the aliquot that it names is kept for it. If the sample has too few, the
+tests that name one get theirs first, and the others share the rest. Naming one doesn't change a
+test's place in the queue, or its fixture. An aliquot is only ever loaded once, so if that run slips
+or is cut short, the next takes the lowest free one that isn't kept. To choose the aliquot for a run
+on a later day, change the field before you carry on.
 
 Slip lowers the readings at two close gaps almost alike, so a file with such gaps is refused. Exactly
 1.5 times is enough, as with 0.2 and 0.3. Even with such gaps, a pair of readings that agree doesn't
@@ -110,6 +118,9 @@ that were read from the ledger. That its file keeps what it's given is only test
   change during a campaign.
 - Each of a sample's aliquots is spare, set aside for one test, or spent on a run. The stock agrees
   with that count, so a queued test always finds an aliquot.
+- An aliquot is kept for a test exactly when the test names it, it's unspent at the start of the day,
+  and the test isn't settled and has a fixture that will do. That test is queued, however few aliquots
+  there are, and its next run is on that one. It's never loaded for another test.
 - Every new run has a fresh aliquot and a fixture that suits its test, and a roughened one if the test
   has ever slipped. A run only follows one that slipped, or was cut short on an earlier day.
 - No test has more than two runs that weren't cut short, or uses more than two aliquots in one run of
@@ -123,9 +134,11 @@ that were read from the ledger. That its file keeps what it's given is only test
 - Two readings are flagged exactly when their relative difference exceeds the tolerance.
 - A file that's accepted has a rheometer, and no two rheometers or samples with one name. Each of its
   tests lists at least one fixture and no unknown one, and has gaps that passed the 1.5 times check.
-  No other test is ever run. That check's own arithmetic is only tested.
+  No other test is ever run. That check's own arithmetic is only tested. Any aliquot that a test
+  names is one of its sample's, and no other test names it.
 - A ledger only opens if the file still has each of its runs' aliquots, and their tests with the same
-  rate, gaps and tolerance. The campaign carries on from just those runs.
+  rate, gaps and tolerance, and no test without a run names one of those aliquots. The campaign carries
+  on from just those runs.
 - An aliquot is only loaded once the ledger has accepted its run as cut short. A run only ends as
   anything else once the ledger has accepted that too.
 - The stock gives out an aliquot and a fixture together or not at all, and only ones that are free.
@@ -153,13 +166,15 @@ Each step of the `Lab` checks that it's that rheometer's turn for it: to reserve
 nothing, to load or hand back what it has reserved, or to finish what it has loaded. A step out of
 turn would end the program with no report. It wouldn't break one of the rules above. The program also
 ends, before it loads anything, if a ledger has a good checksum but a run that can't have happened,
-such as one after its test was settled.
+such as one after its test was settled. And it checks that each aliquot that it keeps is in the stock,
+which the checks on the file should already have ensured.
 
 ## What's only tested
 Generated campaigns run in many orders of events, with readings in and out of range, both to their
 end and with a stop. They also go through the whole command, whose report is compared with its log,
-and over several days with stops and kills. A small campaign meets kills, power cuts and disk failures
-as its ledger is written. Those tests, and some fixed ones, are all that covers the following.
+and over several days with stops and kills. Some of their tests name aliquots, which may change from
+day to day. A small campaign meets kills, power cuts and disk failures as its ledger is written. Those
+tests, and some fixed ones, are all that covers the following.
 - That the ledger keeps every run through a kill or a power cut, so that the rules above hold from one
   day to the next. That relies on the disk to write a sector whole, and to keep what it has synced.
 - That a damaged or busy ledger is refused and left alone, that other edits to the campaign file are
@@ -169,6 +184,8 @@ as its ledger is written. Those tests, and some fixed ones, are all that covers 
 - That the report's rows all end up in its tables, how they're worded and laid out, and which
   tests are named as needing more.
 - That the check on gaps accepts just those where the wider is at least 1.5 times the narrower.
-- That first runs get aliquots in the order of the file, and then repeats in the order that they
-  slipped. That a run gets the lowest free aliquot, and the first free fixture in its list.
+- That the aliquots that aren't kept go to first runs in the order of the file, and then to repeats in
+  the order that they slipped. That each of those runs gets the lowest that's free.
+- That naming an aliquot doesn't move a test in the queue, that a run gets the first free fixture in
+  its list, and that a campaign that names no aliquot runs as it did before there was such a field.
 - Decoding the JSON, that a good file is accepted, the simulated readings and the other exit codes.
