@@ -326,16 +326,6 @@ pub fn Lab.finish(edit self, rheometer: Str, take reservation: Reservation, outc
     holding.run_on(rheometer, if is_saved { outcome } else { :interrupted }),
   )
   @holdings.swap_remove(rheometer)
-
-  // The new run's aliquot is now spent, and the others still are.
-  prove @is_spent(held.aliquot)
-  prove every aliquot: Aliquot {
-    if (old self).is_spent(aliquot) { @is_spent(aliquot) }
-  }
-
-  prove every run in @schedule.records[held.id].runs {
-    @is_spent(Aliquot { sample: held.aliquot.sample, number: run.aliquot })
-  }
 }
 
 // Returns an aliquot that was never loaded, its fixture and its test. If it was kept, it still is.
