@@ -69,8 +69,8 @@ same command carries it on, with both reports shortened.
 - A FILE that can't be opened, isn't a ledger, is damaged or is in use by another campaign is refused,
   and left as it was. If it can't be written later, the campaign stops and prints its report.
 
-Don't edit a ledger, which would count as damage. An older copy of one still opens, but doesn't know
-of the aliquots that have been spent since.
+Don't edit a ledger, which would count as damage, and don't move or replace one during a campaign. An
+older copy of one still opens, but doesn't know of the aliquots that have been spent since.
 
 ## The campaign file
 It's JSON, like [examples/campaign.json](examples/campaign.json). A field with no default is required.
@@ -105,69 +105,73 @@ Slip lowers the readings at two close gaps almost alike, so a file with such gap
 rule out all slip, which can lower both and still leave them within the tolerance.
 
 ## What's proved
+Here "slipped" means that a run's two readings were flagged. Slip that the check misses isn't covered.
+
+Wherever a rule speaks of earlier runs, it means those that were read from the ledger. That the file
+really keeps each run, and gives it back the next day, is only tested. One case is known to fail: if
+the file is moved or replaced during a campaign, that can go unnoticed, and the next day loads spent
+aliquots again ([REVIEWS.md](REVIEWS.md)).
+
 **For the whole campaign,** with any number of rheometers, in any order of events, and wherever it's
-stopped. The rheometers share one `Lab` ([src/lab.stet](src/lab.stet)), each of whose steps keeps
-these rules, and nothing else loads or unloads a rheometer. They take the earlier runs to be those
-that were read from the ledger. That its file keeps what it's given is only tested.
-- No aliquot is loaded twice, today or after an earlier run. No fixture is on two rheometers, and no
+stopped ([src/lab.stet](src/lab.stet)):
+- No aliquot is loaded twice, or after an earlier run spent it. No fixture is on two rheometers, and no
   rheometer is loaded while it's already loaded.
-- The stock and the schedule start with just the file's fixtures and tests, and its aliquots that
-  aren't spent. Each test starts with just its own earlier runs, and is settled, queued or marked with
-  why it can't run. No fixture or test is lost, and no test is on two rheometers.
-- A settled test is never run again, and its record, from which its row in Results is made, doesn't
-  change during a campaign.
-- Each of a sample's aliquots is spare, set aside for one test, or spent on a run. The stock agrees
-  with that count, so a queued test always finds an aliquot.
-- An aliquot is kept for a test exactly when the test names it, it's unspent at the start of the day,
-  and the test isn't settled and has a fixture that will do. That test is queued, however few aliquots
-  there are, and its next run is on that one. It's never loaded for another test.
+- A campaign starts with just the file's fixtures, tests and unspent aliquots. Each test starts with
+  just its own earlier runs, and is settled, queued or marked with why it can't run.
+- No fixture or test is lost, and no test is on two rheometers.
+- A settled test is never run again, and its runs and result don't change during a campaign.
+- Each aliquot is spare, set aside for one test, or spent on a run. A queued test always finds one.
+- When the command starts, it keeps an aliquot for a test exactly when the test names it, it's unspent,
+  and the test is unsettled and lists a fixture that it may use. That test is queued, however few
+  aliquots there are, and its next run is on that one. No other test gets it. A run after that one,
+  such as a repeat, is on another aliquot.
 - Every new run has a fresh aliquot and a fixture that suits its test, and a roughened one if the test
-  has ever slipped. A run only follows one that slipped, or was cut short on an earlier day.
+  has ever slipped.
+- A test only runs again after a run that slipped, or that was cut short on an earlier day.
 - No test has more than two runs that weren't cut short, or uses more than two aliquots in one run of
   the command. It's marked as having slipped again exactly when two slipped.
-- A test is only marked as out of aliquots if its sample has none to spare.
+- A test is only marked as out of aliquots if all of its sample's are spent or set aside for others.
 - A test has a result exactly when its last run gave two readings that didn't slip, and the result
   is those readings.
-- If every rheometer is idle and a test is queued, asking for the next test gets one.
+- If every rheometer is idle and a test is queued, a rheometer that asks for a test gets one.
 
 **For each step:**
 - Two readings are flagged exactly when their relative difference exceeds the tolerance.
-- A file that's accepted has a rheometer, and no two rheometers or samples with one name. Each of its
-  tests lists at least one fixture and no unknown one, and has gaps that passed the 1.5 times check.
-  No other test is ever run. That check's own arithmetic is only tested. Any aliquot that a test
-  names is one of its sample's, and no other test names it.
-- A ledger only opens if the file still has each of its runs' aliquots, and their tests with the same
-  rate, gaps and tolerance, and no test without a run names one of those aliquots. The campaign carries
-  on from just those runs.
-- An aliquot is only loaded once the ledger has accepted its run as cut short. A run only ends as
-  anything else once the ledger has accepted that too.
-- The stock gives out an aliquot and a fixture together or not at all, and only ones that are free.
-  Neither is free again until the reservation ends, and the aliquot only if it's handed back.
-- Starting a test takes just that one off the queue, and it's the first that has a fixture to run on.
-- A run loads just what it reserved, at most once. It never hands back an aliquot that it loaded, and
-  it unloads the rheometer before it frees the fixture.
+- A campaign file is only accepted if it has a rheometer, and no two rheometers or samples share a
+  name. Each test must list at least one fixture, and no unknown one. Any aliquot that it names must
+  be one of its sample's that no other test names.
+- No test is run unless its gaps passed the 1.5 times check. That check's arithmetic is only tested.
+- A ledger only opens if the campaign file still has each earlier run's aliquot and test, with the same
+  rate, gaps and tolerance, and no test that has yet to run names a spent aliquot.
+- An aliquot is only loaded once the ledger has accepted its run as cut short. The run only counts as
+  finished once the ledger has accepted its ending too.
+- An aliquot and a fixture are reserved together or not at all, and only if both are free. Neither is
+  free again until the reservation ends, and the aliquot only if it was never loaded.
+- The test that starts next is the first in the queue that has a free fixture that it may use.
+- A run loads just what it reserved, at most once, and unloads the rheometer before it frees the
+  fixture.
 - A run reads at its test's rate and gaps. It's recorded for that test, with the rheometer, aliquot
   and fixture that were loaded, and with those readings if the ledger accepted them.
-- A finished run is queued again exactly when it was the test's first to slip, the sample has an
-  aliquot to spare and a roughened fixture suits it. With no aliquot to spare, it's marked as out of
+- After a run, a test is queued again exactly when that was its first slip, its sample has an aliquot
+  to spare and a roughened fixture suits it. A first slip with no aliquot to spare marks it as out of
   aliquots.
-- A test's row in the report names it, and shows no readings that slipped. Its rows of wall slip are
-  one for each run that slipped. A sample gets a row for running out exactly when each of its
-  aliquots has a recorded run. Its counts of those left and cut short are true to those runs.
-- Once a campaign has returned, the command tries to write its report, which it makes from the
-  `Lab`'s records. It then exits with 0 exactly when that worked, the ledger reported no failure and
-  every test has a result.
+- A test's row in Results names it, and shows no readings that slipped. It has one row of wall slip
+  for each run that slipped, with that run's aliquot, fixture and rheometer.
+- A sample gets a row for running out exactly when each of its aliquots has a recorded run. Its counts
+  of those left and cut short are true to those runs.
+- Once a campaign has ended or stopped, the command tries to write its report. It chooses exit code 0
+  exactly when that worked, it noticed no failure of the ledger and every test has a result.
 
 The types ensure that a rheometer is loaded and unloaded with an aliquot and a fixture together, and
 that every reservation is finished or handed back.
 
 ## What's checked at run time
-Each step of the `Lab` checks that it's that rheometer's turn for it: to reserve while it holds
-nothing, to load or hand back what it has reserved, or to finish what it has loaded. A step out of
-turn would end the program with no report. It wouldn't break one of the rules above. The program also
-ends, before it loads anything, if a ledger has a good checksum but a run that can't have happened,
-such as one after its test was settled. And it checks that each aliquot that it keeps is in the stock,
-which the checks on the file should already have ensured.
+If one of these checks fails, the program ends with no report, and doesn't break a rule above.
+- Each rheometer takes its steps in order. It reserves while it holds nothing, loads or hands back
+  what it has reserved, and finishes what it has loaded.
+- A ledger with a good checksum has no run that can't have happened, such as one after its test was
+  settled. That's checked before anything is loaded.
+- Each aliquot that's kept for a test is in stock, as the checks on the file should have ensured.
 
 ## What's only tested
 Generated campaigns run in many orders of events, with readings in and out of range, both to their
@@ -178,11 +182,12 @@ tests, and some fixed ones, are all that covers the following.
 - That the ledger keeps every run through a kill or a power cut, so that the rules above hold from one
   day to the next. That relies on the disk to write a sector whole, and to keep what it has synced.
 - That a damaged or busy ledger is refused and left alone, that other edits to the campaign file are
-  accepted, and that a ledger that can't be written stops the campaign.
-- That waiting rheometers are woken, so that the campaign ends with every test settled, and that a
+  accepted, and that a ledger that can't be written stops the campaign and gives exit code 3.
+- That waiting rheometers are woken, so that the campaign ends with no test left waiting, and that a
   stop leaves every rheometer empty.
-- That the report's rows all end up in its tables, how they're worded and laid out, and which
-  tests are named as needing more.
+- That the report's rows all end up in its tables, how they're worded and laid out, and that each
+  reading is printed beside its own gap. Also the figures and the `repeat` cell in a row of wall slip,
+  which tests are named as needing more, and the count in the last line.
 - That the check on gaps accepts just those where the wider is at least 1.5 times the narrower.
 - That the aliquots that aren't kept go to first runs in the order of the file, and then to repeats in
   the order that they slipped. That each of those runs gets the lowest that's free.
