@@ -818,6 +818,23 @@ test "a ledger that can't be written stops the campaign, with a report and code 
   })
 }
 
+const ledger_warning = "labrun: stopped, as the ledger can't be written: \"lab.ledger\": "
+
+test "a ledger that's set aside, with a copy in its place, stops the campaign" with scenarios {
+  with_tool(() => {
+    write_file("today.json", example)
+    process = start_today(1m)  // Both rheometers are warming up.
+    main_host().run_function(() => {
+      io.rename("lab.ledger", "lab.bak")
+      io.copy_file("lab.bak", "lab.ledger")
+    })
+
+    expect process.wait_for_exit(1h) == 3
+    expect process.stderr().starts_with(ledger_warning) and process.stderr().lines().size == 1
+    expect process.stdout().ends_with("Tests with a result: 0 of 3\n")
+  })
+}
+
 // Judges a campaign by what each of its days printed. The last day ran to its end.
 fn expect_true_days(plan: Campaign, days: [CommandResult]) {
   runs = days.flat_map(day => {
