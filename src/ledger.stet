@@ -132,6 +132,15 @@ fn parse_runs(lines: [u8]) -> List<PastRun>? {
 // Once this returns, the run will outlast a kill or a power cut. If it fails, the run may be in the
 // ledger or not. It doesn't let other tasks run.
 fn Book.add(edit self, run: PastRun) {
+  // A run only counts as saved if it's in the file that the ledger's name leads to afterward.
+  claim if succeeds {
+    after save(_, _, _) returned _ {
+      any io.stat(_) returned some(named) {
+        any io.File.stat(_) returned own { named.is_same_file(own) }
+      }
+    }
+  }
+
   end = @file.size()
   if end - header_size != @header.size { fail @file.error(:changed) }
 

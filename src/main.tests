@@ -1,4 +1,5 @@
 // These tests run the real main on a simulated machine.
+import file_details
 import json
 import unix { SignalKind }
 import server/scenarios {
@@ -832,6 +833,87 @@ test "a ledger that's set aside, with a copy in its place, stops the campaign" w
     expect process.wait_for_exit(1h) == 3
     expect process.stderr().starts_with(ledger_warning) and process.stderr().lines().size == 1
     expect process.stdout().ends_with("Tests with a result: 0 of 3\n")
+  })
+}
+
+type LedgerName = only_name | hard_link | symbolic_link
+
+fn LedgerName.create(self) {
+  if self is :only_name { return }
+  io.save("real.ledger", "")
+  if self is :hard_link {
+    file_details.make_hard_link("real.ledger", "lab.ledger")
+  } else {
+    file_details.make_symlink("real.ledger", "lab.ledger")
+  }
+}
+
+// What someone may do to a ledger that's in use.
+table Meddling       | loses_ledger: Bool {
+  back_up            | false
+  move_and_move_back | false
+  move_and_link_back | false
+  remove             | true
+  move               | true
+  move_and_copy_back | true
+  replace_with_copy  | true
+  link_to_copy       | true
+  empty              | true
+  lengthen           | true
+}
+
+fn Meddling.apply(self) {
+  io.copy_file("lab.ledger", "copy")
+  match self {
+    :back_up => {}
+    :move_and_move_back => {
+      io.rename("lab.ledger", "moved")
+      io.rename("moved", "lab.ledger")
+    }
+    :move_and_link_back => {
+      io.rename("lab.ledger", "moved")
+      file_details.make_symlink("moved", "lab.ledger")
+    }
+    :remove => io.remove("lab.ledger")
+    :move => io.rename("lab.ledger", "moved")
+    :move_and_copy_back => {
+      io.rename("lab.ledger", "moved")
+      io.copy_file("moved", "lab.ledger")
+    }
+    :replace_with_copy => io.rename("copy", "lab.ledger")
+    :link_to_copy => {
+      io.remove("lab.ledger")
+      file_details.make_symlink("copy", "lab.ledger")
+    }
+    :empty => io.open_to_write("lab.ledger").resize(0)
+    :lengthen => io.open_to_write("lab.ledger").add("\n")
+  }
+}
+
+test "whatever is done to the ledger, the next day has every run or the exit code is 3" (
+  drawn: DrawnCampaign,
+  name: LedgerName,
+  meddling: Meddling,
+  after: HalfMinutes,
+) with scenarios {
+  with_tool(() => {
+    write_file("today.json", json.encode(drawn.plan()))
+    main_host().run_function(() => name.create())
+    process = start_today(30s * after + 10s)
+    if process.exit_code() is not none { return }
+
+    log = process.stderr()
+    main_host().run_function(() => meddling.apply())
+    exit_code = process.wait_for_exit(24h) else panic("every campaign ends")
+    expect process.stdout().contains("Tests with a result")
+    expect (exit_code == 3) == meddling.loses_ledger
+    if meddling.loses_ledger {
+      [warning] = process.stderr()[log.size..].lines() else panic("nothing more is loaded")
+      expect warning.starts_with(ledger_warning)
+    } else {
+      today = CommandResult { exit_code, stdout: process.stdout(), stderr: process.stderr() }
+      expect_true_days(drawn.plan(), [today, run_today()])
+    }
   })
 }
 
