@@ -75,7 +75,8 @@ clash, rule 1 is kept as follows. Is each of these what the lab wants?
   roughened fixture suits becomes `none (out of aliquots)` once the others have used up its sample.
 - A run whose ending can't be written to the ledger is reported as cut short, and one whose start
   can't be isn't loaded. A failing disk may have kept the entry even so, and the next day goes by it.
-- A ledger that's removed, replaced or changed in size during a campaign counts as one that can't be
-  written. That exit code, 3, comes before a signal's.
+- A ledger counts as one that can't be written once its name no longer leads to it, or it has been
+  changed in size. That's looked at as each run starts and ends, so one that's moved and put back in
+  between is fine. That exit code, 3, comes before a signal's.
 - A ledger that has lost its end, or in which any byte has changed, is damaged. Extra bytes after its
   end are taken for what a kill or a power cut left, and dropped.

@@ -108,9 +108,7 @@ rule out all slip, which can lower both and still leave them within the toleranc
 Here "slipped" means that a run's two readings were flagged. Slip that the check misses isn't covered.
 
 Wherever a rule speaks of earlier runs, it means those that were read from the ledger. That the file
-really keeps each run, and gives it back the next day, is only tested. One case is known to fail: if
-the file is moved or replaced during a campaign, that can go unnoticed, and the next day loads spent
-aliquots again ([REVIEWS.md](REVIEWS.md)).
+really keeps each run, and gives it back the next day, is only tested.
 
 **For the whole campaign,** with any number of rheometers, in any order of events, and wherever it's
 stopped ([src/lab.stet](src/lab.stet)):
@@ -145,6 +143,8 @@ stopped ([src/lab.stet](src/lab.stet)):
   rate, gaps and tolerance, and no test that has yet to run names a spent aliquot.
 - An aliquot is only loaded once the ledger has accepted its run as cut short. The run only counts as
   finished once the ledger has accepted its ending too.
+- The ledger's file only accepts a run if, after writing it, the name was seen to lead to that file,
+  and the file to have the size that it should.
 - An aliquot and a fixture are reserved together or not at all, and only if both are free. Neither is
   free again until the reservation ends, and the aliquot only if it was never loaded.
 - The test that starts next is the first in the queue that has a free fixture that it may use.

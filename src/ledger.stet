@@ -52,7 +52,7 @@ fn Header.adding(self, lines: [u8]) -> Header {
 }
 
 // An open ledger. No other campaign can open it until this is dropped.
-pub unique type Book { file: io.File, header: Header }
+pub unique type Book { path: Path, file: io.File, header: Header }
 
 // Returns the ledger and its runs, in the order that they ended. If it fails, as it does when the
 // campaign goes against one of those runs, the ledger holds what it did before.
@@ -84,7 +84,7 @@ pub fn open(path: Path, plan: Campaign) -> (Book, List<PastRun>) {
     file.resize(header_size + header.size)
   }
 
-  (Book { file, header }, past)
+  (Book { path, file, header }, past)
 }
 
 // Even a ledger that only has a header is made again. If its first sync failed, the disk may lose
@@ -134,19 +134,13 @@ fn parse_runs(lines: [u8]) -> List<PastRun>? {
 fn Book.add(edit self, run: PastRun) {
   // A run only counts as saved if it's in the file that the ledger's name leads to afterward.
   claim if succeeds {
-    after save(_, _, _) returned _ {
-      any io.stat(_) returned some(named) {
-        any io.File.stat(_) returned own { named.is_same_file(own) }
-      }
-    }
+    after save(_, _, _) returned _ { @was_seen_in_place() }
   }
 
-  end = @file.size()
-  if end - header_size != @header.size { fail @file.error(:changed) }
-
+  @check_in_place()
   line = "{json.encode(run)}\n"
   header = @header.adding(line)
-  save(@file, end, line)
+  save(@file, header_size + @header.size, line)
   save(@file, 0, header.line()) catch e {
     // A write that failed may have left half a header, which would be taken for damage.
     save(@file, 0, @header.line()) catch _ {}
@@ -154,6 +148,26 @@ fn Book.add(edit self, run: PastRun) {
   }
 
   @header = header
+
+  // A sync is slow, so the file may well have been moved during one.
+  @check_in_place()
+}
+
+// Whether the ledger's name was seen to lead to its open file, at the size that its header gives.
+spec fn Book.was_seen_in_place(self) -> Bool {
+  any io.stat(path) returned some(named) {
+    identical(path, @path)
+      and named.size == header_size + @header.size
+      and any io.File.stat(file) returned own { identical(file, @file) and named.is_same_file(own) }
+  }
+}
+
+// An open file can still be written once it has been moved, but the next day only has the name.
+fn Book.check_in_place(self) {
+  named = io.stat(@path) else fail @file.error(:missing)
+  if not named.is_same_file(@file.stat()) or named.size != header_size + @header.size {
+    fail @file.error(:changed)
+  }
 }
 
 // File.sync would let other tasks run, and would give up once the campaign is stopped.

@@ -1,4 +1,5 @@
 import system { FakeDisk }
+import tasks
 import ./made_up
 import ./schedule { Outcome, Readings, Run }
 
@@ -179,4 +180,11 @@ test "a ledger that's removed, replaced or cut while it's open can't be written"
   }
 
   expect book.add(writes[1]) fails io.Error { path: "lab", .. }
+}
+
+test "a run that ends just as the campaign is stopped is still saved" {
+  var book = open("lab", plan()).0
+  tasks.limit_waits(0s, () => book.add(writes[0]))
+  _ = take book
+  expect read_back() == runs_after(1)
 }
