@@ -836,6 +836,19 @@ test "a ledger that's set aside, with a copy in its place, stops the campaign" w
   })
 }
 
+test "a stop doesn't hide a ledger that was removed" with scenarios {
+  with_tool(() => {
+    write_file("today.json", example)
+    process = start_today(3m)  // Two aliquots are loaded, and neither run has ended.
+    main_host().run_function(() => io.remove("lab.ledger"))
+    wait(1m)
+    process.signal(:term)
+    expect process.wait_for_exit(1s) == 3
+    expect process.stderr().ends_with("{ledger_warning}no such file or folder\n")
+    expect process.stdout().ends_with("Tests with a result: 0 of 3\n")
+  })
+}
+
 type LedgerName = only_name | hard_link | symbolic_link
 
 fn LedgerName.create(self) {
