@@ -34,7 +34,12 @@ pub Keeper is Ledger {
     @error is none
   }
 
-  fn failure(self) -> io.Error? { @error }
+  fn failure(self) -> io.Error? {
+    // All is only well if the ledger is in place now, whenever it was last written.
+    claim if result is none and @book is some(book) { book.was_seen_in_place() }
+
+    @error
+  }
 }
 
 const title = "labrun ledger 1 "

@@ -61,6 +61,13 @@ fn main() -> u8 {
 
   claim if result == 0 { Signals.exit_with_signal never called }
 
+  // However the campaign ends, the ledger is asked afterward, and its failure decides the exit
+  // code.
+  claim after runner.run_campaign(_, _, _) returned _ { report_ledger_failure called }
+  claim if report_ledger_failure returned true {
+    result == 3 and Signals.exit_with_signal never called
+  }
+
   options = cli.read<Options>("labrun") catch e { return cli.report(e) }
   (plan, keeper, past) = prepare(options) catch e {
     return match e {
@@ -97,6 +104,8 @@ fn prepare(options: Options) -> (Campaign, Keeper, List<PastRun>) {
 
 // Says why the ledger couldn't be written. Returns false if it always could.
 fn report_ledger_failure() -> Bool {
+  claim result == not (Ledger.failure returned none)
+
   failure = Ledger.failure() else return false
   io.print_error("labrun: stopped, as the ledger can't be written: {failure}")
   true

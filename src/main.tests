@@ -903,11 +903,18 @@ fn Meddling.apply(self) {
   }
 }
 
+table Stop  | signal: SignalKind {
+  ctrl_c    | :int
+  terminate | :term
+  hang_up   | :hup
+}
+
 test "whatever is done to the ledger, the next day has every run or the exit code is 3" (
   drawn: DrawnCampaign,
   name: LedgerName,
   meddling: Meddling,
   after: HalfMinutes,
+  stop: Stop?,
 ) with scenarios {
   with_tool(() => {
     write_file("today.json", json.encode(drawn.plan()))
@@ -917,6 +924,7 @@ test "whatever is done to the ledger, the next day has every run or the exit cod
 
     log = process.stderr()
     main_host().run_function(() => meddling.apply())
+    if stop is some(how) { process.signal(how.signal) }
     exit_code = process.wait_for_exit(24h) else panic("every campaign ends")
     expect process.stdout().contains("Tests with a result")
     expect (exit_code == 3) == meddling.loses_ledger
