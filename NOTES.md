@@ -31,6 +31,8 @@ clash, rule 1 is kept as follows. Is each of these what the lab wants?
 13. An aliquot that's kept for one test is never loaded for another.
 14. A campaign in which no test names an aliquot runs and reports as it would if there were no such
     field.
+15. If, when a campaign ends or is stopped, its ledger is no longer under its name or has been changed
+    in size, the exit code is 3.
 
 ## Other rules
 - A test that names an unspent aliquot gets it first, even for a repeat. Of the other tests, each
@@ -76,7 +78,7 @@ clash, rule 1 is kept as follows. Is each of these what the lab wants?
 - A run whose ending can't be written to the ledger is reported as cut short, and one whose start
   can't be isn't loaded. A failing disk may have kept the entry even so, and the next day goes by it.
 - A ledger counts as one that can't be written once its name no longer leads to it, or it has been
-  changed in size. That's looked at as each run starts and ends, so one that's moved and put back in
-  between is fine. That exit code, 3, comes before a signal's.
+  changed in size. That's looked at as each run starts and ends, and as the campaign ends or is
+  stopped, so one that's moved and put back in between is fine. Exit code 3 comes before a signal's.
 - A ledger that has lost its end, or in which any byte has changed, is damaged. Extra bytes after its
   end are taken for what a kill or a power cut left, and dropped.

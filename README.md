@@ -67,10 +67,24 @@ same command carries it on, with both reports shortened.
   `aliquots` can't be below the number on a spent one, and a test that has no run can't name a spent
   one. Anything else may change, including a test's `aliquot`.
 - A FILE that can't be opened, isn't a ledger, is damaged or is in use by another campaign is refused,
-  and left as it was. If it can't be written later, the campaign stops and prints its report.
+  and left as it was. FILE may be a link.
 
-Don't edit a ledger, which would count as damage, and don't move or replace one during a campaign. An
-older copy of one still opens, but doesn't know of the aliquots that have been spent since.
+Don't edit a ledger, which would count as damage. An older copy of one still opens, but doesn't know
+of the aliquots that have been spent since.
+
+### If it says that the ledger can't be written
+The disk has failed or is full, or during the campaign the ledger was moved, removed, replaced or
+changed in size. The command loads nothing more, prints its report and exits with 3, even after a stop.
+
+**Don't just run it again.** A missing or empty ledger still starts afresh, with no warning, and would
+load the spent aliquots a second time. Keep the report and the log, which say what was spent, and then:
+- If the disk was at fault, mend that and carry on with the same ledger.
+- If the ledger was moved, or a link to it was changed, put the original back under its name, or give
+  `--ledger` its new one. Don't use a copy that was made during the campaign, which may lack runs.
+- If something was added to its end, carry on with it. The extra bytes are dropped.
+- If it's gone, or was emptied or cut, no file knows all that's spent. Start a new ledger, with a
+  campaign file that has only the tests still to be done and the aliquots that are left. Those are
+  numbered from 1 again, so relabel them.
 
 ## The campaign file
 It's JSON, like [examples/campaign.json](examples/campaign.json). A field with no default is required.
@@ -145,6 +159,8 @@ stopped ([src/lab.stet](src/lab.stet)):
   finished once the ledger has accepted its ending too.
 - The ledger's file only accepts a run if, after writing it, the name was seen to lead to that file,
   and the file to have the size that it should.
+- Once a campaign has ended or stopped, the ledger is looked at in that way again. If that check or
+  any earlier write failed, the exit code is 3.
 - An aliquot and a fixture are reserved together or not at all, and only if both are free. Neither is
   free again until the reservation ends, and the aliquot only if it was never loaded.
 - The test that starts next is the first in the queue that has a free fixture that it may use.

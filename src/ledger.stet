@@ -17,6 +17,7 @@ pub port Ledger {
   // Returns whether the run is saved. Once that has failed, nothing more is saved.
   record(run: PastRun) -> Bool
 
+  // Why it can't be written. It may have been moved or changed since the last run was saved.
   failure() -> io.Error?
 }
 
@@ -27,6 +28,9 @@ pub fn Keeper.new(take book: Book?) -> Keeper { Keeper { book } }
 
 pub Keeper is Ledger {
   fn record(edit self, run: PastRun) -> Bool {
+    claim result == (@error is none)
+    claim result == ((old @error) is none and ((old @book) is none or Book.add returned _))
+
     if @error is none and edit @book is some(book) {
       book.add(run) catch e { @error = e }
     }
@@ -34,9 +38,14 @@ pub Keeper is Ledger {
     @error is none
   }
 
-  fn failure(self) -> io.Error? {
-    // All is only well if the ledger is in place now, whenever it was last written.
+  fn failure(edit self) -> io.Error? {
+    // All is only well if nothing has failed before, and the ledger is in place now.
+    claim if result is none { (old @error) is none }
     claim if result is none and @book is some(book) { book.was_seen_in_place() }
+
+    if @error is none and @book is some(book) {
+      book.check_in_place() catch e { @error = e }
+    }
 
     @error
   }

@@ -35,6 +35,8 @@ expect_lost : 'cp ledger copy; mv -b copy ledger'
 expect_lost ': > ledger; ln ledger other' 'rm ledger'
 expect_lost 'ln -s real ledger' 'cp real copy; ln -sf copy ledger'
 expect_lost : 'cd ..; mv lab old; cp -R old lab'
+expect_lost : 'rm ledger; kill "$pid"'
+expect_lost : ': > ledger; kill -HUP "$pid"'
 
 # A link that's left alone still works.
 ln -s real link
