@@ -26,6 +26,10 @@ claim never uses Rheometers.load except [Lab.load]
 claim never uses Rheometers.unload except [Lab.finish]
 claim never uses Ledger.record except [Lab.load, Lab.finish]
 
+// Once signals are caught, they stay caught. Letting go at any point would leave a time in which one
+// could cut off the report, or replace the exit code.
+claim never uses Signals.release
+
 fn main() -> u8 {
   // A file with no mistake is run, just as it was read.
   claim campaign.parse never returned _ or ledger.open failed _ or runner.run_campaign called

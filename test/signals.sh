@@ -4,6 +4,12 @@ set -eu
 
 fail() { echo "$*"; exit 1; }
 
+# A command that a script starts with & would otherwise ignore Ctrl-C.
+if ! env --default-signal true 2> log; then
+  echo "env has no --default-signal" > "$SKIP_FILE"
+  exit 0
+fi
+
 # The tests' long names make even a stopped campaign's report over 2 MB.
 awk 'BEGIN {
   printf "{\"rheometers\": [\"a\"], \"fixtures\": {\"p\": \"smooth\"}, \"samples\": ["
@@ -20,7 +26,8 @@ mkfifo pipe
 # Starts the campaign at the speed $1, with its report waiting to be read from descriptor 3.
 start() {
   rm log
-  "$PROGRAM" campaign.json --speed "$1" > pipe 2> log &
+  : > out
+  env --default-signal "$PROGRAM" campaign.json --speed "$1" > pipe 2> log &
   pid=$!
   exec 3< pipe
 }
@@ -51,3 +58,30 @@ read_first_line
 kill -HUP "$pid"
 finish
 [ "$code" = 143 ] && grep -q '^Tests with a result' out || fail "a second signal lost the report"
+
+# Any signal, at any time from the last load to the exit, leaves a report that goes to its last line.
+for signal in INT TERM HUP; do
+  for delay in 0 0.01 0.02 0.04 0.08; do
+    start 100000000
+    cat <&3 > out &
+    until tail -n 1 log 2> error | grep -q '^running s19999 '; do sleep 0.005; done
+    sleep "$delay"
+    kill "-$signal" "$pid" 2> error || true
+    code=0
+    wait "$pid" || code=$?
+    wait
+    case "$(tail -n 1 out)" in
+      *": 20000 of 20000") [ "$code" = 0 ] && cmp -s out whole ;;
+      *": 19999 of 20000") [ "$code" -gt 128 ] ;;
+      *) false ;;
+    esac || fail "SIG$signal after $delay s gave $code and $(wc -c < out) bytes"
+  done
+done
+
+# So it does for a reader who is slower than the usual 5 s of grace.
+start 100000000
+read_first_line
+kill -INT "$pid"
+sleep 8
+finish
+[ "$code" = 0 ] && cmp -s out whole || fail "a slow reader got $code and $(wc -c < out) bytes"
