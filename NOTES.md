@@ -33,6 +33,8 @@ clash, rule 1 is kept as follows. Is each of these what the lab wants?
     field.
 15. If, when a campaign ends or is stopped, its ledger is no longer under its name or has been changed
     in size, the exit code is 3.
+16. Once an aliquot is loaded, one Ctrl-C, SIGTERM or SIGHUP never loses the report or cuts it off,
+    whenever it comes, so long as the report is being read.
 
 ## Other rules
 - A test that names an unspent aliquot gets it first, even for a repeat. Of the other tests, each
@@ -80,5 +82,7 @@ clash, rule 1 is kept as follows. Is each of these what the lab wants?
 - A ledger counts as one that can't be written once its name no longer leads to it, or it has been
   changed in size. That's looked at as each run starts and ends, and as the campaign ends or is
   stopped, so one that's moved and put back in between is fine. Exit code 3 comes before a signal's.
+- A signal that comes after the last run still takes the place of exit code 1.
+- A log that nobody reads holds up the campaign. From 5 s after a signal, its lines are dropped instead.
 - A ledger that has lost its end, or in which any byte has changed, is damaged. Extra bytes after its
   end are taken for what a kill or a power cut left, and dropped.

@@ -17,6 +17,13 @@ for a mistake in the file or the options or a ledger that's refused, and 3 if th
 ledger couldn't be written. In place of 1, a stopped campaign ends by its signal, which a shell shows
 as 130 for Ctrl-C.
 
+Once an aliquot is loaded, a signal doesn't lose the report or cut it off, even if it comes after the
+last run or while the report is being printed. There are two limits:
+- A second Ctrl-C ends the command at once, and so does a first one that follows SIGTERM or SIGHUP.
+  One that comes within 0.2 s of the first signal doesn't count.
+- After a signal, the command gives up on a report that nobody reads, and exits with 3. That takes 30 s
+  in which the reader makes no room for the next 4 KB. A pager that's left waiting counts as nobody.
+
 ## Stopping and carrying on
 `--ledger FILE` remembers every aliquot that's spent and what its run showed. A missing or empty FILE
 starts a new ledger. Without the option, nothing is saved. Here a campaign is stopped, and then the
@@ -176,7 +183,9 @@ stopped ([src/lab.stet](src/lab.stet)):
 - A sample gets a row for running out exactly when each of its aliquots has a recorded run. Its counts
   of those left and cut short are true to those runs.
 - Once a campaign has ended or stopped, the command tries to write its report. It chooses exit code 0
-  exactly when that worked, it noticed no failure of the ledger and every test has a result.
+  exactly when all of it was written, it noticed no failure of the ledger and every test has a result.
+- It asks the system to catch Ctrl-C, SIGTERM and SIGHUP, with no time limit, before anything is
+  loaded, and never lets go of them.
 
 The types ensure that a rheometer is loaded and unloaded with an aliquot and a fixture together, and
 that every reservation is finished or handed back.
@@ -193,12 +202,15 @@ If one of these checks fails, the program ends with no report, and doesn't break
 Generated campaigns run in many orders of events, with readings in and out of range, both to their
 end and with a stop. They also go through the whole command, whose report is compared with its log,
 and over several days with stops and kills. Some of their tests name aliquots, which may change from
-day to day. A small campaign meets kills, power cuts and disk failures as its ledger is written. Those
-tests, and some fixed ones, are all that covers the following.
+day to day. A small campaign meets kills, power cuts and disk failures as its ledger is written.
+Generated ones have their ledger moved, replaced or changed, and the built program gets signals as a
+large one ends. Those tests, and some fixed ones, are all that covers the following.
 - That the ledger keeps every run through a kill or a power cut, so that the rules above hold from one
   day to the next. That relies on the disk to write a sector whole, and to keep what it has synced.
 - That a damaged or busy ledger is refused and left alone, that other edits to the campaign file are
   accepted, and that a ledger that can't be written stops the campaign and gives exit code 3.
+- That a signal stops the campaign, and that the report then gets to a reader, however slow, within
+  the two limits above. That a ledger that's moved, removed or changed on a real disk is noticed.
 - That waiting rheometers are woken, so that the campaign ends with no test left waiting, and that a
   stop leaves every rheometer empty.
 - That the report's rows all end up in its tables, how they're worded and laid out, and that each

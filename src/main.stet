@@ -1,7 +1,8 @@
 import cli
 import io
-import sockets
+import sockets { Signals }
 import system
+import tasks
 import ./campaign { Campaign }
 import ./lab { Lab }
 import ./ledger { Keeper, Ledger }
@@ -9,6 +10,7 @@ import ./report
 import ./rheometers { Rheometers, Simulator }
 import ./runner
 import ./schedule { PastRun }
+import ./stop { Stop }
 
 // Runs a campaign of flow tests on simulated rheometers, repeats those that show wall slip, and
 // prints a report.
@@ -26,9 +28,11 @@ claim never uses Rheometers.load except [Lab.load]
 claim never uses Rheometers.unload except [Lab.finish]
 claim never uses Ledger.record except [Lab.load, Lab.finish]
 
-// Once signals are caught, they stay caught. Letting go at any point would leave a time in which one
-// could cut off the report, or replace the exit code.
+// Once signals are caught, they stay caught. Letting go at any point would leave a time in which
+// one could cut off the report, or replace the exit code.
 claim never uses Signals.release
+claim never uses Signals.catch except [Stop.listen]
+claim never uses io.write_stdout except [Stop.print]
 
 fn main() -> u8 {
   // A file with no mistake is run, just as it was read.
@@ -48,9 +52,12 @@ fn main() -> u8 {
     }
   }
 
+  // Signals are caught before anything is loaded.
+  claim before runner.run_campaign(_, _, _) { Stop.listen returned _ }
+
   // A campaign that has run is always reported, and exits with 0 only if every test has a result.
-  claim after runner.run_campaign(_, _, _) returned _ { io.write_stdout called }
-  claim before io.write_stdout(printed) {
+  claim after runner.run_campaign(_, _, _) returned _ { Stop.print called }
+  claim before Stop.print(_, printed) {
     any runner.run_campaign(plan, _, _) returned records {
       printed == report.render(plan.samples, records, ledger.open called).bytes
     }
@@ -58,7 +65,7 @@ fn main() -> u8 {
 
   claim every runner.run_campaign(_, _, _) returned records {
     (result == 0)
-      == (io.write_stdout returned _
+      == (Stop.print returned _
         and report_ledger_failure returned false
         and records.all(record => record.status is :measured(_)))
   }
@@ -82,18 +89,18 @@ fn main() -> u8 {
 
   // A signal stops the rheometers. The report is still printed, to say which aliquots are spent.
   with Rheometers = Simulator.new(plan), Ledger = take keeper {
-    (records, received) = sockets.until_signal([:int, :term, :hup], 5s, () => {
-      runner.run_campaign(plan, options.speed, past)
-    })
+    stop = Stop.listen()
+    records =
+      tasks.cancel_when(() => runner.run_campaign(plan, options.speed, past), () => stop.wait())
 
     has_ledger_failed = report_ledger_failure()
-    io.write_stdout(report.render(plan.samples, records, options.ledger is not none)) catch e {
+    stop.print(report.render(plan.samples, records, options.ledger is not none)) catch e {
       return io.report(3, "labrun: the report was lost: {e}")
     }
 
     if has_ledger_failed { return 3 }
     if records.all(record => record.status is :measured(_)) { return 0 }
-    if received is some(signal) { Signals.exit_with_signal(signal) }
+    if stop.signal() is some(signal) { Signals.exit_with_signal(signal) }
     1
   }
 }
@@ -111,6 +118,6 @@ fn report_ledger_failure() -> Bool {
   claim result == not (Ledger.failure returned none)
 
   failure = Ledger.failure() else return false
-  io.print_error("labrun: stopped, as the ledger can't be written: {failure}")
+  Log.line("labrun: stopped, as the ledger can't be written: {failure}")
   true
 }

@@ -903,10 +903,10 @@ fn Meddling.apply(self) {
   }
 }
 
-table Stop  | signal: SignalKind {
-  ctrl_c    | :int
-  terminate | :term
-  hang_up   | :hup
+table StopSignal | signal: SignalKind {
+  ctrl_c         | :int
+  terminate      | :term
+  hang_up        | :hup
 }
 
 test "whatever is done to the ledger, the next day has every run or the exit code is 3" (
@@ -914,7 +914,7 @@ test "whatever is done to the ledger, the next day has every run or the exit cod
   name: LedgerName,
   meddling: Meddling,
   after: HalfMinutes,
-  stop: Stop?,
+  stop: StopSignal?,
 ) with scenarios {
   with_tool(() => {
     write_file("today.json", json.encode(drawn.plan()))

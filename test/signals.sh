@@ -10,17 +10,22 @@ if ! env --default-signal true 2> log; then
   exit 0
 fi
 
-# The tests' long names make even a stopped campaign's report over 2 MB.
-awk 'BEGIN {
-  printf "{\"rheometers\": [\"a\"], \"fixtures\": {\"p\": \"smooth\"}, \"samples\": ["
-  for (i = 0; i < 20000; i++) {
-    printf "%s{\"name\": \"s%d\", \"aliquots\": 1, \"tolerance_percent\": 5,", i ? "," : "", i
-    printf "\"material\": {\"viscosity\": 100},"
-    printf "\"tests\": [{\"name\": \"%080d\", \"shear_rate\": 1, \"fixtures\": [\"p\"]}]}\n", i
-  }
-  print "]}"
-}' > campaign.json
-"$PROGRAM" campaign.json --speed 100000000 > whole 2> log
+# Writes a campaign of $1 samples with one test each, and saves its whole report. The tests' long names
+# make even a stopped campaign's report 2 MB.
+prepare() {
+  awk -v samples="$1" 'BEGIN {
+    while (length(name) < 2000000 / samples) name = name "t"
+    printf "{\"rheometers\": [\"a\"], \"fixtures\": {\"p\": \"smooth\"}, \"samples\": ["
+    for (i = 0; i < samples; i++) {
+      printf "%s{\"name\": \"s%d\", \"aliquots\": 1, \"tolerance_percent\": 5,", i ? "," : "", i
+      printf "\"material\": {\"viscosity\": 100},"
+      printf "\"tests\": [{\"name\": \"%s\", \"shear_rate\": 1, \"fixtures\": [\"p\"]}]}\n", name
+    }
+    print "]}"
+  }' > campaign.json
+  "$PROGRAM" campaign.json --speed 100000000 > whole 2> log
+}
+
 mkfifo pipe
 
 # Starts the campaign at the speed $1, with its report waiting to be read from descriptor 3.
@@ -45,6 +50,7 @@ finish() {
   wait "$pid" || code=$?
 }
 
+prepare 20000
 start 100000000
 read_first_line
 kill -TERM "$pid"
@@ -60,19 +66,20 @@ finish
 [ "$code" = 143 ] && grep -q '^Tests with a result' out || fail "a second signal lost the report"
 
 # Any signal, at any time from the last load to the exit, leaves a report that goes to its last line.
+prepare 2500
 for signal in INT TERM HUP; do
-  for delay in 0 0.01 0.02 0.04 0.08; do
+  for delay in 0 0.005 0.01 0.02 0.04; do
     start 100000000
     cat <&3 > out &
-    until tail -n 1 log 2> error | grep -q '^running s19999 '; do sleep 0.005; done
+    until tail -n 1 log 2> error | grep -q '^running s2499 '; do sleep 0.005; done
     sleep "$delay"
     kill "-$signal" "$pid" 2> error || true
     code=0
     wait "$pid" || code=$?
     wait
     case "$(tail -n 1 out)" in
-      *": 20000 of 20000") [ "$code" = 0 ] && cmp -s out whole ;;
-      *": 19999 of 20000") [ "$code" -gt 128 ] ;;
+      *": 2500 of 2500") [ "$code" = 0 ] && cmp -s out whole ;;
+      *": 2499 of 2500") [ "$code" -gt 128 ] ;;
       *) false ;;
     esac || fail "SIG$signal after $delay s gave $code and $(wc -c < out) bytes"
   done
@@ -85,3 +92,23 @@ kill -INT "$pid"
 sleep 8
 finish
 [ "$code" = 0 ] && cmp -s out whole || fail "a slow reader got $code and $(wc -c < out) bytes"
+
+# A second Ctrl-C doesn't wait for the reader.
+start 100000000
+read_first_line
+kill -INT "$pid"
+sleep 1
+kill -INT "$pid"
+code=0
+wait "$pid" || code=$?
+[ "$code" = 130 ] || fail "a second Ctrl-C gave $code"
+
+# A log that nobody reads holds up the campaign, but not its report.
+"$PROGRAM" campaign.json --speed 100000000 > out 2> pipe &
+pid=$!
+exec 3< pipe
+read -r line <&3
+sleep 1
+kill -TERM "$pid"
+wait "$pid" || true
+grep -q '^Tests with a result' out || fail "an unread log lost the report"
