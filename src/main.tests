@@ -1281,3 +1281,122 @@ test "the last of very many aliquots can be named" with scenarios {
     expect load_today(melt.having(many, [slow, planned("creep", 0.1)])) == ["creep 1"]
   })
 }
+
+// Runs a melt whose fast test slips on a smooth plate, and has these fixtures and this aliquot.
+fn run_melt(fixtures: List<Name>, aliquot: Int?) -> CommandResult {
+  material = Material { viscosity: 100.0, slips_above_pa: 500.0, slip_length_mm: 0.2 }
+  tests: List<Test> = [
+    Test { name: "fast", shear_rate: 10.0, fixtures, aliquot },
+    planned("slow", 1.0, ["plate-25"]),
+  ]
+  write_samples([Sample { ..melt, aliquots: 4, material, tests }])
+  run_today()
+}
+
+test "a test that's due a repeat can't name an aliquot that another spent" with scenarios {
+  with_tool(() => {
+    first = run_melt(["plate-25"], none)
+    expect first.exit_code == 1
+    expect first.stdout == """
+      Results
+      sample  test  viscosity (Pa·s)                                   aliquot  fixture   rheometer
+      melt    fast  none (slipped, and no roughened fixture suits it)
+      melt    slow  100 at 1 mm, 100 at 0.5 mm                         2        plate-25  north
+
+      Wall slip and repeats
+      sample  test  viscosity (Pa·s)                    difference   aliquot  fixture   rheometer  repeat
+      melt    fast  71.4286 at 1 mm, 55.5556 at 0.5 mm  22.23% > 5%  1        plate-25  north      none (slipped, and no roughened fixture suits it)
+
+      Samples that ran out: none
+
+      Aliquots left
+      sample  left  cut short
+      melt    2     0
+
+      Tests with a result: 1 of 2
+
+      """
+
+    before = read_file("lab.ledger")
+    expect run_melt(["plate-25", "serrated-25"], 2) == CommandResult {
+      exit_code: 2,
+      stderr: "labrun: melt/fast: the ledger has aliquot 2 as spent on melt/slow\n",
+    }
+
+    expect read_file("lab.ledger") == before
+
+    // It may while it has no roughened fixture, and once it's settled.
+    expect run_melt(["plate-25"], 2) == CommandResult { exit_code: 1, stdout: first.stdout }
+    second = run_melt(["plate-25", "serrated-25"], 4)
+    expect second.exit_code == 0
+    expect second.stdout == """
+      Results
+      sample  test  viscosity (Pa·s)            aliquot  fixture      rheometer
+      melt    fast  100 at 1 mm, 100 at 0.5 mm  4        serrated-25  north
+      melt    slow  100 at 1 mm, 100 at 0.5 mm  2        plate-25     north
+
+      Wall slip and repeats
+      sample  test  viscosity (Pa·s)                    difference   aliquot  fixture   rheometer  repeat
+      melt    fast  71.4286 at 1 mm, 55.5556 at 0.5 mm  22.23% > 5%  1        plate-25  north      aliquot 4 with serrated-25
+
+      Samples that ran out: none
+
+      Aliquots left
+      sample  left  cut short
+      melt    1     0
+
+      Tests with a result: 2 of 2
+
+      """
+    expect run_melt(["plate-25", "serrated-25"], 2) == CommandResult { stdout: second.stdout }
+  })
+}
+
+test "it may go on naming the one that it spent itself, and gets the lowest free one"
+    with scenarios {
+  with_tool(() => {
+    first = run_melt(["plate-25"], 3)
+    expect first.exit_code == 1
+    expect first.stdout == """
+      Results
+      sample  test  viscosity (Pa·s)                                   aliquot  fixture   rheometer
+      melt    fast  none (slipped, and no roughened fixture suits it)
+      melt    slow  100 at 1 mm, 100 at 0.5 mm                         1        plate-25  north
+
+      Wall slip and repeats
+      sample  test  viscosity (Pa·s)                    difference   aliquot  fixture   rheometer  repeat
+      melt    fast  71.4286 at 1 mm, 55.5556 at 0.5 mm  22.23% > 5%  3        plate-25  north      none (slipped, and no roughened fixture suits it)
+
+      Samples that ran out: none
+
+      Aliquots left
+      sample  left  cut short
+      melt    2     0
+
+      Tests with a result: 1 of 2
+
+      """
+
+    second = run_melt(["plate-25", "serrated-25"], 3)
+    expect second.exit_code == 0
+    expect second.stdout == """
+      Results
+      sample  test  viscosity (Pa·s)            aliquot  fixture      rheometer
+      melt    fast  100 at 1 mm, 100 at 0.5 mm  2        serrated-25  north
+      melt    slow  100 at 1 mm, 100 at 0.5 mm  1        plate-25     north
+
+      Wall slip and repeats
+      sample  test  viscosity (Pa·s)                    difference   aliquot  fixture   rheometer  repeat
+      melt    fast  71.4286 at 1 mm, 55.5556 at 0.5 mm  22.23% > 5%  3        plate-25  north      aliquot 2 with serrated-25
+
+      Samples that ran out: none
+
+      Aliquots left
+      sample  left  cut short
+      melt    1     0
+
+      Tests with a result: 2 of 2
+
+      """
+  })
+}
