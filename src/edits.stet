@@ -1,6 +1,6 @@
 // Which edits to the campaign file can stand, once some of its tests have been run.
 import ./campaign { Campaign, Invalid, Sample, Test }
-import ./schedule { PastRun }
+import ./schedule { PastRun, Record, Schedule }
 
 // Whether the file still has the run's aliquot, and its test with the settings that it was run at.
 pub spec fn is_still_planned(plan: Campaign, earlier: PastRun) -> Bool {
@@ -26,13 +26,24 @@ pub spec fn names_spent_aliquot(plan: Campaign, past: [PastRun]) -> Bool {
   }
 }
 
+// Whether each queued test that names an aliquot will run on it, unless it has done so already.
+pub spec fn honors_named_aliquots(records: [Record]) -> Bool {
+  every record in records {
+    if record.is_open() and record.test.aliquot is some(number) {
+      record.kept == number or record.runs.any(run => run.aliquot == number)
+    }
+  }
+}
+
 // Fails with the first edit that goes against an earlier run.
 pub fn check(plan: Campaign, past: [PastRun]) {
+  proved require plan.is_valid()
   claim if succeeds {
     every earlier in past { is_still_planned(plan, earlier) }
   }
 
   claim if succeeds { not names_spent_aliquot(plan, past) }
+  claim if succeeds { honors_named_aliquots(Schedule.new(plan, past).records) }
 
   var places = Map<(Text, Text), (Size, Size)>()
   for sample_index, sample in plan.samples {

@@ -71,6 +71,7 @@ pub unique type Book { path: Path, file: io.File, header: Header }
 // Returns the ledger and its runs, in the order that they ended. If it fails, as it does when the
 // campaign goes against one of those runs, the ledger holds what it did before.
 pub fn open(path: Path, plan: Campaign) -> (Book, List<PastRun>) {
+  proved require plan.is_valid()
   claim if succeeds {
     every earlier in result.1 { edits.is_still_planned(plan, earlier) }
   }

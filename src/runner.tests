@@ -1,6 +1,6 @@
 import io
 import sim
-import ./campaign { Sample }
+import ./campaign { Sample, Test }
 import ./edits
 import ./made_up { DrawnCampaign, HalfMinutes, foresee, is_in_range, is_rough, lab, sample, slips }
 import ./slip { Millionths }
@@ -188,17 +188,24 @@ fn expect_true_status(record: Record, own: [Record], planned: Sample, was_stoppe
   }
 }
 
+// Whether the test isn't settled by these runs, and lists a fixture that it may use.
+fn is_due(sample_name: Str, test: Test, past: [PastRun]) -> Bool {
+  endings = past
+    .filter(earlier => earlier.sample == sample_name and earlier.test == test.name)
+    .filter(earlier => earlier.run.outcome != :interrupted)
+    .map(earlier => foresee(sample_name, test, earlier.run.fixture))
+  endings.is_empty() or (endings == [:slipped] and test.fixtures.any(fixture => is_rough(fixture)))
+}
+
+// The test that spent the aliquot that this one names.
+fn spender(sample_name: Str, test: Test, past: [PastRun]) -> Text? {
+  past.first_where(it => it.sample == sample_name and it.run.aliquot == test.aliquot)?.test
+}
+
 // The aliquot that the test names, if that's unspent after these runs and the test is due another.
 fn awaited_aliquot(record: Record, past: [PastRun]) -> Int? {
-  number = try record.test.aliquot
-  spent = past.filter(earlier => earlier.sample == record.sample)
-  if spent.any(earlier => earlier.run.aliquot == number) { return none }
-
-  endings = spent
-    .filter(earlier => earlier.test == record.test.name and earlier.run.outcome != :interrupted)
-    .map(earlier => foresee(record.sample, record.test, earlier.run.fixture))
-  can_repeat = endings == [:slipped] and record.test.fixtures.any(fixture => is_rough(fixture))
-  if endings.is_empty() or can_repeat { number } else { none }
+  if spender(record.sample, record.test, past) is not none { return none }
+  if is_due(record.sample, record.test, past) { record.test.aliquot } else { none }
 }
 
 // A test that awaits an aliquot runs on it. Any other run since `past` takes the lowest that's
@@ -212,6 +219,11 @@ fn expect_true_aliquots(records: [Record], past: [PastRun], was_stopped: Bool) {
     today = record.runs[record.recalled..]
     if awaited is not none and today.is_empty() {
       expect was_stopped and record.status is :unfinished
+    }
+
+    // A test that names an aliquot only gets another once it has had that one.
+    if record.test.aliquot is some(number) and not today.is_empty() {
+      expect record.runs[..=record.recalled].any(run => run.aliquot == number)
     }
 
     for index, run in today {
@@ -273,19 +285,25 @@ test "they stop at once, and not when their runs end" {
 }
 
 // A day that's stopped at this time, or when its ledger has been written this often. Then the
-// aliquots that the tests name move up by `shift`.
-data Day { stop: HalfMinutes, room: Writes, shift: Shift }
+// aliquots that the tests name move up by `shift`, and every test may be given other fixtures.
+data Day { stop: HalfMinutes, room: Writes, shift: Shift, fixtures: Fixtures }
+type Fixtures = unchanged | only_smooth | smooth_and_rough
 type Shift = Int where 0 <= it <= 2
 type Writes = Int where 0 <= it <= 30
 type Days = List<Day> where it.size <= 3
 
 // Past a sample's last aliquot comes naming none, from which one test may move on to the first.
-fn shift_names(take plan: Campaign, shift: Shift) -> Campaign {
+fn Day.edit_file(self, take plan: Campaign) -> Campaign {
   for edit planned in plan.samples {
     var taken = Set<Int>()
     for edit test in planned.tests {
-      number = ((test.aliquot else 0) + shift) % (planned.aliquots + 1)
+      number = ((test.aliquot else 0) + @shift) % (planned.aliquots + 1)
       test.aliquot = if number > 0 and taken.add(number) { number } else { none }
+      match @fixtures {
+        :unchanged => {}
+        :only_smooth => test.fixtures = ["smooth-a"]
+        :smooth_and_rough => test.fixtures = ["smooth-a", "rough-a"]
+      }
     }
   }
 
@@ -295,6 +313,14 @@ fn shift_names(take plan: Campaign, shift: Shift) -> Campaign {
 fn is_accepted(plan: Campaign, past: [PastRun]) -> Bool {
   edits.check(plan, past) catch _ { return false }
   true
+}
+
+fn should_be_refused(plan: Campaign, past: [PastRun]) -> Bool {
+  plan.samples.any(planned => planned.tests.any(test => {
+    spender(planned.name, test, past) is some(other)
+      and other != test.name
+      and is_due(planned.name, test, past)
+  }))
 }
 
 test "any campaign keeps the rules over several days" (drawn: DrawnCampaign, days: Days) {
@@ -324,7 +350,8 @@ test "any campaign keeps the rules over several days" (drawn: DrawnCampaign, day
 
     // A file that hasn't been edited is never refused.
     expect is_accepted(plan, Ledger.runs)
-    edited = shift_names(plan, day?.shift else 0)
+    edited = (day else break).edit_file(plan)
+    expect is_accepted(edited, Ledger.runs) == not should_be_refused(edited, Ledger.runs)
     if is_accepted(edited, Ledger.runs) { plan = edited }
   }
 }
