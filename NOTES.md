@@ -35,6 +35,7 @@ clash, rule 1 is kept as follows. Is each of these what the lab wants?
     in size, the exit code is 3.
 16. Once an aliquot is loaded, one Ctrl-C, SIGTERM or SIGHUP never loses the report or cuts it off,
     whenever it comes, so long as the report is being read.
+17. A campaign file that was accepted is accepted again, unchanged, with the ledger that it left.
 
 ## Other rules
 - A test that names an unspent aliquot gets it first, even for a repeat. Of the other tests, each
@@ -44,7 +45,6 @@ clash, rule 1 is kept as follows. Is each of these what the lab wants?
   even if a higher one is already spent.
 - Nothing is kept for a test that's settled, or that slipped and has no roughened fixture, since it
   isn't waiting to run. So another test may spend the aliquot that it names.
-- Once a test has had a run, naming a spent aliquot is the same as naming none, whoever spent it.
 - An `aliquot` of `null` is a mistake, as it is in other fields.
 - The first test in the queue that has a free fixture starts next, on the first such fixture in its
   list. So a first run may get a roughened one. Repeats join the back of the queue.

@@ -71,8 +71,9 @@ same command carries it on, with both reports shortened.
 - The report and the exit code cover the whole campaign. The log has only the new runs.
 - Samples and tests are matched by name. A test that has a run in the ledger can't be removed, and
   nor can its shear rate, its gaps, their order or its sample's tolerance change. A sample's
-  `aliquots` can't be below the number on a spent one, and a test that has no run can't name a spent
-  one. Anything else may change, including a test's `aliquot`.
+  `aliquots` can't be below the number on a spent one. A test can't name one that another test spent,
+  unless it's settled, or it slipped and lists no roughened fixture. Anything else may change,
+  including a test's `aliquot`.
 - A FILE that can't be opened, isn't a ledger, is damaged or is in use by another campaign is refused,
   and left as it was. FILE may be a link.
 
@@ -161,7 +162,8 @@ stopped ([src/lab.stet](src/lab.stet)):
   be one of its sample's that no other test names.
 - No test is run unless its gaps passed the 1.5 times check. That check's arithmetic is only tested.
 - A ledger only opens if the campaign file still has each earlier run's aliquot and test, with the same
-  rate, gaps and tolerance, and no test that has yet to run names a spent aliquot.
+  rate, gaps and tolerance. No test that's unsettled and lists a fixture that it may use can name an
+  aliquot that another spent. So each queued test that names one has it kept, or spent it itself.
 - An aliquot is only loaded once the ledger has accepted its run as cut short. The run only counts as
   finished once the ledger has accepted its ending too.
 - The ledger's file only accepts a run if, after writing it, the name was seen to lead to that file,
@@ -207,8 +209,8 @@ Generated ones have their ledger moved, replaced or changed, and the built progr
 large one ends. Those tests, and some fixed ones, are all that covers the following.
 - That the ledger keeps every run through a kill or a power cut, so that the rules above hold from one
   day to the next. That relies on the disk to write a sector whole, and to keep what it has synced.
-- That a damaged or busy ledger is refused and left alone, that other edits to the campaign file are
-  accepted, and that a ledger that can't be written stops the campaign and gives exit code 3.
+- That a damaged or busy ledger is refused and left alone, and that one that can't be written stops the
+  campaign. That an unchanged campaign file is accepted again, and so is one with any other edit.
 - That a signal stops the campaign, and that the report then gets to a reader, however slow, within
   the two limits above. That a ledger that's moved, removed or changed on a real disk is noticed.
 - That waiting rheometers are woken, so that the campaign ends with no test left waiting, and that a

@@ -16,13 +16,14 @@ pub spec fn is_still_planned(plan: Campaign, earlier: PastRun) -> Bool {
   }
 }
 
-// Whether a test that has had no run names an aliquot that another has spent.
+// Whether a test that's due a run names an aliquot that another has spent.
 pub spec fn names_spent_aliquot(plan: Campaign, past: [PastRun]) -> Bool {
-  any sample in plan.samples {
-    any test in sample.tests {
-      past.any(earlier => earlier.sample == sample.name and earlier.run.aliquot == test.aliquot)
-        and not past.any(earlier => earlier.sample == sample.name and earlier.test == test.name)
-    }
+  require plan.is_valid()
+
+  any record in Schedule.new(plan, past).records {
+    record.is_due(plan)
+      and past.any(it => it.sample == record.sample and it.run.aliquot == record.test.aliquot)
+      and not record.runs.any(run => run.aliquot == record.test.aliquot)
   }
 }
 
@@ -64,20 +65,20 @@ pub fn check(plan: Campaign, past: [PastRun]) {
   check_named_aliquots(plan, past)
 }
 
-// A test that has had a run may go on naming a spent aliquot, since that's often its own.
+// Nothing is kept for a test that isn't due a run. So another may spend the aliquot that it names,
+// and refusing that would refuse a file that hasn't changed.
 fn check_named_aliquots(plan: Campaign, past: [PastRun]) {
+  proved require plan.is_valid()
   claim fails == names_spent_aliquot(plan, past)
 
   spenders = Map.of(past, earlier => ((earlier.sample, earlier.run.aliquot), earlier.test))
-  have_run = Set.of(past.map(earlier => (earlier.sample, earlier.test)))
-  for sample in plan.samples {
-    for test in sample.tests {
-      number = test.aliquot else continue
-      spender = spenders.get((sample.name, number)) else continue
-      if not have_run.has((sample.name, test.name)) {
-        spent = "the ledger has aliquot {number} as spent on {sample.name}/{spender}"
-        fail Invalid { message: "{sample.name}/{test.name}: {spent}" }
-      }
+  schedule = Schedule.new(plan, past)
+  for id, record in schedule.records {
+    number = record.test.aliquot else continue
+    spender = spenders.get((record.sample, number)) else continue
+    if schedule.is_due(id) and not record.runs.any(run => run.aliquot == number) {
+      spent = "the ledger has aliquot {number} as spent on {record.sample}/{spender}"
+      fail Invalid { message: "{record.sample}/{record.test.name}: {spent}" }
     }
   }
 }

@@ -1,4 +1,4 @@
-import ./schedule { Run }
+import ./schedule { Outcome, Readings, Run }
 
 const example: Str = embed "../examples/campaign.json"
 
@@ -42,6 +42,34 @@ test "a sample's aliquots go by the highest number that's spent, and not by how 
 test "a test that has had no run can't name an aliquot that's spent" {
   expect complaint(`"slow"`, `"slow", "aliquot": 3`)
     == "hdpe/slow: the ledger has aliquot 3 as spent on hdpe/fast"
+}
+
+const clean = Outcome.readings(Readings { first: 100, second: 100 })
+const slipped = Outcome.readings(Readings { first: 100, second: 50 })
+
+// Whether hdpe/slow may name aliquot 3, after runs that ended in these ways.
+fn may_name_spent(outcomes: [Outcome], lists_roughened: Bool) -> Bool {
+  var plan = campaign.parse(example), past: List<PastRun> = [earlier]
+  plan.samples[0].tests[0].aliquot = 3
+  if lists_roughened { plan.samples[0].tests[0].fixtures.push("serrated-25") }
+  for index, outcome in outcomes {
+    run = Run { ..earlier.run, aliquot: index + 1, outcome }
+    past.push(PastRun { ..earlier, test: "slow", shear_rate: 0.1, run })
+  }
+
+  check(plan, past) catch _ { return false }
+  true
+}
+
+test may_name_spent {
+  [:interrupted], false          => false
+  [slipped], true                => false
+  [slipped, :interrupted], true  => false
+  [slipped], false               => true
+  [slipped, :interrupted], false => true
+  [clean], true                  => true
+  [:out_of_range], true          => true
+  [slipped, slipped], true       => true
 }
 
 test "anything else may change" {

@@ -241,8 +241,12 @@ pub spec fn count_kept(records: [Record], sample: Str) -> Int {
 pub spec fn Record.awaits_named_aliquot(self, plan: Campaign, past: [PastRun]) -> Bool {
   @test.aliquot is some(number)
     and not past.any(earlier => earlier.sample == @sample and earlier.run.aliquot == number)
-    and not @is_settled()
-    and has_fitting_fixture(plan, self)
+    and @is_due(plan)
+}
+
+// Whether the test lacks nothing for a run, except perhaps an aliquot.
+pub spec fn Record.is_due(self, plan: Campaign) -> Bool {
+  not @is_settled() and has_fitting_fixture(plan, self)
 }
 
 // Whether the test has left the queue for a run that hasn't ended.
@@ -438,8 +442,7 @@ fn Schedule.keep_named_aliquots(edit self, past: [PastRun]) {
   spent = Set.of(past.map(earlier => (earlier.sample, earlier.run.aliquot)))
   for id in 0..@records.size {
     number = @records[id].test.aliquot else continue
-    is_due = @records[id].status is :on_hold and @has_usable_fixture(id)
-    if is_due and not spent.has((@records[id].sample, number)) {
+    if @is_due(id) and not spent.has((@records[id].sample, number)) {
       @unpromised[@records[id].sample] -= 1
       @records[id].kept = number
     }
@@ -686,6 +689,14 @@ fn Schedule.refuse_run(self, id: Size) -> Status? {
   if not @has_usable_fixture(id) { return :no_roughened_fixture }
 
   none
+}
+
+pub fn Schedule.is_due(self, id: Size) -> Bool {
+  require id < @records.size
+  claim result == @records[id].is_due(@plan)
+
+  @records[id].status is not :measured(_) | :slipped_again | :out_of_range
+    and @has_usable_fixture(id)
 }
 
 fn Schedule.has_usable_fixture(self, id: Size) -> Bool {
