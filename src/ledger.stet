@@ -44,7 +44,7 @@ pub Keeper is Ledger {
     claim if result is none and @book is some(book) { book.was_seen_in_place() }
 
     if @error is none and @book is some(book) {
-      book.check_in_place() catch e { @error = e }
+      _ = book.check_in_place() catch e { @error = e }
     }
 
     @error
@@ -152,10 +152,10 @@ fn Book.add(edit self, run: PastRun) {
     after save(_, _, _) returned _ { @was_seen_in_place() }
   }
 
-  @check_in_place()
+  end = @check_in_place()
   line = "{json.encode(run)}\n"
   header = @header.adding(line)
-  save(@file, header_size + @header.size, line)
+  save(@file, end, line)
   save(@file, 0, header.line()) catch e {
     // A write that failed may have left half a header, which would be taken for damage.
     save(@file, 0, @header.line()) catch _ {}
@@ -165,24 +165,30 @@ fn Book.add(edit self, run: PastRun) {
   @header = header
 
   // A sync is slow, so the file may well have been moved during one.
-  @check_in_place()
+  _ = @check_in_place()
 }
 
 // Whether the ledger's name was seen to lead to its open file, at the size that its header gives.
 spec fn Book.was_seen_in_place(self) -> Bool {
   any io.stat(path) returned some(named) {
     identical(path, @path)
-      and named.size == header_size + @header.size
       and any io.File.stat(file) returned own { identical(file, @file) and named.is_same_file(own) }
   }
+    and any io.File.size(file) returned size {
+      identical(file, @file) and size == header_size + @header.size
+    }
 }
 
-// An open file can still be written once it has been moved, but the next day only has the name.
-fn Book.check_in_place(self) {
+// Returns the file's size. An open file can still be written once it has been moved, but the next
+// day only has the name.
+fn Book.check_in_place(self) -> Size {
   named = io.stat(@path) else fail @file.error(:missing)
-  if not named.is_same_file(@file.stat()) or named.size != header_size + @header.size {
+  size = @file.size()
+  if not named.is_same_file(@file.stat()) or size - header_size != @header.size {
     fail @file.error(:changed)
   }
+
+  size
 }
 
 // File.sync would let other tasks run, and would give up once the campaign is stopped.
