@@ -30,7 +30,7 @@ test complaint {
   `["plate-25"]`, `["cone"]`                             => "hdpe/slow: there's no fixture named cone"
   `"aliquots": 4`, `"aliquots": 0`                       => "accepted"
   `"aliquots": 4`, `"aliquots": -1`                      => `"samples[0].aliquots": must be at least 0, and not too large`
-  `"plate-40": "smooth"`, `"plate-25": "smooth"`         => `"fixtures.*, line 3": appears twice`
+  `"plate-40": "smooth"`, `"plate-25": "smooth"`         => `"fixtures.plate-25": appears twice`
   `"tolerance_percent": 5`, `"tolerance_percent": 101`   => `"samples[0].tolerance_percent": must be 0 to 100`
   `"tolerance_percent": 5`, `"tolerance_percent": 5.001` => `"samples[0].tolerance_percent": must have at most 2 digits after the point`
   "[2, 1]", "[2, 0]"                                     => `"samples[1].tests[0].gaps_mm[1]": must be above 0`
@@ -42,6 +42,18 @@ test complaint {
 }
 
 expect complaint(`"aliquots": 4,`, `"aliquots": 4`).contains("line 8")
+
+// What's said about the example once it has this fixture too.
+fn fixture_complaint(entry: Str) -> Text { complaint(`"plate-40":`, "{entry}, \"plate-40\":") }
+
+test fixture_complaint {
+  `"serrated-8": "rough"` => `"fixtures.serrated-8": must be smooth or roughened`
+  `"serrated-8": null`    => `"fixtures.serrated-8": is null`
+  `"c\u00f4ne 2°": 3`     => `"fixtures.cône 2°": must be smooth or roughened`
+  `"1\" plate": "rough"`  => `"fixtures.1\" plate": must be smooth or roughened`
+  `"cone ": "smooth"`     => `"fixtures.cone ": its name must be printable, with no space at either end`
+  `"co\nne": "smooth"`    => `"fixtures.co\nne": its name must be printable, with no space at either end`
+}
 
 test "a name can't begin or end with a space of any kind" {
   space = each(" ", "\u{a0}", "\u{2009}", "\u{3000}")

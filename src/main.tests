@@ -216,6 +216,11 @@ test "a mistake in the file or the options runs nothing" with scenarios {
       stderr: "labrun: hdpe/slow: there's no fixture named cone\n",
     }
 
+    expect run_changed([(`"roughened"`, `"rough"`)]) == CommandResult {
+      exit_code: 2,
+      stderr: "labrun: \"fixtures.serrated-25\": must be smooth or roughened\n",
+    }
+
     expect run_command("missing")
       == CommandResult { exit_code: 2, stderr: "labrun: \"missing\": no such file or folder\n" }
     expect run_command("campaign.json --speed 0") == CommandResult {
