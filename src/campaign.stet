@@ -84,7 +84,7 @@ pub fn parse(source: Str) -> Campaign {
 
   campaign = json.decode_strict<Campaign>(source, accepts_non_finite: false) catch e {
     check_huge_aliquot(source, e.path) catch json.Error(_) {}
-    fail Invalid { message: "{e}" }
+    fail Invalid { message: describe(e) }
   }
 
   if campaign.rheometers.is_empty() { fail Invalid { message: "there are no rheometers" } }
@@ -100,6 +100,14 @@ pub fn parse(source: Str) -> Campaign {
   }
 
   campaign
+}
+
+// The decoder's own message has * for a fixture's name. Its path has the name with the file's
+// escapes, or just the start of a very long one.
+fn describe(error: json.Error) -> Text {
+  if not error.path.starts_with("fixtures.") { return "{error}" }
+  path = json.try_decode<Text>("\"{error.path}\"") else error.path
+  "{json.quote(path)}: {error.reason}"
 }
 
 fn check_aliquots(sample: Sample) {
