@@ -1,14 +1,7 @@
 # Notes
 
 ## Open questions
-A test runs on the aliquot that it names, but no aliquot is loaded twice (rule 1). Where the two
-clash, rule 1 is kept as follows. Is each of these what the lab wants?
-- A test whose named aliquot slipped, or was cut short, goes on with the lowest-numbered free one that
-  isn't kept. That one may not be like the one it named. For a run that was cut short, it could
-  instead wait until the file names another.
-- A file in which two of a sample's tests name one aliquot is refused, even if one is settled.
-- A test that has no run yet, and names an aliquot that the ledger has as spent, is refused with its
-  file. The other tests could instead go on without it.
+None.
 
 ## Rules that must always hold
 1. An aliquot is loaded into at most one test, ever. With a ledger, that holds across all runs of the
@@ -38,6 +31,12 @@ clash, rule 1 is kept as follows. Is each of these what the lab wants?
 17. A campaign file that was accepted is accepted again, unchanged, with the ledger that it left.
 
 ## Other rules
+- A test that spent its own named aliquot, by slip or by being cut short, goes on with the lowest free
+  one that isn't kept. It doesn't wait for another to be named.
+- A file in which two of a sample's tests name one aliquot is refused, even if one is settled.
+- A test that names an aliquot that another test spent is refused with its whole file, if it isn't
+  settled and lists a fixture that it may use. That goes for a test that has had no run or was cut
+  short, and whether or not its sample has any left.
 - A test that names an unspent aliquot gets it first, even for a repeat. Of the other tests, each
   first run gets an aliquot before any repeat, in the order of the file. Repeats get what's left, in
   the order that they slipped. A run that's done over keeps its place in that order.
@@ -78,7 +77,8 @@ clash, rule 1 is kept as follows. Is each of these what the lab wants?
 - A test that isn't settled can show another reason the next day, with the same file. One that no
   roughened fixture suits becomes `none (out of aliquots)` once the others have used up its sample.
 - A run whose ending can't be written to the ledger is reported as cut short, and one whose start
-  can't be isn't loaded. A failing disk may have kept the entry even so, and the next day goes by it.
+  can't be isn't loaded. A failing disk or a ledger that was just moved may have kept the entry even
+  so, and the next day goes by it.
 - A ledger counts as one that can't be written once its name no longer leads to it, or it has been
   changed in size. That's looked at as each run starts and ends, and as the campaign ends or is
   stopped, so one that's moved and put back in between is fine. Exit code 3 comes before a signal's.
