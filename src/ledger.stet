@@ -78,6 +78,9 @@ pub fn open(path: Path, plan: Campaign) -> (Book, List<PastRun>) {
 
   claim if succeeds { not edits.names_spent_aliquot(plan, result.1) }
 
+  // The name that's watched is the one that was given, and not where a link led at the time.
+  claim if succeeds { identical(result.0.path, path) }
+
   file = io.open_to_write(path)
   if file.stat().kind is not :file { fail file.error(:not_file) }
   file.lock(wait: 0s) catch io.Error { reason: :busy, .. } {
