@@ -10,44 +10,111 @@ import ./made_up { DrawnCampaign, HalfMinutes, foresee, is_rough }
 
 const example: Str = embed "../examples/campaign.json"
 
+// Runs the scene on a machine whose campaign.json is the example.
 fn with_tool(scene: fn()) {
   scenarios.run(main, autostart: false, files: [("campaign.json", example)], scene)
 }
 
-// Runs the example on one rheometer, once each piece of it is replaced.
-fn run_changed(changes: [(Str, Str)]) -> CommandResult {
-  var changed = example.replace(`, "south"`, "")
-  for (piece, replacement) in changes { changed = changed.replace(piece, replacement) }
-  write_file("changed.json", changed)
-  run_command("changed.json")
+fn write_campaign(plan: Campaign) { write_file("campaign.json", json.encode(plan)) }
+
+// Edits campaign.json as text, so it can make a mistake that a Campaign can't hold.
+fn replace_in_campaign(piece: Str, replacement: Str) {
+  written = read_file("campaign.json") else panic("every scene has one")
+  expect written.contains(piece)
+  write_file("campaign.json", written.replace(piece, replacement))
 }
 
-// Runs one sample on one rheometer, with a smooth fixture and two roughened ones.
-fn run_paste(aliquots: Size, material: Material, tests: List<Test>) -> CommandResult {
-  plan = Campaign {
-    rheometers: ["north"],
-    fixtures: Map<Name, Surface>.of_pairs([
-      ("plate", :smooth),
-      ("grit", :roughened),
-      ("serrated", :roughened),
-    ]),
-    samples: [Sample { name: "paste", aliquots, tolerance_percent: 5, material, tests }],
-  }
+// Runs campaign.json with no ledger.
+fn run_once() -> CommandResult { run_command("campaign.json --speed 1000000") }
 
-  write_file("paste.json", json.encode(plan))
-  run_command("paste.json --speed 1000000")
+// Runs campaign.json, carrying on from lab.ledger.
+fn run_today() -> CommandResult {
+  run_command("campaign.json --ledger lab.ledger --speed 1000000")
 }
 
-const slips_on_any = Material {
-  viscosity: 300.0,
-  slip_length_mm: 0.5,
-  roughened_slip_length_mm: 0.25,
+// Starts the same at the lab's own speed, at which a run takes six minutes, and waits.
+fn start_today(time: Duration) -> scenarios.HostProcess {
+  process = start_command("campaign.json --ledger lab.ledger --speed 1")
+  wait(time)
+  process
 }
 
-const slips_on_smooth = Material { viscosity: 300.0, slip_length_mm: 1.0 }
-const flow = Test { name: "flow", shear_rate: 1.0, fixtures: ["plate", "grit"] }
-const low = Test { ..flow, name: "low" }
-const high = Test { ..flow, name: "high", shear_rate: 10.0 }
+// Expects today's campaign to be refused with this message, and the ledger to be left alone.
+fn expect_refusal(message: Str) {
+  before = read_file("lab.ledger")
+  expect run_today() == CommandResult { exit_code: 2, stderr: "labrun: {message}\n" }
+  expect read_file("lab.ledger") == before
+}
+
+// A campaign for one rheometer, with every fixture that these tests use.
+fn one_rheometer(samples: List<Sample>, name: Name = "north") -> Campaign {
+  var fixtures = Map<Name, Surface>()
+  for fixture in ["plate", "plate-25", "plate-40"] { fixtures[fixture] = :smooth }
+  for fixture in ["grit", "serrated", "serrated-25"] { fixtures[fixture] = :roughened }
+  Campaign { rheometers: [name], fixtures, samples }
+}
+
+fn new_test(
+  name: Name,
+  shear_rate: Positive,
+  fixtures: List<Name> = ["plate", "serrated"],
+  aliquot: Int? = none,
+) -> Test {
+  Test { name, shear_rate, fixtures, aliquot }
+}
+
+// It slips on a smooth fixture.
+const paste = Sample {
+  name: "paste",
+  aliquots: 2,
+  tolerance_percent: 5,
+  material: Material { viscosity: 300.0, slip_length_mm: 0.25 },
+  tests: [new_test("low", 1.0), new_test("mid", 2.0), new_test("high", 4.0)],
+}
+
+// At the rate of its test, it slips on any fixture.
+const gel = Sample {
+  name: "gel",
+  aliquots: 4,
+  tolerance_percent: 5,
+  material: Material {
+    viscosity: 60.0,
+    slips_above_pa: 30.0,
+    slip_length_mm: 0.5,
+    roughened_slip_length_mm: 0.25,
+  },
+  tests: [new_test("flow", 1.0)],
+}
+
+// It slips in its fast test, which no roughened fixture suits.
+const melt = Sample {
+  name: "melt",
+  aliquots: 3,
+  tolerance_percent: 5,
+  material: Material { viscosity: 1200.0, slips_above_pa: 5000.0, slip_length_mm: 0.25 },
+  tests: [new_test("slow", 1.0, ["plate"]), new_test("fast", 10.0, ["plate"])],
+}
+
+// It never slips.
+const oil = Sample {
+  name: "oil",
+  aliquots: 5,
+  tolerance_percent: 5,
+  material: Material { viscosity: 250.0 },
+  tests: [],
+}
+
+const slips_on_any = Sample {
+  ..paste,
+  material: Material { viscosity: 300.0, slip_length_mm: 0.5, roughened_slip_length_mm: 0.25 },
+}
+
+const slips_on_smooth = Sample {
+  ..paste,
+  material: Material { viscosity: 300.0, slip_length_mm: 1.0 },
+}
+
+const plate_or_grit: List<Name> = ["plate", "grit"]
 
 test "the example" with scenarios {
   with_tool(() => {
@@ -83,11 +150,11 @@ test "the example" with scenarios {
 
 test "a test with no result is reported with its reason" with scenarios {
   with_tool(() => {
-    result = run_changed([
-      (`"shear_rate": 0.1`, `"shear_rate": 1e-30`),
-      (`["plate-25", "serrated-25"]`, `["plate-25"]`),
-      (`"tolerance_percent": 3`, `"tolerance_percent": 2.5`),
-    ])
+    replace_in_campaign(`, "south"`, "")
+    replace_in_campaign(`"shear_rate": 0.1`, `"shear_rate": 1e-30`)
+    replace_in_campaign(`["plate-25", "serrated-25"]`, `["plate-25"]`)
+    replace_in_campaign(`"tolerance_percent": 3`, `"tolerance_percent": 2.5`)
+    result = run_once()
     expect result.exit_code == 1
     expect result.stdout == """
       Results
@@ -114,7 +181,9 @@ test "a test with no result is reported with its reason" with scenarios {
 
 test "a test whose repeat slips too isn't run a third time" with scenarios {
   with_tool(() => {
-    result = run_paste(6, slips_on_any, [flow])
+    tests: List<Test> = [new_test("flow", 1.0, plate_or_grit)]
+    write_campaign(one_rheometer([Sample { ..slips_on_any, aliquots: 6, tests }]))
+    result = run_once()
     expect result.exit_code == 1
     expect result.stdout == """
       Results
@@ -136,7 +205,9 @@ test "a test whose repeat slips too isn't run a third time" with scenarios {
 
 test "a test that slipped again didn't need more, even if none is left" with scenarios {
   with_tool(() => {
-    result = run_paste(3, slips_on_any, [low, high])
+    tests: List<Test> = [new_test("low", 1.0, plate_or_grit), new_test("high", 10.0, plate_or_grit)]
+    write_campaign(one_rheometer([Sample { ..slips_on_any, aliquots: 3, tests }]))
+    result = run_once()
     expect result.exit_code == 1
     expect result.stdout == """
       Results
@@ -162,7 +233,9 @@ test "a test that slipped again didn't need more, even if none is left" with sce
 
 test "a first run that slipped on a roughened fixture still gets its repeat" with scenarios {
   with_tool(() => {
-    result = run_paste(5, slips_on_any, [Test { ..flow, fixtures: ["grit", "serrated"] }])
+    tests: List<Test> = [new_test("flow", 1.0, ["grit", "serrated"])]
+    write_campaign(one_rheometer([Sample { ..slips_on_any, aliquots: 5, tests }]))
+    result = run_once()
     expect result.exit_code == 1
     expect result.stdout == """
       Results
@@ -184,7 +257,9 @@ test "a first run that slipped on a roughened fixture still gets its repeat" wit
 
 test "a sample that starts with no aliquots is reported, and the others still run" with scenarios {
   with_tool(() => {
-    result = run_changed([(`"aliquots": 4`, `"aliquots": 0`)])
+    replace_in_campaign(`, "south"`, "")
+    replace_in_campaign(`"aliquots": 4`, `"aliquots": 0`)
+    result = run_once()
     expect result.exit_code == 1 and not result.stderr.contains("hdpe")
     expect result.stdout.contains("hdpe        0         slow, fast\n")
     expect result.stdout.ends_with("Tests with a result: 1 of 3\n")
@@ -211,16 +286,19 @@ test "a campaign with no samples has an empty report" with scenarios {
 
 test "a mistake in the file or the options runs nothing" with scenarios {
   with_tool(() => {
-    expect run_changed([(`["plate-25"]`, `["cone"]`)]) == CommandResult {
+    replace_in_campaign(`["plate-25"]`, `["cone"]`)
+    expect run_once() == CommandResult {
       exit_code: 2,
       stderr: "labrun: hdpe/slow: there's no fixture named cone\n",
     }
 
-    expect run_changed([(`"roughened"`, `"rough"`)]) == CommandResult {
+    write_file("campaign.json", example.replace(`"roughened"`, `"rough"`))
+    expect run_once() == CommandResult {
       exit_code: 2,
       stderr: "labrun: \"fixtures.serrated-25\": must be smooth or roughened\n",
     }
 
+    write_file("campaign.json", example)
     expect run_command("missing")
       == CommandResult { exit_code: 2, stderr: "labrun: \"missing\": no such file or folder\n" }
     expect run_command("campaign.json --speed 0") == CommandResult {
@@ -231,19 +309,27 @@ test "a mistake in the file or the options runs nothing" with scenarios {
 }
 
 test "gaps that are too close to show slip run nothing" with scenarios {
+  flow = Test { ..new_test("flow", 1.0), gaps_mm: [1.0, 0.95] }
+  high = Test { ..new_test("high", 10.0), gaps_mm: [1.0, 1.49] }
   rule = "the wider gap must be at least 1.5 times the narrower, or slip can't be seen"
   with_tool(() => {
-    expect run_paste(2, slips_on_smooth, [Test { ..flow, gaps_mm: [1.0, 0.95] }])
-      == CommandResult { exit_code: 2, stderr: "labrun: paste/flow: {rule}\n" }
-    expect run_paste(2, slips_on_smooth, [low, Test { ..high, gaps_mm: [1.0, 1.49] }])
-      == CommandResult { exit_code: 2, stderr: "labrun: paste/high: {rule}\n" }
+    write_campaign(one_rheometer([Sample { ..slips_on_smooth, tests: [flow] }]))
+    expect run_once() == CommandResult { exit_code: 2, stderr: "labrun: paste/flow: {rule}\n" }
+    write_campaign(one_rheometer([
+      Sample { ..slips_on_smooth, tests: [new_test("low", 1.0), high] },
+    ]))
+    expect run_once() == CommandResult { exit_code: 2, stderr: "labrun: paste/high: {rule}\n" }
   })
 }
 
 test "one gap may be just 1.5 times the other, in either order" with scenarios {
   with_tool(() => {
-    tests: List<Test> = [Test { ..low, gaps_mm: [0.2, 0.3] }, Test { ..high, gaps_mm: [1.2, 0.8] }]
-    result = run_paste(4, slips_on_smooth, tests)
+    tests: List<Test> = [
+      Test { ..new_test("low", 1.0, ["plate", "grit"]), gaps_mm: [0.2, 0.3] },
+      Test { ..new_test("high", 10.0, ["plate", "grit"]), gaps_mm: [1.2, 0.8] },
+    ]
+    write_campaign(one_rheometer([Sample { ..slips_on_smooth, aliquots: 4, tests }]))
+    result = run_once()
     expect result.exit_code == 0
     expect result.stdout == """
       Results
@@ -293,8 +379,8 @@ test "a signal stops the campaign, and the report says which aliquots were loade
 test "a sample that a stop left untouched hasn't run out" with scenarios {
   plan = made_up.lab(1, [made_up.sample("sticky", 2, [["smooth-a"], ["smooth-a"], ["smooth-a"]])])
   with_tool(() => {
-    write_file("short.json", json.encode(plan))
-    process = start_command("short.json --speed 1")
+    write_campaign(plan)
+    process = start_command("campaign.json --speed 1")
     wait(1m)  // The rheometer is warming up for the first test.
     process.signal(:int)
     expect process.wait_for_exit(1s) == 130
@@ -457,8 +543,8 @@ test "any report has every test, every slipped run and every sample that ran out
   drawn: DrawnCampaign,
 ) with scenarios {
   with_tool(() => {
-    write_file("drawn.json", json.encode(drawn.plan()))
-    result = run_command("drawn.json")
+    write_campaign(drawn.plan())
+    result = run_command("campaign.json")
     is_complete = expect_true_report(drawn.plan(), result.stdout, result.stderr)
     expect result.exit_code == if is_complete { 0 } else { 1 }
     expect not result.stdout.contains("stopped")
@@ -470,8 +556,8 @@ test "so does the report of any campaign that a signal stops" (
   stop: HalfMinutes,
 ) with scenarios {
   with_tool(() => {
-    write_file("drawn.json", json.encode(drawn.plan()))
-    process = start_command("drawn.json --speed 1")
+    write_campaign(drawn.plan())
+    process = start_command("campaign.json --speed 1")
     wait(30s * stop + 10s)
     was_running = process.exit_code() is none
     process.signal(:int)
@@ -481,58 +567,9 @@ test "so does the report of any campaign that a signal stops" (
   })
 }
 
-fn planned(name: Name, shear_rate: Positive, fixtures: List<Name> = ["plate", "serrated"]) -> Test {
-  Test { name, shear_rate, fixtures }
-}
-
-const paste = Sample {
-  name: "paste",
-  aliquots: 2,
-  tolerance_percent: 5,
-  material: Material { viscosity: 300.0, slip_length_mm: 0.25 },
-  tests: [planned("low", 1.0), planned("mid", 2.0), planned("high", 4.0)],
-}
-
-const gel = Sample {
-  name: "gel",
-  aliquots: 4,
-  tolerance_percent: 5,
-  material: Material {
-    viscosity: 60.0,
-    slips_above_pa: 30.0,
-    slip_length_mm: 0.5,
-    roughened_slip_length_mm: 0.25,
-  },
-  tests: [planned("flow", 1.0)],
-}
-
-const melt = Sample {
-  name: "melt",
-  aliquots: 3,
-  tolerance_percent: 5,
-  material: Material { viscosity: 1200.0, slips_above_pa: 5000.0, slip_length_mm: 0.25 },
-  tests: [planned("slow", 1.0, ["plate"]), planned("fast", 10.0, ["plate"])],
-}
-
-// Writes today.json, for one rheometer with a smooth plate and a roughened fixture.
-fn write_day(rheometer: Name, samples: List<Sample>, roughened: Name = "serrated") {
-  fixtures = Map<Name, Surface>.of_pairs([("plate", :smooth), (roughened, :roughened)])
-  write_file("today.json", json.encode(Campaign { rheometers: [rheometer], fixtures, samples }))
-}
-
-fn run_today() -> CommandResult {
-  run_command("today.json --ledger lab.ledger --speed 1000000")
-}
-
-fn expect_refusal(message: Str) {
-  before = read_file("lab.ledger")
-  expect run_today() == CommandResult { exit_code: 2, stderr: "labrun: {message}\n" }
-  expect read_file("lab.ledger") == before
-}
-
 test "a campaign goes on over three days, as its file is edited" with scenarios {
   with_tool(() => {
-    write_day("north", [paste, gel, melt])
+    write_campaign(one_rheometer([paste, gel, melt]))
     first = run_today()
     expect first.exit_code == 1
     expect first.stdout == """
@@ -568,7 +605,7 @@ test "a campaign goes on over three days, as its file is edited" with scenarios 
       """
 
     var more_paste = Sample { ..paste, aliquots: 4 }
-    write_day("south", [more_paste, gel, melt])
+    write_campaign(one_rheometer([more_paste, gel, melt], "south"))
     second = run_today()
     expect second.exit_code == 1
     expect second.stderr == """
@@ -611,26 +648,28 @@ test "a campaign goes on over three days, as its file is edited" with scenarios 
 
     // With nothing left to run, the report is printed again.
     more_paste.tests[0].seconds_per_gap = 60
-    write_day("west", [more_paste, gel, melt])
+    write_campaign(one_rheometer([more_paste, gel, melt], "west"))
     expect run_today() == CommandResult { exit_code: 1, stdout: second.stdout }
 
     var other_rate = melt
     other_rate.tests[0].shear_rate = 2.0
-    write_day("south", [more_paste, gel, other_rate])
+    write_campaign(one_rheometer([more_paste, gel, other_rate], "south"))
     expect_refusal("melt/slow: it has a run in the ledger, so its shear rate must stay 1")
-    write_day("south", [Sample { ..paste, aliquots: 3 }, gel, melt])
+    write_campaign(one_rheometer([Sample { ..paste, aliquots: 3 }, gel, melt], "south"))
     expect_refusal("paste: the ledger has aliquot 4 as spent, but `aliquots` is 3")
 
     var samples: List<Sample> = [
       Sample { ..paste, aliquots: 7, tests: paste.tests.reversed() },
-      Sample { ..gel, tests: gel.tests + [planned("creep", 0.1)] },
+      Sample { ..gel, tests: gel.tests + [new_test("creep", 0.1)] },
       melt,
     ]
     for edit sample in samples {
       for edit test in sample.tests { test.fixtures = ["plate", "sanded"] }
     }
 
-    write_day("east", samples, roughened: "sanded")
+    var refitted = one_rheometer(samples, "east")
+    refitted.fixtures = Map.of_pairs([("plate", :smooth), ("sanded", :roughened)])
+    write_campaign(refitted)
     third = run_today()
     expect third.exit_code == 1
     expect third.stdout == """
@@ -672,10 +711,10 @@ test "a campaign goes on over three days, as its file is edited" with scenarios 
 test "an empty file starts a ledger, and every sample has a row for what's left" with scenarios {
   with_tool(() => {
     write_file("lab.ledger", "")
-    write_day("north", [
+    write_campaign(one_rheometer([
       Sample { ..paste, aliquots: 3, tests: paste.tests[..1] },
       Sample { ..gel, tests: [] },
-    ])
+    ]))
     result = run_today()
     expect result.exit_code == 0
     expect result.stdout == """
@@ -703,35 +742,28 @@ test "an empty file starts a ledger, and every sample has a row for what's left"
 
 test "a file that isn't a ledger, or can't be made, runs nothing" with scenarios {
   with_tool(() => {
-    write_day("north", [paste])
+    write_campaign(one_rheometer([paste]))
     write_file("lab.ledger", "order more serrated plates")
     expect_refusal("lab.ledger: it isn't a ledger")
-    expect run_command("today.json --ledger today.json")
-      == CommandResult { exit_code: 2, stderr: "labrun: today.json: it isn't a ledger\n" }
-    expect run_command("today.json --ledger no/lab")
+    expect run_command("campaign.json --ledger campaign.json")
+      == CommandResult { exit_code: 2, stderr: "labrun: campaign.json: it isn't a ledger\n" }
+    expect run_command("campaign.json --ledger no/lab")
       == CommandResult { exit_code: 2, stderr: "labrun: \"no/lab\": no such file or folder\n" }
   })
 }
 
 test "a mistake in the campaign file creates no ledger" with scenarios {
   with_tool(() => {
-    write_day("north", [paste, paste])
+    write_campaign(one_rheometer([paste, paste]))
     expect_refusal("two samples are named paste")
   })
-}
-
-// Starts today's campaign at the lab's own speed, at which a run takes six minutes, and waits.
-fn start_today(time: Duration) -> scenarios.HostProcess {
-  process = start_command("today.json --ledger lab.ledger --speed 1")
-  wait(time)
-  process
 }
 
 test "a repeat that a stop, a kill or a power cut ends is done over on a fresh aliquot"
     with scenarios {
   how = each("stop", "kill", "power cut")
   with_tool(() => {
-    write_day("north", [Sample { ..paste, aliquots: 4, tests: paste.tests[..1] }])
+    write_campaign(one_rheometer([Sample { ..paste, aliquots: 4, tests: paste.tests[..1] }]))
     process = start_today(9m)
     if how == "power cut" {
       main_host().power_loss()
@@ -767,7 +799,7 @@ test "a repeat that a stop, a kill or a power cut ends is done over on a fresh a
 
 test "a kill in the warm-up spends nothing, and a later one can use up a sample" with scenarios {
   with_tool(() => {
-    write_day("north", [Sample { ..paste, aliquots: 1, tests: paste.tests[..1] }])
+    write_campaign(one_rheometer([Sample { ..paste, aliquots: 1, tests: paste.tests[..1] }]))
     start_today(1m).signal(:kill)
     process = start_today(3m)
     process.signal(:kill)
@@ -798,7 +830,7 @@ test "a kill in the warm-up spends nothing, and a later one can use up a sample"
 
 test "a ledger that another campaign is using is refused, and that one goes on" with scenarios {
   with_tool(() => {
-    write_day("north", [gel])
+    write_campaign(one_rheometer([gel]))
     first = start_today(each(1m, 3m))
     expect_refusal("lab.ledger: the ledger is in use by another campaign")
     expect first.wait_for_exit(1h) == 1
@@ -808,7 +840,7 @@ test "a ledger that another campaign is using is refused, and that one goes on" 
 
 test "a ledger that can't be written stops the campaign, with a report and code 3" with scenarios {
   with_tool(() => {
-    write_day("north", [Sample { ..melt, tests: melt.tests[..1] }])
+    write_campaign(one_rheometer([Sample { ..melt, tests: melt.tests[..1] }]))
     process = start_today(3m)
     set_disk_fault(:full)
     expect process.wait_for_exit(1h) == 3
@@ -828,7 +860,6 @@ const ledger_warning = "labrun: stopped, as the ledger can't be written: \"lab.l
 
 test "a ledger that's set aside, with a copy in its place, stops the campaign" with scenarios {
   with_tool(() => {
-    write_file("today.json", example)
     process = start_today(1m)  // Both rheometers are warming up.
     main_host().run_function(() => {
       io.rename("lab.ledger", "lab.bak")
@@ -843,7 +874,6 @@ test "a ledger that's set aside, with a copy in its place, stops the campaign" w
 
 test "a stop doesn't hide a ledger that was removed" with scenarios {
   with_tool(() => {
-    write_file("today.json", example)
     process = start_today(3m)  // Two aliquots are loaded, and neither run has ended.
     main_host().run_function(() => io.remove("lab.ledger"))
     wait(1m)
@@ -922,7 +952,7 @@ test "whatever is done to the ledger, the next day has every run or the exit cod
   stop: StopSignal?,
 ) with scenarios {
   with_tool(() => {
-    write_file("today.json", json.encode(drawn.plan()))
+    write_campaign(drawn.plan())
     main_host().run_function(() => name.create())
     process = start_today(30s * after + 10s)
     if process.exit_code() is not none { return }
@@ -984,7 +1014,7 @@ test "whatever fails, no aliquot is loaded twice and no settled test changes" wi
     made_up.sample("slick", 4, [["smooth-b", "rough-a"]]),
   ])
   with_tool(() => {
-    write_file("today.json", json.encode(plan))
+    write_campaign(plan)
     days = simulate(() => [run_today(), run_today()])
     before_cut = run_today()
     main_host().power_loss()
@@ -1002,7 +1032,7 @@ test "so it is for any campaign that's stopped or killed again and again" (
   breaks: Breaks,
 ) with scenarios {
   with_tool(() => {
-    write_file("today.json", json.encode(drawn.plan()))
+    write_campaign(drawn.plan())
     var days = List<CommandResult>()
     for next in breaks {
       process = start_today(30s * next.after + 10s)
@@ -1015,46 +1045,27 @@ test "so it is for any campaign that's stopped or killed again and again" (
   })
 }
 
-const oil = Sample {
-  name: "oil",
-  aliquots: 5,
-  tolerance_percent: 5,
-  material: Material { viscosity: 250.0 },
-  tests: [],
-}
-
 const wax = Sample { ..oil, name: "wax", material: Material { viscosity: 40.0 } }
 
 fn Sample.having(self, aliquots: Size, tests: List<Test>) -> Sample {
   Sample { ..self, aliquots, tests }
 }
 
-// A test that either 25 mm fixture suits.
-fn narrow(name: Name, shear_rate: Positive, aliquot: Int? = none) -> Test {
-  Test { name, shear_rate, fixtures: ["plate-25", "serrated-25"], aliquot }
-}
-
-fn wide(shear_rate: Positive, aliquot: Int) -> Test {
-  Test { name: "wide", shear_rate, fixtures: ["plate-40"], aliquot }
-}
-
-// Writes today.json, for one rheometer and the example's fixtures.
-fn write_samples(samples: List<Sample>) {
-  plan = Campaign { ..campaign.parse(example), rheometers: ["north"], samples }
-  write_file("today.json", json.encode(plan))
-}
-
-fn run_samples(samples: List<Sample>) -> CommandResult {
-  write_samples(samples)
-  run_command("today.json --speed 1000000")
-}
+const any_25_mm: List<Name> = ["plate-25", "serrated-25"]
+const only_40_mm: List<Name> = ["plate-40"]
 
 test "a test runs on the aliquot that it names, and in its turn" with scenarios {
   with_tool(() => {
-    result = run_samples([
-      oil.having(5, [narrow("a", 1.0), wide(2.0, 1), narrow("bottom", 5.0, 5), narrow("b", 10.0)]),
-      wax.having(2, [narrow("a", 1.0), narrow("b", 2.0, 1)]),
-    ])
+    write_campaign(one_rheometer([
+      oil.having(5, [
+        new_test("a", 1.0, any_25_mm),
+        new_test("wide", 2.0, only_40_mm, aliquot: 1),
+        new_test("bottom", 5.0, any_25_mm, aliquot: 5),
+        new_test("b", 10.0, any_25_mm),
+      ]),
+      wax.having(2, [new_test("a", 1.0, any_25_mm), new_test("b", 2.0, any_25_mm, aliquot: 1)]),
+    ]))
+    result = run_once()
     expect result == CommandResult {
       stdout: """
         Results
@@ -1090,7 +1101,14 @@ test "a test runs on the aliquot that it names, and in its turn" with scenarios 
 
 test "with too few aliquots, a test that names one gets it first" with scenarios {
   with_tool(() => {
-    result = run_samples([oil.having(2, [narrow("a", 1.0), narrow("b", 2.0), wide(5.0, 1)])])
+    write_campaign(one_rheometer([
+      oil.having(2, [
+        new_test("a", 1.0, any_25_mm),
+        new_test("b", 2.0, any_25_mm),
+        new_test("wide", 5.0, only_40_mm, aliquot: 1),
+      ]),
+    ]))
+    result = run_once()
     expect result.exit_code == 1
     expect result.stdout == """
       Results
@@ -1114,9 +1132,14 @@ test "with too few aliquots, a test that names one gets it first" with scenarios
 test "a first run and its repeat both pass over the aliquots that are named" with scenarios {
   hdpe = campaign.parse(example).samples[0]
   with_tool(() => {
-    result = run_samples([
-      hdpe.having(4, [narrow("fast", 10.0), narrow("slow", 0.1, 1), narrow("medium", 1.0, 3)]),
-    ])
+    write_campaign(one_rheometer([
+      hdpe.having(4, [
+        new_test("fast", 10.0, any_25_mm),
+        new_test("slow", 0.1, any_25_mm, aliquot: 1),
+        new_test("medium", 1.0, any_25_mm, aliquot: 3),
+      ]),
+    ]))
+    result = run_once()
     expect result.exit_code == 0
     expect result.stdout == """
       Results
@@ -1146,18 +1169,21 @@ test "an aliquot that the sample doesn't have runs nothing" with scenarios {
     ("1.5", `"samples[0].tests[1].aliquot": must be a whole number`),
   )
   with_tool(() => {
-    write_samples([oil.having(4, [narrow("a", 1.0), narrow("wide", 2.0, 99)])])
-    written = read_file("today.json") else panic("it was just written")
-    write_file("today.json", written.replace("99", value))
-    expect run_command("today.json")
-      == CommandResult { exit_code: 2, stderr: "labrun: {message}\n" }
+    write_campaign(one_rheometer([
+      oil.having(4, [new_test("a", 1.0, any_25_mm), new_test("wide", 2.0, any_25_mm, aliquot: 99)]),
+    ]))
+    replace_in_campaign("99", value)
+    expect run_once() == CommandResult { exit_code: 2, stderr: "labrun: {message}\n" }
   })
 }
 
 test "aliquots can be named from one day to the next" with scenarios {
-  bottom = narrow("bottom", 1.0, 3)
+  bottom = new_test("bottom", 1.0, any_25_mm, aliquot: 3)
   with_tool(() => {
-    write_samples([oil.having(5, [bottom]), wax.having(1, [narrow("a", 1.0), narrow("b", 2.0)])])
+    write_campaign(one_rheometer([
+      oil.having(5, [bottom]),
+      wax.having(1, [new_test("a", 1.0, any_25_mm), new_test("b", 2.0, any_25_mm)]),
+    ]))
     first = run_today()
     expect first.exit_code == 1
     expect first.stdout == """
@@ -1182,10 +1208,15 @@ test "aliquots can be named from one day to the next" with scenarios {
 
       """
 
-    write_samples([
-      oil.having(5, [bottom, narrow("a", 2.0), wide(5.0, 1), narrow("b", 10.0)]),
-      wax.having(3, [narrow("a", 1.0), narrow("b", 2.0, 3)]),
-    ])
+    write_campaign(one_rheometer([
+      oil.having(5, [
+        bottom,
+        new_test("a", 2.0, any_25_mm),
+        new_test("wide", 5.0, only_40_mm, aliquot: 1),
+        new_test("b", 10.0, any_25_mm),
+      ]),
+      wax.having(3, [new_test("a", 1.0, any_25_mm), new_test("b", 2.0, any_25_mm, aliquot: 3)]),
+    ]))
     second = run_today()
     expect second.exit_code == 0
     expect second.stdout == """
@@ -1213,41 +1244,40 @@ test "aliquots can be named from one day to the next" with scenarios {
   })
 }
 
-fn naming(test: Test, aliquot: Int) -> Test { Test { ..test, aliquot } }
-
 // What today's run of the command loads, as in "low 2".
 fn load_today(sample: Sample) -> List<Text> {
-  write_day("north", [sample])
+  write_campaign(one_rheometer([sample]))
   read_log(run_today().stderr).map(run => "{run.test} {run.aliquot}")
 }
 
 test "a test that slips on its named aliquot is repeated on a fresh one that isn't kept"
     with scenarios {
   with_tool(() => {
-    tests: List<Test> = [naming(planned("low", 1.0), 3), naming(planned("mid", 2.0), 1)]
+    tests: List<Test> = [new_test("low", 1.0, aliquot: 3), new_test("mid", 2.0, aliquot: 1)]
     expect load_today(paste.having(3, tests)) == ["low 3", "mid 1", "low 2"]
 
     // The next day's repeat runs on an aliquot that it names, if that's unspent.
     expect load_today(paste.having(3, tests)) == []
-    expect load_today(paste.having(6, [tests[0], naming(tests[1], 6)])) == ["mid 6"]
+    expect load_today(paste.having(6, [tests[0], Test { ..tests[1], aliquot: 6 }])) == ["mid 6"]
   })
 }
 
 test "a named aliquot is spent by a kill once it's loaded, and not before" with scenarios {
   (time, number) = each((1m, 3), (3m, 1))
   with_tool(() => {
-    sample = melt.having(3, [naming(melt.tests[0], 3)])
-    write_day("north", [sample])
+    sample = melt.having(3, [Test { ..melt.tests[0], aliquot: 3 }])
+    write_campaign(one_rheometer([sample]))
     start_today(time).signal(:kill)
     expect load_today(sample) == ["slow {number}"]
   })
 }
 
 test "a repeat that names an aliquot gets it before a first run does" with scenarios {
-  low_rate = planned("low", 1.0)
+  low_rate = new_test("low", 1.0)
   with_tool(() => {
     expect load_today(paste.having(1, [low_rate])) == ["low 1"]
-    expect load_today(paste.having(2, [planned("mid", 2.0), naming(low_rate, 2)])) == ["low 2"]
+    expect load_today(paste.having(2, [new_test("mid", 2.0), Test { ..low_rate, aliquot: 2 }]))
+      == ["low 2"]
   })
 }
 
@@ -1255,10 +1285,10 @@ test "nothing is kept for a test that's settled or has no fixture for its repeat
   with_tool(() => {
     expect load_today(melt) == ["slow 1", "fast 2"]
     sample = melt.having(4, [
-      naming(melt.tests[0], 3),
-      naming(melt.tests[1], 4),
-      planned("creep", 0.1),
-      planned("flow", 0.2),
+      Test { ..melt.tests[0], aliquot: 3 },
+      Test { ..melt.tests[1], aliquot: 4 },
+      new_test("creep", 0.1),
+      new_test("flow", 0.2),
     ])
     expect load_today(sample) == ["creep 3", "flow 4"]
 
@@ -1268,12 +1298,12 @@ test "nothing is kept for a test that's settled or has no fixture for its repeat
 }
 
 test "an aliquot can't be named by two tests, or by a new one once it's spent" with scenarios {
-  creep = naming(planned("creep", 0.1), 2)
+  creep = new_test("creep", 0.1, aliquot: 2)
   with_tool(() => {
-    write_day("north", [melt.having(3, [naming(melt.tests[0], 2), creep])])
+    write_campaign(one_rheometer([melt.having(3, [Test { ..melt.tests[0], aliquot: 2 }, creep])]))
     expect_refusal("melt/creep: melt/slow names aliquot 2 too")
     expect load_today(melt) == ["slow 1", "fast 2"]
-    write_day("north", [melt.having(3, melt.tests + [creep])])
+    write_campaign(one_rheometer([melt.having(3, melt.tests + [creep])]))
     expect_refusal("melt/creep: the ledger has aliquot 2 as spent on melt/fast")
   })
 }
@@ -1281,26 +1311,26 @@ test "an aliquot can't be named by two tests, or by a new one once it's spent" w
 test "the last of very many aliquots can be named" with scenarios {
   many = 1_000_000_000_000_000
   with_tool(() => {
-    slow = naming(melt.tests[0], many)
+    slow = Test { ..melt.tests[0], aliquot: many }
     expect load_today(melt.having(many, [slow])) == ["slow {many}"]
-    expect load_today(melt.having(many, [slow, planned("creep", 0.1)])) == ["creep 1"]
+    expect load_today(melt.having(many, [slow, new_test("creep", 0.1)])) == ["creep 1"]
   })
 }
 
-// Runs a melt whose fast test slips on a smooth plate, and has these fixtures and this aliquot.
-fn run_melt(fixtures: List<Name>, aliquot: Int?) -> CommandResult {
+// A melt whose fast test slips on a smooth plate, and has these fixtures and this aliquot.
+fn melt_with(fixtures: List<Name>, aliquot: Int?) -> Sample {
   material = Material { viscosity: 100.0, slips_above_pa: 500.0, slip_length_mm: 0.2 }
   tests: List<Test> = [
-    Test { name: "fast", shear_rate: 10.0, fixtures, aliquot },
-    planned("slow", 1.0, ["plate-25"]),
+    new_test("fast", 10.0, fixtures, aliquot),
+    new_test("slow", 1.0, ["plate-25"]),
   ]
-  write_samples([Sample { ..melt, aliquots: 4, material, tests }])
-  run_today()
+  Sample { ..melt, aliquots: 4, material, tests }
 }
 
 test "a test that's due a repeat can't name an aliquot that another spent" with scenarios {
   with_tool(() => {
-    first = run_melt(["plate-25"], none)
+    write_campaign(one_rheometer([melt_with(["plate-25"], aliquot: none)]))
+    first = run_today()
     expect first.exit_code == 1
     expect first.stdout == """
       Results
@@ -1323,7 +1353,8 @@ test "a test that's due a repeat can't name an aliquot that another spent" with 
       """
 
     before = read_file("lab.ledger")
-    expect run_melt(["plate-25", "serrated-25"], 2) == CommandResult {
+    write_campaign(one_rheometer([melt_with(any_25_mm, aliquot: 2)]))
+    expect run_today() == CommandResult {
       exit_code: 2,
       stderr: "labrun: melt/fast: the ledger has aliquot 2 as spent on melt/slow\n",
     }
@@ -1331,8 +1362,10 @@ test "a test that's due a repeat can't name an aliquot that another spent" with 
     expect read_file("lab.ledger") == before
 
     // It may while it has no roughened fixture, and once it's settled.
-    expect run_melt(["plate-25"], 2) == CommandResult { exit_code: 1, stdout: first.stdout }
-    second = run_melt(["plate-25", "serrated-25"], 4)
+    write_campaign(one_rheometer([melt_with(["plate-25"], aliquot: 2)]))
+    expect run_today() == CommandResult { exit_code: 1, stdout: first.stdout }
+    write_campaign(one_rheometer([melt_with(any_25_mm, aliquot: 4)]))
+    second = run_today()
     expect second.exit_code == 0
     expect second.stdout == """
       Results
@@ -1353,14 +1386,16 @@ test "a test that's due a repeat can't name an aliquot that another spent" with 
       Tests with a result: 2 of 2
 
       """
-    expect run_melt(["plate-25", "serrated-25"], 2) == CommandResult { stdout: second.stdout }
+    write_campaign(one_rheometer([melt_with(any_25_mm, aliquot: 2)]))
+    expect run_today() == CommandResult { stdout: second.stdout }
   })
 }
 
 test "it may go on naming the one that it spent itself, and gets the lowest free one"
     with scenarios {
   with_tool(() => {
-    first = run_melt(["plate-25"], 3)
+    write_campaign(one_rheometer([melt_with(["plate-25"], aliquot: 3)]))
+    first = run_today()
     expect first.exit_code == 1
     expect first.stdout == """
       Results
@@ -1382,7 +1417,8 @@ test "it may go on naming the one that it spent itself, and gets the lowest free
 
       """
 
-    second = run_melt(["plate-25", "serrated-25"], 3)
+    write_campaign(one_rheometer([melt_with(any_25_mm, aliquot: 3)]))
+    second = run_today()
     expect second.exit_code == 0
     expect second.stdout == """
       Results
