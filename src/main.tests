@@ -5,8 +5,10 @@ import unix { SignalKind }
 import server/scenarios {
   CommandResult, main_host, read_file, run_command, set_disk_fault, start_command, wait, write_file,
 }
-import ./campaign { Campaign, Material, Name, Positive, Sample, Surface, Test }
-import ./made_up { DrawnCampaign, HalfMinutes, foresee, is_rough }
+import ./campaign { Campaign, Material, Name, Sample, Test }
+import ./made_up { DrawnCampaign, HalfMinutes }
+import ./end_to_end/judge { expect_true_days, expect_true_report, read_log }
+import ./end_to_end/samples { gel, melt, new_test, oil, one_rheometer, paste }
 
 const example: Str = embed "../examples/campaign.json"
 
@@ -44,64 +46,6 @@ fn expect_refusal(message: Str) {
   before = read_file("lab.ledger")
   expect run_today() == CommandResult { exit_code: 2, stderr: "labrun: {message}\n" }
   expect read_file("lab.ledger") == before
-}
-
-// A campaign for one rheometer, with every fixture that these tests use.
-fn one_rheometer(samples: List<Sample>, name: Name = "north") -> Campaign {
-  var fixtures = Map<Name, Surface>()
-  for fixture in ["plate", "plate-25", "plate-40"] { fixtures[fixture] = :smooth }
-  for fixture in ["grit", "serrated", "serrated-25"] { fixtures[fixture] = :roughened }
-  Campaign { rheometers: [name], fixtures, samples }
-}
-
-fn new_test(
-  name: Name,
-  shear_rate: Positive,
-  fixtures: List<Name> = ["plate", "serrated"],
-  aliquot: Int? = none,
-) -> Test {
-  Test { name, shear_rate, fixtures, aliquot }
-}
-
-// It slips on a smooth fixture.
-const paste = Sample {
-  name: "paste",
-  aliquots: 2,
-  tolerance_percent: 5,
-  material: Material { viscosity: 300.0, slip_length_mm: 0.25 },
-  tests: [new_test("low", 1.0), new_test("mid", 2.0), new_test("high", 4.0)],
-}
-
-// At the rate of its test, it slips on any fixture.
-const gel = Sample {
-  name: "gel",
-  aliquots: 4,
-  tolerance_percent: 5,
-  material: Material {
-    viscosity: 60.0,
-    slips_above_pa: 30.0,
-    slip_length_mm: 0.5,
-    roughened_slip_length_mm: 0.25,
-  },
-  tests: [new_test("flow", 1.0)],
-}
-
-// It slips in its fast test, which no roughened fixture suits.
-const melt = Sample {
-  name: "melt",
-  aliquots: 3,
-  tolerance_percent: 5,
-  material: Material { viscosity: 1200.0, slips_above_pa: 5000.0, slip_length_mm: 0.25 },
-  tests: [new_test("slow", 1.0, ["plate"]), new_test("fast", 10.0, ["plate"])],
-}
-
-// It never slips.
-const oil = Sample {
-  name: "oil",
-  aliquots: 5,
-  tolerance_percent: 5,
-  material: Material { viscosity: 250.0 },
-  tests: [],
 }
 
 const slips_on_any = Sample {
@@ -399,144 +343,6 @@ test "a sample that a stop left untouched hasn't run out" with scenarios {
 
       """
   })
-}
-
-// A run, as the log gave it while the campaign was going.
-data Logged { sample: Text, test: Text, rheometer: Text, aliquot: Text, fixture: Text }
-
-// A line is "running SAMPLE TEST on RHEOMETER (aliquot N, FIXTURE)".
-fn read_log(log: Str) -> List<Logged> {
-  log.lines().map(line => {
-    words = line.words().map(word => Text(word.trim_chars(ascii_set("(,)"))))
-    Logged {
-      sample: words[1],
-      test: words[2],
-      rheometer: words[4],
-      aliquot: words[6],
-      fixture: words[7],
-    }
-  })
-}
-
-// The rows of one of the report's tables. Two spaces or more come between its cells.
-fn read_rows(section: Str) -> List<List<Text>> {
-  lines = section.lines()
-  if lines[0].ends_with(": none") { return [] }
-  lines[2..].map(line => {
-    line.split_text("  ").filter(cell => not cell.is_blank()).map(cell => Text(cell.trim()))
-  })
-}
-
-// One test's part of the report, and the runs that the log has for it.
-data Story { sample: Text, test: Test, runs: List<Logged>, result: List<Text> }
-
-// The result that the test's last run gives if nothing cuts it off, or none if it slips or there
-// was no run.
-fn Story.verdict(self) -> Text? {
-  run = try @runs.last()
-  match foresee(@sample, @test, run.fixture) {
-    :clean => "100 at 1 mm, 100 at {@test.gaps_mm[1]} mm"
-    :out_of_range => "none (outside the rheometer's range)"
-    :slipped => none
-  }
-}
-
-fn Story.is_stopped(self) -> Bool { @result[2] == "none (stopped)" }
-
-// Only the report can say whether a stop came before the last run's second reading.
-fn Story.was_cut_off(self) -> Bool { @is_stopped() and @result.size > 3 }
-
-fn Story.slipped_runs(self) -> List<Logged> {
-  finished = if @was_cut_off() { @runs[..@runs.size - 1] } else { @runs[..] }
-  finished.filter(run => foresee(@sample, @test, run.fixture) == :slipped)
-}
-
-fn expect_true_result(story: Story) {
-  expect story.runs.size <= 2
-  expect story.result[..2] == [story.sample, Text(story.test.name)]
-  if story.was_cut_off() or story.verdict() is not none {
-    run = story.runs[story.runs.size - 1]
-    expect story.result[3..] == [run.aliquot, run.fixture, run.rheometer]
-    expect story.was_cut_off() or story.result[2] == story.verdict()
-  } else if story.runs.size == 2 {
-    expect story.result[2..] == ["none (slipped again when repeated)"]
-  } else {
-    expect story.result.size == 3
-    could_run = story.runs.is_empty() or story.test.fixtures.any(fixture => is_rough(fixture))
-    expect story.result[2] == "none (out of aliquots)"
-      or story.result[2]
-        == if could_run {
-          "none (stopped)"
-        } else {
-          "none (slipped, and no roughened fixture suits it)"
-        }
-  }
-}
-
-fn expected_slip_rows(story: Story) -> List<List<Text>> {
-  // 100 Pa·s at the ordinary rate, which slip scales by (1 / 2)^0.5 and (0.5 / 1.5)^0.5
-  readings = if story.test.shear_rate == 1.0 {
-    "70.7107 at 1 mm, 57.735 at 0.5 mm"
-  } else {
-    "845154254729 at 1 mm, 690065559342 at 0.5 mm"
-  }
-
-  var rows = List<List<Text>>()
-  for index, run in story.slipped_runs() {
-    repeat = story.runs.get(index + 1).map(next => "aliquot {next.aliquot} with {next.fixture}")
-    rows.push([
-      run.sample,
-      run.test,
-      readings,
-      "18.36% > 5%",
-      run.aliquot,
-      run.fixture,
-      run.rheometer,
-      repeat else story.result[2],
-    ])
-  }
-
-  rows
-}
-
-// A sample is listed exactly when the log has each of its aliquots. A test only goes without if all
-// of them were loaded or set aside.
-fn expected_ran_out_row(sample: Sample, stories: [Story]) -> List<Text>? {
-  own = stories.filter(story => story.sample == sample.name)
-  set_aside = own.count(story => story.is_stopped() and not story.was_cut_off())
-  short = own.filter(story => story.result[2] == "none (out of aliquots)")
-  loaded = own.flat_map(story => story.runs.map(run => run.aliquot))
-  is_used_up = Set.of(loaded).size == sample.aliquots
-  if is_used_up or not short.is_empty() { expect loaded.size + set_aside == sample.aliquots }
-  if not is_used_up { return none }
-
-  names = if short.is_empty() { "-" } else { short.map(story => story.test.name).join(", ") }
-  [sample.name, "{sample.aliquots}", names]
-}
-
-// Judges a report by the campaign and the log. Returns whether every test has a result.
-fn expect_true_report(plan: Campaign, report: Str, log: Str) -> Bool {
-  [results, repeats, ran_out, total] = report.split_text("\n\n").list() else panic("four parts")
-  rows = read_rows(results)
-  runs = read_log(log)
-  expect rows.size == plan.samples.sum(sample => sample.tests.size)
-
-  var stories = List<Story>()
-  for sample in plan.samples {
-    for test in sample.tests {
-      own = runs.filter(run => run.sample == sample.name and run.test == test.name)
-      stories.push(Story { sample: sample.name, test, runs: own, result: rows[stories.size] })
-    }
-  }
-
-  for story in stories { expect_true_result(story) }
-  expect read_rows(repeats) == stories.flat_map(expected_slip_rows)
-  expect read_rows(ran_out)
-    == plan.samples.filter_map(sample => expected_ran_out_row(sample, stories))
-
-  measured = rows.count(row => not row[2].starts_with("none"))
-  expect total == "Tests with a result: {measured} of {rows.size}\n"
-  measured == rows.size
 }
 
 test "any report has every test, every slipped run and every sample that ran out" (
@@ -971,41 +777,6 @@ test "whatever is done to the ledger, the next day has every run or the exit cod
       expect_true_days(drawn.plan(), [today, run_today()])
     }
   })
-}
-
-// Judges a campaign by what each of its days printed. The last day ran to its end.
-fn expect_true_days(plan: Campaign, days: [CommandResult]) {
-  runs = days.flat_map(day => {
-    read_log(day.stderr.lines().filter(line => line.starts_with("running")).join("\n"))
-  })
-
-  expect Set.of(runs.map(run => (run.sample, run.aliquot))).size == runs.size
-
-  // A settled test keeps its row, and isn't in the log again.
-  var settled = List<List<Text>>()
-  for day in days {
-    for row in settled { expect not day.stderr.contains("running {row[0]} {row[1]} ") }
-    if not day.stdout.contains("Tests with a result") { continue }
-    rows = read_rows(day.stdout.cut_text("\n\n").0)
-    for row in settled { expect rows.has(row) }
-    settled = rows.filter(row => {
-      not row[2].starts_with("none") or row[2].contains("again") or row[2].contains("range")
-    })
-  }
-
-  // Each aliquot is left, or was cut short, or has a row that says what its run showed.
-  last = days[days.size - 1]
-  expect last.exit_code is 0 | 1 and not last.stdout.contains("stopped")
-  [results, slips, _, left, _] = last.stdout.split_text("\n\n").list() else panic("five parts")
-  ended = read_rows(slips) + settled.filter(row => row.size > 3)
-  for index, sample in plan.samples {
-    row = read_rows(left)[index]
-    (some(unspent), some(cut_short)) = (row[1].to_int(), row[2].to_int()) else panic("two counts")
-    expect unspent + cut_short + ended.count(other => other[0] == sample.name) == sample.aliquots
-    expect runs.count(run => run.sample == sample.name) <= sample.aliquots - unspent
-  }
-
-  for row in read_rows(results) { expect ended.count(other => other[..2] == row[..2]) <= 2 }
 }
 
 test "whatever fails, no aliquot is loaded twice and no settled test changes" with scenarios {
