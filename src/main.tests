@@ -1,4 +1,4 @@
-// These tests run the real main on a simulated machine.
+// Runs the real main on a simulated machine. The tests that do so are in end_to_end/, by topic.
 import file_details
 import json
 import unix { SignalKind }
@@ -7,370 +7,45 @@ import server/scenarios {
 }
 import ./campaign { Campaign, Material, Name, Sample, Test }
 import ./made_up { DrawnCampaign, HalfMinutes }
-import ./end_to_end/judge { expect_true_days, expect_true_report, read_log }
+import ./end_to_end/judge { expect_true_days, read_log }
 import ./end_to_end/samples { gel, melt, new_test, oil, one_rheometer, paste }
 
-const example: Str = embed "../examples/campaign.json"
+pub const example: Str = embed "../examples/campaign.json"
 
 // Runs the scene on a machine whose campaign.json is the example.
-fn with_tool(scene: fn()) {
+pub fn with_tool(scene: fn()) {
   scenarios.run(main, autostart: false, files: [("campaign.json", example)], scene)
 }
 
-fn write_campaign(plan: Campaign) { write_file("campaign.json", json.encode(plan)) }
+pub fn write_campaign(plan: Campaign) { write_file("campaign.json", json.encode(plan)) }
 
 // Edits campaign.json as text, so it can make a mistake that a Campaign can't hold.
-fn replace_in_campaign(piece: Str, replacement: Str) {
+pub fn replace_in_campaign(piece: Str, replacement: Str) {
   written = read_file("campaign.json") else panic("every scene has one")
   expect written.contains(piece)
   write_file("campaign.json", written.replace(piece, replacement))
 }
 
 // Runs campaign.json with no ledger.
-fn run_once() -> CommandResult { run_command("campaign.json --speed 1000000") }
+pub fn run_once() -> CommandResult { run_command("campaign.json --speed 1000000") }
 
 // Runs campaign.json, carrying on from lab.ledger.
-fn run_today() -> CommandResult {
+pub fn run_today() -> CommandResult {
   run_command("campaign.json --ledger lab.ledger --speed 1000000")
 }
 
 // Starts the same at the lab's own speed, at which a run takes six minutes, and waits.
-fn start_today(time: Duration) -> scenarios.HostProcess {
+pub fn start_today(time: Duration) -> scenarios.HostProcess {
   process = start_command("campaign.json --ledger lab.ledger --speed 1")
   wait(time)
   process
 }
 
 // Expects today's campaign to be refused with this message, and the ledger to be left alone.
-fn expect_refusal(message: Str) {
+pub fn expect_refusal(message: Str) {
   before = read_file("lab.ledger")
   expect run_today() == CommandResult { exit_code: 2, stderr: "labrun: {message}\n" }
   expect read_file("lab.ledger") == before
-}
-
-const slips_on_any = Sample {
-  ..paste,
-  material: Material { viscosity: 300.0, slip_length_mm: 0.5, roughened_slip_length_mm: 0.25 },
-}
-
-const slips_on_smooth = Sample {
-  ..paste,
-  material: Material { viscosity: 300.0, slip_length_mm: 1.0 },
-}
-
-const plate_or_grit: List<Name> = ["plate", "grit"]
-
-test "the example" with scenarios {
-  with_tool(() => {
-    expect run_command("campaign.json") == CommandResult {
-      stdout: """
-        Results
-        sample      test  viscosity (Pa·s)                    aliquot  fixture      rheometer
-        hdpe        slow  20095.1 at 1 mm, 20095.1 at 0.5 mm  1        plate-25     north
-        hdpe        fast  3184.86 at 1 mm, 3184.86 at 0.5 mm  2        serrated-25  south
-        clay-paste  flow  242.953 at 2 mm, 236.693 at 1 mm    2        serrated-25  south
-
-        Wall slip and repeats
-        sample      test  viscosity (Pa·s)                  difference  aliquot  fixture   rheometer  repeat
-        clay-paste  flow  221.367 at 2 mm, 203.063 at 1 mm  8.27% > 3%  1        plate-40  south      aliquot 2 with serrated-25
-
-        Samples that ran out
-        sample      aliquots  tests that needed more
-        clay-paste  2         -
-
-        Tests with a result: 3 of 3
-
-        """,
-      stderr: """
-        running hdpe slow on north (aliquot 1, plate-25)
-        running hdpe fast on south (aliquot 2, serrated-25)
-        running clay-paste flow on south (aliquot 1, plate-40)
-        running clay-paste flow on south (aliquot 2, serrated-25)
-
-        """,
-    }
-  })
-}
-
-test "a test with no result is reported with its reason" with scenarios {
-  with_tool(() => {
-    replace_in_campaign(`, "south"`, "")
-    replace_in_campaign(`"shear_rate": 0.1`, `"shear_rate": 1e-30`)
-    replace_in_campaign(`["plate-25", "serrated-25"]`, `["plate-25"]`)
-    replace_in_campaign(`"tolerance_percent": 3`, `"tolerance_percent": 2.5`)
-    result = run_once()
-    expect result.exit_code == 1
-    expect result.stdout == """
-      Results
-      sample      test  viscosity (Pa·s)                                   aliquot  fixture   rheometer
-      hdpe        slow  none (outside the rheometer's range)               1        plate-25  north
-      hdpe        fast  none (slipped, and no roughened fixture suits it)
-      clay-paste  flow  none (slipped again when repeated)
-
-      Wall slip and repeats
-      sample      test  viscosity (Pa·s)                    difference    aliquot  fixture      rheometer  repeat
-      hdpe        fast  2602.63 at 1 mm, 2238.34 at 0.5 mm  14% > 5%      2        plate-25     north      none (slipped, and no roughened fixture suits it)
-      clay-paste  flow  221.367 at 2 mm, 203.063 at 1 mm    8.27% > 2.5%  1        plate-40     north      aliquot 2 with serrated-25
-      clay-paste  flow  242.953 at 2 mm, 236.693 at 1 mm    2.58% > 2.5%  2        serrated-25  north      none (slipped again when repeated)
-
-      Samples that ran out
-      sample      aliquots  tests that needed more
-      clay-paste  2         -
-
-      Tests with a result: 0 of 3
-
-      """
-  })
-}
-
-test "a test whose repeat slips too isn't run a third time" with scenarios {
-  with_tool(() => {
-    tests: List<Test> = [new_test("flow", 1.0, plate_or_grit)]
-    write_campaign(one_rheometer([Sample { ..slips_on_any, aliquots: 6, tests }]))
-    result = run_once()
-    expect result.exit_code == 1
-    expect result.stdout == """
-      Results
-      sample  test  viscosity (Pa·s)                    aliquot  fixture  rheometer
-      paste   flow  none (slipped again when repeated)
-
-      Wall slip and repeats
-      sample  test  viscosity (Pa·s)            difference   aliquot  fixture  rheometer  repeat
-      paste   flow  150 at 1 mm, 100 at 0.5 mm  33.34% > 5%  1        plate    north      aliquot 2 with grit
-      paste   flow  200 at 1 mm, 150 at 0.5 mm  25% > 5%     2        grit     north      none (slipped again when repeated)
-
-      Samples that ran out: none
-
-      Tests with a result: 0 of 1
-
-      """
-  })
-}
-
-test "a test that slipped again didn't need more, even if none is left" with scenarios {
-  with_tool(() => {
-    tests: List<Test> = [new_test("low", 1.0, plate_or_grit), new_test("high", 10.0, plate_or_grit)]
-    write_campaign(one_rheometer([Sample { ..slips_on_any, aliquots: 3, tests }]))
-    result = run_once()
-    expect result.exit_code == 1
-    expect result.stdout == """
-      Results
-      sample  test  viscosity (Pa·s)                    aliquot  fixture  rheometer
-      paste   low   none (slipped again when repeated)
-      paste   high  none (out of aliquots)
-
-      Wall slip and repeats
-      sample  test  viscosity (Pa·s)            difference   aliquot  fixture  rheometer  repeat
-      paste   low   150 at 1 mm, 100 at 0.5 mm  33.34% > 5%  1        plate    north      aliquot 3 with grit
-      paste   low   200 at 1 mm, 150 at 0.5 mm  25% > 5%     3        grit     north      none (slipped again when repeated)
-      paste   high  150 at 1 mm, 100 at 0.5 mm  33.34% > 5%  2        plate    north      none (out of aliquots)
-
-      Samples that ran out
-      sample  aliquots  tests that needed more
-      paste   3         high
-
-      Tests with a result: 0 of 2
-
-      """
-  })
-}
-
-test "a first run that slipped on a roughened fixture still gets its repeat" with scenarios {
-  with_tool(() => {
-    tests: List<Test> = [new_test("flow", 1.0, ["grit", "serrated"])]
-    write_campaign(one_rheometer([Sample { ..slips_on_any, aliquots: 5, tests }]))
-    result = run_once()
-    expect result.exit_code == 1
-    expect result.stdout == """
-      Results
-      sample  test  viscosity (Pa·s)                    aliquot  fixture  rheometer
-      paste   flow  none (slipped again when repeated)
-
-      Wall slip and repeats
-      sample  test  viscosity (Pa·s)            difference  aliquot  fixture  rheometer  repeat
-      paste   flow  200 at 1 mm, 150 at 0.5 mm  25% > 5%    1        grit     north      aliquot 2 with grit
-      paste   flow  200 at 1 mm, 150 at 0.5 mm  25% > 5%    2        grit     north      none (slipped again when repeated)
-
-      Samples that ran out: none
-
-      Tests with a result: 0 of 1
-
-      """
-  })
-}
-
-test "a sample that starts with no aliquots is reported, and the others still run" with scenarios {
-  with_tool(() => {
-    replace_in_campaign(`, "south"`, "")
-    replace_in_campaign(`"aliquots": 4`, `"aliquots": 0`)
-    result = run_once()
-    expect result.exit_code == 1 and not result.stderr.contains("hdpe")
-    expect result.stdout.contains("hdpe        0         slow, fast\n")
-    expect result.stdout.ends_with("Tests with a result: 1 of 3\n")
-  })
-}
-
-test "a campaign with no samples has an empty report" with scenarios {
-  with_tool(() => {
-    write_file("empty.json", `{"rheometers": ["north"], "fixtures": {}, "samples": []}`)
-    expect run_command("empty.json") == CommandResult {
-      stdout: """
-        Results: none
-
-        Wall slip and repeats: none
-
-        Samples that ran out: none
-
-        Tests with a result: 0 of 0
-
-        """,
-    }
-  })
-}
-
-test "a mistake in the file or the options runs nothing" with scenarios {
-  with_tool(() => {
-    replace_in_campaign(`["plate-25"]`, `["cone"]`)
-    expect run_once() == CommandResult {
-      exit_code: 2,
-      stderr: "labrun: hdpe/slow: there's no fixture named cone\n",
-    }
-
-    write_file("campaign.json", example.replace(`"roughened"`, `"rough"`))
-    expect run_once() == CommandResult {
-      exit_code: 2,
-      stderr: "labrun: \"fixtures.serrated-25\": must be smooth or roughened\n",
-    }
-
-    write_file("campaign.json", example)
-    expect run_command("missing")
-      == CommandResult { exit_code: 2, stderr: "labrun: \"missing\": no such file or folder\n" }
-    expect run_command("campaign.json --speed 0") == CommandResult {
-      exit_code: 2,
-      stderr: "labrun: --speed: must be at least 1 (see --help)\n",
-    }
-  })
-}
-
-test "gaps that are too close to show slip run nothing" with scenarios {
-  flow = Test { ..new_test("flow", 1.0), gaps_mm: [1.0, 0.95] }
-  high = Test { ..new_test("high", 10.0), gaps_mm: [1.0, 1.49] }
-  rule = "the wider gap must be at least 1.5 times the narrower, or slip can't be seen"
-  with_tool(() => {
-    write_campaign(one_rheometer([Sample { ..slips_on_smooth, tests: [flow] }]))
-    expect run_once() == CommandResult { exit_code: 2, stderr: "labrun: paste/flow: {rule}\n" }
-    write_campaign(one_rheometer([
-      Sample { ..slips_on_smooth, tests: [new_test("low", 1.0), high] },
-    ]))
-    expect run_once() == CommandResult { exit_code: 2, stderr: "labrun: paste/high: {rule}\n" }
-  })
-}
-
-test "one gap may be just 1.5 times the other, in either order" with scenarios {
-  with_tool(() => {
-    tests: List<Test> = [
-      Test { ..new_test("low", 1.0, ["plate", "grit"]), gaps_mm: [0.2, 0.3] },
-      Test { ..new_test("high", 10.0, ["plate", "grit"]), gaps_mm: [1.2, 0.8] },
-    ]
-    write_campaign(one_rheometer([Sample { ..slips_on_smooth, aliquots: 4, tests }]))
-    result = run_once()
-    expect result.exit_code == 0
-    expect result.stdout == """
-      Results
-      sample  test  viscosity (Pa·s)              aliquot  fixture  rheometer
-      paste   low   300 at 0.2 mm, 300 at 0.3 mm  3        grit     north
-      paste   high  300 at 1.2 mm, 300 at 0.8 mm  4        grit     north
-
-      Wall slip and repeats
-      sample  test  viscosity (Pa·s)                      difference   aliquot  fixture  rheometer  repeat
-      paste   low   27.2727 at 0.2 mm, 39.1304 at 0.3 mm  30.31% > 5%  1        plate    north      aliquot 3 with grit
-      paste   high  112.5 at 1.2 mm, 85.7143 at 0.8 mm    23.81% > 5%  2        plate    north      aliquot 4 with grit
-
-      Samples that ran out
-      sample  aliquots  tests that needed more
-      paste   4         -
-
-      Tests with a result: 2 of 2
-
-      """
-  })
-}
-
-test "a signal stops the campaign, and the report says which aliquots were loaded" with scenarios {
-  (signal, exit_code) = each((SignalKind.int, 130), (SignalKind.term, 143), (SignalKind.hup, 129))
-  with_tool(() => {
-    process = start_command("campaign.json --speed 1")
-    wait(7m)  // The slow test is being read, and the paste's rheometer is warming up.
-    process.signal(signal)
-    expect process.wait_for_exit(1s) == exit_code
-    expect process.stdout() == """
-      Results
-      sample      test  viscosity (Pa·s)                    aliquot  fixture      rheometer
-      hdpe        slow  none (stopped)                      1        plate-25     north
-      hdpe        fast  3184.86 at 1 mm, 3184.86 at 0.5 mm  2        serrated-25  south
-      clay-paste  flow  none (stopped)
-
-      Wall slip and repeats: none
-
-      Samples that ran out: none
-
-      Tests with a result: 1 of 3
-
-      """
-  })
-}
-
-test "a sample that a stop left untouched hasn't run out" with scenarios {
-  plan = made_up.lab(1, [made_up.sample("sticky", 2, [["smooth-a"], ["smooth-a"], ["smooth-a"]])])
-  with_tool(() => {
-    write_campaign(plan)
-    process = start_command("campaign.json --speed 1")
-    wait(1m)  // The rheometer is warming up for the first test.
-    process.signal(:int)
-    expect process.wait_for_exit(1s) == 130
-    expect process.stdout() == """
-      Results
-      sample  test    viscosity (Pa·s)        aliquot  fixture  rheometer
-      sticky  test-0  none (stopped)
-      sticky  test-1  none (stopped)
-      sticky  test-2  none (out of aliquots)
-
-      Wall slip and repeats: none
-
-      Samples that ran out: none
-
-      Tests with a result: 0 of 3
-
-      """
-  })
-}
-
-test "any report has every test, every slipped run and every sample that ran out" (
-  drawn: DrawnCampaign,
-) with scenarios {
-  with_tool(() => {
-    write_campaign(drawn.plan())
-    result = run_command("campaign.json")
-    is_complete = expect_true_report(drawn.plan(), result.stdout, result.stderr)
-    expect result.exit_code == if is_complete { 0 } else { 1 }
-    expect not result.stdout.contains("stopped")
-  })
-}
-
-test "so does the report of any campaign that a signal stops" (
-  drawn: DrawnCampaign,
-  stop: HalfMinutes,
-) with scenarios {
-  with_tool(() => {
-    write_campaign(drawn.plan())
-    process = start_command("campaign.json --speed 1")
-    wait(30s * stop + 10s)
-    was_running = process.exit_code() is none
-    process.signal(:int)
-    exit_code = process.wait_for_exit(1s)
-    is_complete = expect_true_report(drawn.plan(), process.stdout(), process.stderr())
-    expect exit_code == if was_running { 130 } else if is_complete { 0 } else { 1 }
-  })
 }
 
 test "a campaign goes on over three days, as its file is edited" with scenarios {
@@ -555,13 +230,6 @@ test "a file that isn't a ledger, or can't be made, runs nothing" with scenarios
       == CommandResult { exit_code: 2, stderr: "labrun: campaign.json: it isn't a ledger\n" }
     expect run_command("campaign.json --ledger no/lab")
       == CommandResult { exit_code: 2, stderr: "labrun: \"no/lab\": no such file or folder\n" }
-  })
-}
-
-test "a mistake in the campaign file creates no ledger" with scenarios {
-  with_tool(() => {
-    write_campaign(one_rheometer([paste, paste]))
-    expect_refusal("two samples are named paste")
   })
 }
 
