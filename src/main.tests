@@ -1,14 +1,9 @@
 // Runs the real main on a simulated machine. The tests that do so are in end_to_end/, by topic.
-import file_details
 import json
-import unix { SignalKind }
-import server/scenarios {
-  CommandResult, main_host, read_file, run_command, set_disk_fault, start_command, wait, write_file,
-}
+import server/scenarios { CommandResult, read_file, run_command, start_command, wait, write_file }
 import ./campaign { Campaign, Material, Name, Sample, Test }
-import ./made_up { DrawnCampaign, HalfMinutes }
-import ./end_to_end/judge { expect_true_days, read_log }
-import ./end_to_end/samples { gel, melt, new_test, oil, one_rheometer, paste }
+import ./end_to_end/judge { read_log }
+import ./end_to_end/samples { melt, new_test, oil, one_rheometer, paste }
 
 pub const example: Str = embed "../examples/campaign.json"
 
@@ -46,442 +41,6 @@ pub fn expect_refusal(message: Str) {
   before = read_file("lab.ledger")
   expect run_today() == CommandResult { exit_code: 2, stderr: "labrun: {message}\n" }
   expect read_file("lab.ledger") == before
-}
-
-test "a campaign goes on over three days, as its file is edited" with scenarios {
-  with_tool(() => {
-    write_campaign(one_rheometer([paste, gel, melt]))
-    first = run_today()
-    expect first.exit_code == 1
-    expect first.stdout == """
-      Results
-      sample  test  viscosity (Pa·s)                                   aliquot  fixture  rheometer
-      paste   low   none (out of aliquots)
-      paste   mid   none (out of aliquots)
-      paste   high  none (out of aliquots)
-      gel     flow  none (slipped again when repeated)
-      melt    slow  1200 at 1 mm, 1200 at 0.5 mm                       1        plate    north
-      melt    fast  none (slipped, and no roughened fixture suits it)
-
-      Wall slip and repeats
-      sample  test  viscosity (Pa·s)            difference   aliquot  fixture   rheometer  repeat
-      paste   low   200 at 1 mm, 150 at 0.5 mm  25% > 5%     1        plate     north      none (out of aliquots)
-      paste   mid   200 at 1 mm, 150 at 0.5 mm  25% > 5%     2        plate     north      none (out of aliquots)
-      gel     flow  30 at 1 mm, 20 at 0.5 mm    33.34% > 5%  1        plate     north      aliquot 2 with serrated
-      gel     flow  40 at 1 mm, 30 at 0.5 mm    25% > 5%     2        serrated  north      none (slipped again when repeated)
-      melt    fast  800 at 1 mm, 600 at 0.5 mm  25% > 5%     2        plate     north      none (slipped, and no roughened fixture suits it)
-
-      Samples that ran out
-      sample  aliquots  tests that needed more
-      paste   2         low, mid, high
-
-      Aliquots left
-      sample  left  cut short
-      paste   0     0
-      gel     2     0
-      melt    1     0
-
-      Tests with a result: 1 of 6
-
-      """
-
-    var more_paste = Sample { ..paste, aliquots: 4 }
-    write_campaign(one_rheometer([more_paste, gel, melt], "south"))
-    second = run_today()
-    expect second.exit_code == 1
-    expect second.stderr == """
-      running paste high on south (aliquot 3, plate)
-      running paste low on south (aliquot 4, serrated)
-
-      """
-    expect second.stdout == """
-      Results
-      sample  test  viscosity (Pa·s)                                   aliquot  fixture   rheometer
-      paste   low   300 at 1 mm, 300 at 0.5 mm                         4        serrated  south
-      paste   mid   none (out of aliquots)
-      paste   high  none (out of aliquots)
-      gel     flow  none (slipped again when repeated)
-      melt    slow  1200 at 1 mm, 1200 at 0.5 mm                       1        plate     north
-      melt    fast  none (slipped, and no roughened fixture suits it)
-
-      Wall slip and repeats
-      sample  test  viscosity (Pa·s)            difference   aliquot  fixture   rheometer  repeat
-      paste   low   200 at 1 mm, 150 at 0.5 mm  25% > 5%     1        plate     north      aliquot 4 with serrated
-      paste   mid   200 at 1 mm, 150 at 0.5 mm  25% > 5%     2        plate     north      none (out of aliquots)
-      paste   high  200 at 1 mm, 150 at 0.5 mm  25% > 5%     3        plate     south      none (out of aliquots)
-      gel     flow  30 at 1 mm, 20 at 0.5 mm    33.34% > 5%  1        plate     north      aliquot 2 with serrated
-      gel     flow  40 at 1 mm, 30 at 0.5 mm    25% > 5%     2        serrated  north      none (slipped again when repeated)
-      melt    fast  800 at 1 mm, 600 at 0.5 mm  25% > 5%     2        plate     north      none (slipped, and no roughened fixture suits it)
-
-      Samples that ran out
-      sample  aliquots  tests that needed more
-      paste   4         mid, high
-
-      Aliquots left
-      sample  left  cut short
-      paste   0     0
-      gel     2     0
-      melt    1     0
-
-      Tests with a result: 2 of 6
-
-      """
-
-    // With nothing left to run, the report is printed again.
-    more_paste.tests[0].seconds_per_gap = 60
-    write_campaign(one_rheometer([more_paste, gel, melt], "west"))
-    expect run_today() == CommandResult { exit_code: 1, stdout: second.stdout }
-
-    var other_rate = melt
-    other_rate.tests[0].shear_rate = 2.0
-    write_campaign(one_rheometer([more_paste, gel, other_rate], "south"))
-    expect_refusal("melt/slow: it has a run in the ledger, so its shear rate must stay 1")
-    write_campaign(one_rheometer([Sample { ..paste, aliquots: 3 }, gel, melt], "south"))
-    expect_refusal("paste: the ledger has aliquot 4 as spent, but `aliquots` is 3")
-
-    var samples: List<Sample> = [
-      Sample { ..paste, aliquots: 7, tests: paste.tests.reversed() },
-      Sample { ..gel, tests: gel.tests + [new_test("creep", 0.1)] },
-      melt,
-    ]
-    for edit sample in samples {
-      for edit test in sample.tests { test.fixtures = ["plate", "sanded"] }
-    }
-
-    var refitted = one_rheometer(samples, "east")
-    refitted.fixtures = Map.of_pairs([("plate", :smooth), ("sanded", :roughened)])
-    write_campaign(refitted)
-    third = run_today()
-    expect third.exit_code == 1
-    expect third.stdout == """
-      Results
-      sample  test   viscosity (Pa·s)                    aliquot  fixture   rheometer
-      paste   high   300 at 1 mm, 300 at 0.5 mm          6        sanded    east
-      paste   mid    300 at 1 mm, 300 at 0.5 mm          5        sanded    east
-      paste   low    300 at 1 mm, 300 at 0.5 mm          4        serrated  south
-      gel     flow   none (slipped again when repeated)
-      gel     creep  60 at 1 mm, 60 at 0.5 mm            3        plate     east
-      melt    slow   1200 at 1 mm, 1200 at 0.5 mm        1        plate     north
-      melt    fast   1200 at 1 mm, 1200 at 0.5 mm        3        sanded    east
-
-      Wall slip and repeats
-      sample  test  viscosity (Pa·s)            difference   aliquot  fixture   rheometer  repeat
-      paste   high  200 at 1 mm, 150 at 0.5 mm  25% > 5%     3        plate     south      aliquot 6 with sanded
-      paste   mid   200 at 1 mm, 150 at 0.5 mm  25% > 5%     2        plate     north      aliquot 5 with sanded
-      paste   low   200 at 1 mm, 150 at 0.5 mm  25% > 5%     1        plate     north      aliquot 4 with serrated
-      gel     flow  30 at 1 mm, 20 at 0.5 mm    33.34% > 5%  1        plate     north      aliquot 2 with serrated
-      gel     flow  40 at 1 mm, 30 at 0.5 mm    25% > 5%     2        serrated  north      none (slipped again when repeated)
-      melt    fast  800 at 1 mm, 600 at 0.5 mm  25% > 5%     2        plate     north      aliquot 3 with sanded
-
-      Samples that ran out
-      sample  aliquots  tests that needed more
-      melt    3         -
-
-      Aliquots left
-      sample  left  cut short
-      paste   1     0
-      gel     1     0
-      melt    0     0
-
-      Tests with a result: 6 of 7
-
-      """
-  })
-}
-
-test "an empty file starts a ledger, and every sample has a row for what's left" with scenarios {
-  with_tool(() => {
-    write_file("lab.ledger", "")
-    write_campaign(one_rheometer([
-      Sample { ..paste, aliquots: 3, tests: paste.tests[..1] },
-      Sample { ..gel, tests: [] },
-    ]))
-    result = run_today()
-    expect result.exit_code == 0
-    expect result.stdout == """
-      Results
-      sample  test  viscosity (Pa·s)            aliquot  fixture   rheometer
-      paste   low   300 at 1 mm, 300 at 0.5 mm  2        serrated  north
-
-      Wall slip and repeats
-      sample  test  viscosity (Pa·s)            difference  aliquot  fixture  rheometer  repeat
-      paste   low   200 at 1 mm, 150 at 0.5 mm  25% > 5%    1        plate    north      aliquot 2 with serrated
-
-      Samples that ran out: none
-
-      Aliquots left
-      sample  left  cut short
-      paste   1     0
-      gel     4     0
-
-      Tests with a result: 1 of 1
-
-      """
-    expect run_today() == CommandResult { stdout: result.stdout }
-  })
-}
-
-test "a file that isn't a ledger, or can't be made, runs nothing" with scenarios {
-  with_tool(() => {
-    write_campaign(one_rheometer([paste]))
-    write_file("lab.ledger", "order more serrated plates")
-    expect_refusal("lab.ledger: it isn't a ledger")
-    expect run_command("campaign.json --ledger campaign.json")
-      == CommandResult { exit_code: 2, stderr: "labrun: campaign.json: it isn't a ledger\n" }
-    expect run_command("campaign.json --ledger no/lab")
-      == CommandResult { exit_code: 2, stderr: "labrun: \"no/lab\": no such file or folder\n" }
-  })
-}
-
-test "a repeat that a stop, a kill or a power cut ends is done over on a fresh aliquot"
-    with scenarios {
-  how = each("stop", "kill", "power cut")
-  with_tool(() => {
-    write_campaign(one_rheometer([Sample { ..paste, aliquots: 4, tests: paste.tests[..1] }]))
-    process = start_today(9m)
-    if how == "power cut" {
-      main_host().power_loss()
-      main_host().start()
-    } else {
-      process.signal(if how == "stop" { :int } else { :kill })
-    }
-
-    expect process.wait_for_exit(1s) == if how == "stop" { 130 } else { 137 }
-    expect run_today() == CommandResult {
-      stdout: """
-        Results
-        sample  test  viscosity (Pa·s)            aliquot  fixture   rheometer
-        paste   low   300 at 1 mm, 300 at 0.5 mm  3        serrated  north
-
-        Wall slip and repeats
-        sample  test  viscosity (Pa·s)            difference  aliquot  fixture  rheometer  repeat
-        paste   low   200 at 1 mm, 150 at 0.5 mm  25% > 5%    1        plate    north      aliquot 3 with serrated
-
-        Samples that ran out: none
-
-        Aliquots left
-        sample  left  cut short
-        paste   1     1
-
-        Tests with a result: 1 of 1
-
-        """,
-      stderr: "running paste low on north (aliquot 3, serrated)\n",
-    }
-  })
-}
-
-test "a kill in the warm-up spends nothing, and a later one can use up a sample" with scenarios {
-  with_tool(() => {
-    write_campaign(one_rheometer([Sample { ..paste, aliquots: 1, tests: paste.tests[..1] }]))
-    start_today(1m).signal(:kill)
-    process = start_today(3m)
-    process.signal(:kill)
-    expect process.stderr() == "running paste low on north (aliquot 1, plate)\n"
-    expect run_today() == CommandResult {
-      exit_code: 1,
-      stdout: """
-        Results
-        sample  test  viscosity (Pa·s)        aliquot  fixture  rheometer
-        paste   low   none (out of aliquots)  1        plate    north
-
-        Wall slip and repeats: none
-
-        Samples that ran out
-        sample  aliquots  tests that needed more
-        paste   1         low
-
-        Aliquots left
-        sample  left  cut short
-        paste   0     1
-
-        Tests with a result: 0 of 1
-
-        """,
-    }
-  })
-}
-
-test "a ledger that another campaign is using is refused, and that one goes on" with scenarios {
-  with_tool(() => {
-    write_campaign(one_rheometer([gel]))
-    first = start_today(each(1m, 3m))
-    expect_refusal("lab.ledger: the ledger is in use by another campaign")
-    expect first.wait_for_exit(1h) == 1
-    expect run_today() == CommandResult { exit_code: 1, stdout: first.stdout() }
-  })
-}
-
-test "a ledger that can't be written stops the campaign, with a report and code 3" with scenarios {
-  with_tool(() => {
-    write_campaign(one_rheometer([Sample { ..melt, tests: melt.tests[..1] }]))
-    process = start_today(3m)
-    set_disk_fault(:full)
-    expect process.wait_for_exit(1h) == 3
-    expect process.stderr().ends_with(
-      "labrun: stopped, as the ledger can't be written: \"lab.ledger\": the disk is full\n"
-    )
-
-    // The run's readings weren't saved, so they aren't shown.
-    expect process.stdout().contains("melt    slow  none (stopped)    1        plate    north\n")
-    expect process.stdout().contains("melt    2     1\n")
-    set_disk_fault(:ok)
-    expect run_today().stderr == "running melt slow on north (aliquot 2, plate)\n"
-  })
-}
-
-const ledger_warning = "labrun: stopped, as the ledger can't be written: \"lab.ledger\": "
-
-test "a ledger that's set aside, with a copy in its place, stops the campaign" with scenarios {
-  with_tool(() => {
-    process = start_today(1m)  // Both rheometers are warming up.
-    main_host().run_function(() => {
-      io.rename("lab.ledger", "lab.bak")
-      io.copy_file("lab.bak", "lab.ledger")
-    })
-
-    expect process.wait_for_exit(1h) == 3
-    expect process.stderr().starts_with(ledger_warning) and process.stderr().lines().size == 1
-    expect process.stdout().ends_with("Tests with a result: 0 of 3\n")
-  })
-}
-
-test "a stop doesn't hide a ledger that was removed" with scenarios {
-  with_tool(() => {
-    process = start_today(3m)  // Two aliquots are loaded, and neither run has ended.
-    main_host().run_function(() => io.remove("lab.ledger"))
-    wait(1m)
-    process.signal(:term)
-    expect process.wait_for_exit(1s) == 3
-    expect process.stderr().ends_with("{ledger_warning}no such file or folder\n")
-    expect process.stdout().ends_with("Tests with a result: 0 of 3\n")
-  })
-}
-
-type LedgerName = only_name | hard_link | symbolic_link
-
-fn LedgerName.create(self) {
-  if self is :only_name { return }
-  io.save("real.ledger", "")
-  if self is :hard_link {
-    file_details.make_hard_link("real.ledger", "lab.ledger")
-  } else {
-    file_details.make_symlink("real.ledger", "lab.ledger")
-  }
-}
-
-// What someone may do to a ledger that's in use.
-table Meddling       | loses_ledger: Bool {
-  back_up            | false
-  move_and_move_back | false
-  move_and_link_back | false
-  remove             | true
-  move               | true
-  move_and_copy_back | true
-  replace_with_copy  | true
-  link_to_copy       | true
-  empty              | true
-  lengthen           | true
-}
-
-fn Meddling.apply(self) {
-  io.copy_file("lab.ledger", "copy")
-  match self {
-    :back_up => {}
-    :move_and_move_back => {
-      io.rename("lab.ledger", "moved")
-      io.rename("moved", "lab.ledger")
-    }
-    :move_and_link_back => {
-      io.rename("lab.ledger", "moved")
-      file_details.make_symlink("moved", "lab.ledger")
-    }
-    :remove => io.remove("lab.ledger")
-    :move => io.rename("lab.ledger", "moved")
-    :move_and_copy_back => {
-      io.rename("lab.ledger", "moved")
-      io.copy_file("moved", "lab.ledger")
-    }
-    :replace_with_copy => io.rename("copy", "lab.ledger")
-    :link_to_copy => {
-      io.remove("lab.ledger")
-      file_details.make_symlink("copy", "lab.ledger")
-    }
-    :empty => io.open_to_write("lab.ledger").resize(0)
-    :lengthen => io.open_to_write("lab.ledger").add("\n")
-  }
-}
-
-table StopSignal | signal: SignalKind {
-  ctrl_c         | :int
-  terminate      | :term
-  hang_up        | :hup
-}
-
-test "whatever is done to the ledger, the next day has every run or the exit code is 3" (
-  drawn: DrawnCampaign,
-  name: LedgerName,
-  meddling: Meddling,
-  after: HalfMinutes,
-  stop: StopSignal?,
-) with scenarios {
-  with_tool(() => {
-    write_campaign(drawn.plan())
-    main_host().run_function(() => name.create())
-    process = start_today(30s * after + 10s)
-    if process.exit_code() is not none { return }
-
-    log = process.stderr()
-    main_host().run_function(() => meddling.apply())
-    if stop is some(how) { process.signal(how.signal) }
-    exit_code = process.wait_for_exit(24h) else panic("every campaign ends")
-    expect process.stdout().contains("Tests with a result")
-    expect (exit_code == 3) == meddling.loses_ledger
-    if meddling.loses_ledger {
-      [warning] = process.stderr()[log.size..].lines() else panic("nothing more is loaded")
-      expect warning.starts_with(ledger_warning)
-    } else {
-      today = CommandResult { exit_code, stdout: process.stdout(), stderr: process.stderr() }
-      expect_true_days(drawn.plan(), [today, run_today()])
-    }
-  })
-}
-
-test "whatever fails, no aliquot is loaded twice and no settled test changes" with scenarios {
-  plan = made_up.lab(2, [
-    made_up.sample("sticky", 3, [["smooth-a"]]),
-    made_up.sample("slick", 4, [["smooth-b", "rough-a"]]),
-  ])
-  with_tool(() => {
-    write_campaign(plan)
-    days = simulate(() => [run_today(), run_today()])
-    before_cut = run_today()
-    main_host().power_loss()
-    main_host().start()
-    expect run_today() == CommandResult { stdout: before_cut.stdout }
-    expect_true_days(plan, [days[0], days[1], before_cut])
-  })
-}
-
-data Break { after: HalfMinutes, is_kill: Bool }
-type Breaks = List<Break> where it.size <= 3
-
-test "so it is for any campaign that's stopped or killed again and again" (
-  drawn: DrawnCampaign,
-  breaks: Breaks,
-) with scenarios {
-  with_tool(() => {
-    write_campaign(drawn.plan())
-    var days = List<CommandResult>()
-    for next in breaks {
-      process = start_today(30s * next.after + 10s)
-      process.signal(if next.is_kill { :kill } else { :int })
-      exit_code = process.wait_for_exit(1s) else panic("it has been stopped")
-      days.push(CommandResult { exit_code, stdout: process.stdout(), stderr: process.stderr() })
-    }
-
-    expect_true_days(drawn.plan(), days + [run_today()])
-  })
 }
 
 const wax = Sample { ..oil, name: "wax", material: Material { viscosity: 40.0 } }
