@@ -72,7 +72,7 @@ test may_name_spent {
   [slipped, slipped], true       => true
 }
 
-test "anything else may change" {
+test "an edit that goes against no earlier run is accepted" {
   (piece, replacement) = each(
     (`"north"`, `"east"`),
     (`"plate-25"`, `"cone"`),

@@ -86,7 +86,7 @@ test "a ledger opens after a power cut at any point, with all that was saved, an
   expect read_back() == runs_after(5)
 }
 
-test "so it does after a write or a sync that fails" {
+test "a ledger opens after a write or a sync that fails, with all that was saved, and can go on" {
   failing = each(0..26)
   Fs.failing_changes = [failing]
   saved = write_from(0)
@@ -133,7 +133,7 @@ test "a ledger whose creation was cut off is new" {
   expect write_from(0) == 5 and read_back() == runs_after(5)
 }
 
-test "so is one whose first sync failed just before a kill" {
+test "a ledger whose first sync failed just before a kill is new" {
   file = io.open_to_write("lab")
   Fs.failing_syncs = 1
   expect save(file, 0, Header {}.line()) fails io.Error { .. }

@@ -12,7 +12,7 @@ test "below its critical stress, a melt reads the same at any gap" {
   expect reading("hdpe", "plate-25", 0.1, each(1.0, 0.5)) == 20095.1
 }
 
-test "above it, a smooth plate reads low, and lower at the narrow gap" {
+test "above a melt's critical stress, a smooth plate reads low, and lower at the narrow gap" {
   // 8000 × 10^-0.4, which slip scales by (1 / 1.4)^0.6 and (0.5 / 0.9)^0.6
   expect reading("hdpe", "serrated-25", 10.0, each(1.0, 0.5)) == 3184.86
   expect reading("hdpe", "plate-25", 10.0, 1.0) == 2602.63
@@ -62,7 +62,11 @@ test "an extreme rate or gap doesn't change a Newtonian sample's reading" {
 
 type Setting = F64 where 0.0 < it <= F64.max_value()  // all that the file accepts
 
-test "nor does any other" (thickness: Hundredths, shear_rate: Setting, gap_mm: Setting) {
+test "no rate or gap changes a Newtonian sample's reading" (
+  thickness: Hundredths,
+  shear_rate: Setting,
+  gap_mm: Setting,
+) {
   viscosity = F64(thickness) / 100.0
   expect newtonian_reading(viscosity, shear_rate, F64.infinity(), gap_mm) == to_reading(viscosity)
   expect newtonian_reading(viscosity, shear_rate, 0.0, gap_mm) == to_reading(viscosity / 3.0)

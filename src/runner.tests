@@ -132,7 +132,7 @@ test "tests run at once, unless they need the same fixture or rheometer" {
   expect minutes_to_run(lab(3, [sample("sticky", 2, [["smooth-a"], ["smooth-a"]])])) == 12
 }
 
-test "repeats run at once too" {
+test "repeats run at once on different fixtures" {
   slick = sample("slick", 4, [["smooth-a", "rough-a"], ["smooth-b", "rough-b"]])
   expect minutes_to_run(lab(3, [slick])) == 12
 }
@@ -277,7 +277,7 @@ test "a ledger that can't be written stops every rheometer, and only what it sav
   expect_rules_kept(busy_lab(), records, was_stopped: Ledger.is_full)
 }
 
-test "they stop at once, and not when their runs end" {
+test "a ledger that can't be written stops the rheometers at once, and not when their runs end" {
   var sticky = sample("sticky", 2, [["smooth-a"], ["smooth-b"]])
   sticky.tests[1].seconds_per_gap = 3600
   Ledger.room = 2

@@ -28,7 +28,7 @@ test "a report that's being read is printed whole, whenever a signal comes" {
   expect Stdout.taken == report and stop.signal() == signal
 }
 
-test "with no signal, it waits for any reader" {
+test "with no signal, the report waits for any reader" {
   Stdout.pace = 24h
   stop = Stop.listen()
   stop.print(report)
