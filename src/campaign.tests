@@ -118,6 +118,16 @@ test aliquot_complaint {
   "-99999999999999999999" => "hdpe/fast: its sample has no aliquot -99999999999999999999"
 }
 
+test "a huge aliquot gets the decoder's own message if its test's name can't be read" {
+  replacement = each(
+    `"aliquot": 99999999999999999999`,
+    `"aliquot": 99999999999999999999, "name": 3`,
+    `"name": "fast", "aliquot": 99999999999999999999, "name": "quick"`,
+  )
+  expect complaint(`"name": "fast"`, replacement)
+    == `"samples[0].tests[1].aliquot": is out of range`
+}
+
 test "an aliquot that isn't a whole number is refused as it is in other fields" {
   value = each("1.5", "2.0", "1e0", `"2"`, "null", "true", "[1]")
   other = complaint(`"fast"`, "\"fast\", \"seconds_per_gap\": {value}")

@@ -28,6 +28,16 @@ test "a mistake in the file or the options runs nothing" with scenarios {
   })
 }
 
+test "a fixture with a mistake is named without the file's escapes" with scenarios {
+  with_tool(() => {
+    replace_in_campaign(`"roughened"`, `"roughened", "c\u00f4ne": "rough"`)
+    expect run_once() == CommandResult {
+      exit_code: 2,
+      stderr: "labrun: \"fixtures.cône\": must be smooth or roughened\n",
+    }
+  })
+}
+
 test "a mistake in the campaign file creates no ledger" with scenarios {
   with_tool(() => {
     write_campaign(one_rheometer([paste, paste]))

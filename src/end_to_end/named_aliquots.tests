@@ -135,6 +135,7 @@ test "an aliquot that the sample doesn't have runs nothing" with scenarios {
   (value, message) = each(
     ("5", "oil/wide: its sample has no aliquot 5"),
     ("0", "oil/wide: its sample has no aliquot 0"),
+    ("99999999999999999999", "oil/wide: its sample has no aliquot 99999999999999999999"),
     ("1.5", `"samples[0].tests[1].aliquot": must be a whole number`),
   )
   with_tool(() => {

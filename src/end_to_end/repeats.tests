@@ -1,4 +1,4 @@
-// The limit of one repeat for a test that slips.
+// Which tests are repeated, and the limit of one repeat.
 import server/scenarios
 import ../campaign { Material, Name, Sample, Test }
 import ../main { run_once, with_tool, write_campaign }
@@ -10,6 +10,35 @@ const slips_on_any = Sample {
 }
 
 const plate_or_grit: List<Name> = ["plate", "grit"]
+
+test "readings that differ by just the tolerance aren't repeated" with scenarios {
+  flow = Sample { ..paste, tests: [new_test("flow", 1.0)] }
+  with_tool(() => {
+    write_campaign(one_rheometer([
+      Sample { ..flow, name: "at-limit", tolerance_percent: 25 },
+      Sample { ..flow, name: "over-limit", tolerance_percent: 24.99 },
+    ]))
+    result = run_once()
+    expect result.exit_code == 0
+    expect result.stdout == """
+      Results
+      sample      test  viscosity (Pa·s)            aliquot  fixture   rheometer
+      at-limit    flow  200 at 1 mm, 150 at 0.5 mm  1        plate     north
+      over-limit  flow  300 at 1 mm, 300 at 0.5 mm  2        serrated  north
+
+      Wall slip and repeats
+      sample      test  viscosity (Pa·s)            difference    aliquot  fixture  rheometer  repeat
+      over-limit  flow  200 at 1 mm, 150 at 0.5 mm  25% > 24.99%  1        plate    north      aliquot 2 with serrated
+
+      Samples that ran out
+      sample      aliquots  tests that needed more
+      over-limit  2         -
+
+      Tests with a result: 2 of 2
+
+      """
+  })
+}
 
 test "a test whose repeat slips too isn't run a third time" with scenarios {
   with_tool(() => {

@@ -1,8 +1,10 @@
 // The report of a campaign that runs to its end.
 import server/scenarios { CommandResult, run_command, write_file }
+import ../campaign { Material, Sample }
 import ../made_up { DrawnCampaign }
-import ../main { replace_in_campaign, run_once, with_tool, write_campaign }
+import ../main { replace_in_campaign, run_once, run_today, with_tool, write_campaign }
 import ./judge { expect_true_report }
+import ./samples { new_test, oil, one_rheometer }
 
 test "the example has a result for every test, and one repeat" with scenarios {
   with_tool(() => {
@@ -78,6 +80,41 @@ test "a sample that starts with no aliquots is reported, and the others still ru
   })
 }
 
+test "a reading just below the range is no result, and one at its edge is" with scenarios {
+  flow = Sample { ..oil, tests: [new_test("flow", 1.0)] }
+  with_tool(() => {
+    write_campaign(one_rheometer([
+      Sample { ..flow, name: "vapor", aliquots: 3, material: Material { viscosity: 0.0009 } },
+      Sample { ..flow, name: "thin-oil", aliquots: 2, material: Material { viscosity: 0.001 } },
+      Sample {
+        ..oil,
+        name: "lost",
+        aliquots: 0,
+        tests: [new_test("low", 1.0), new_test("high", 10.0)],
+      },
+    ]))
+    result = run_once()
+    expect result.exit_code == 1
+    expect result.stdout == """
+      Results
+      sample    test  viscosity (Pa·s)                      aliquot  fixture  rheometer
+      vapor     flow  none (outside the rheometer's range)  1        plate    north
+      thin-oil  flow  0.001 at 1 mm, 0.001 at 0.5 mm        1        plate    north
+      lost      low   none (out of aliquots)
+      lost      high  none (out of aliquots)
+
+      Wall slip and repeats: none
+
+      Samples that ran out
+      sample  aliquots  tests that needed more
+      lost    0         low, high
+
+      Tests with a result: 1 of 4
+
+      """
+  })
+}
+
 test "a campaign with no samples has an empty report" with scenarios {
   with_tool(() => {
     write_file("empty.json", `{"rheometers": ["north"], "fixtures": {}, "samples": []}`)
@@ -88,6 +125,26 @@ test "a campaign with no samples has an empty report" with scenarios {
         Wall slip and repeats: none
 
         Samples that ran out: none
+
+        Tests with a result: 0 of 0
+
+        """,
+    }
+  })
+}
+
+test "with a ledger, an empty report also says that no aliquots are left" with scenarios {
+  with_tool(() => {
+    write_campaign(one_rheometer([]))
+    expect run_today() == CommandResult {
+      stdout: """
+        Results: none
+
+        Wall slip and repeats: none
+
+        Samples that ran out: none
+
+        Aliquots left: none
 
         Tests with a result: 0 of 0
 
