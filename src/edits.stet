@@ -1,6 +1,7 @@
 // Which edits to the campaign file can stand, once some of its tests have been run.
 import ./campaign { Campaign, Invalid, Sample, Test }
-import ./schedule { PastRun, Record, Schedule }
+import ./runs { PastRun }
+import ./schedule { Record, Schedule }
 
 // Whether the file still has the run's aliquot, and its test with the settings that it was run at.
 pub spec fn is_still_planned(plan: Campaign, earlier: PastRun) -> Bool {

@@ -1,4 +1,4 @@
-import ./schedule { Outcome, Readings, Run }
+import ./runs { Outcome, Readings, Run }
 
 const example: Str = embed "../examples/campaign.json"
 

@@ -4,9 +4,8 @@
 import ./campaign { Campaign }
 import ./ledger { Ledger }
 import ./rheometers { Rheometers }
-import ./schedule {
-  count_kept, runs_of, Job, Outcome, PastRun, Record, Run, Schedule, list_entries, planned_entries,
-}
+import ./runs { Outcome, PastRun, Run, runs_of }
+import ./schedule { Job, Record, Schedule, count_kept, list_entries, planned_entries }
 import ./stock { Aliquot, Inventory, Reservation }
 
 // What one rheometer has reserved, and for which test.

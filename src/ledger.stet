@@ -11,7 +11,7 @@ import json
 import system
 import ./campaign { Campaign, Invalid }
 import ./edits
-import ./schedule { PastRun }
+import ./runs { PastRun }
 
 pub port Ledger {
   // Returns whether the run is saved. Once that has failed, nothing more is saved.

@@ -1,7 +1,7 @@
 import system { FakeDisk }
 import tasks
 import ./made_up
-import ./schedule { Outcome, Readings, Run }
+import ./runs { Outcome, Readings, Run }
 
 with Fs, Disk, FileInfo, FileControl = FakeDisk.new()
 

@@ -9,7 +9,7 @@ import ./ledger { Keeper, Ledger }
 import ./report
 import ./rheometers { Rheometers, Simulator }
 import ./runner
-import ./schedule { PastRun }
+import ./runs { PastRun }
 import ./stop { Stop }
 
 // Runs a campaign of flow tests on simulated rheometers, repeats those that show wall slip, and

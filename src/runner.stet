@@ -4,7 +4,8 @@ import ./campaign { Campaign }
 import ./lab { Lab }
 import ./ledger { Ledger }
 import ./rheometers { Rheometers }
-import ./schedule { Job, Outcome, PastRun, Readings, Record }
+import ./runs { Outcome, PastRun, Readings }
+import ./schedule { Job, Record }
 import ./slip { Viscosity }
 import ./stock { Reservation }
 

@@ -1,27 +1,7 @@
 // Which test runs next, and what follows from its readings. Nothing here waits or uses a port.
-import json { Json }
-import ./campaign { Campaign, Positive, Sample, Test }
-import ./slip { Percent, Viscosity }
-
-// One reading for each of a test's gaps.
-pub data Readings { first: Viscosity, second: Viscosity }
-
-pub type Outcome = readings(Readings) | out_of_range | interrupted
-
-// One aliquot's time in a rheometer.
-pub data Run { rheometer: Text, aliquot: Int, fixture: Text, outcome: Outcome }
-
-// A run as it's remembered from day to day, with the settings that its readings depend on.
-pub data PastRun {
-  sample: Text,
-  test: Text,
-  shear_rate: Positive,
-  gaps_mm: [Positive; 2],
-  tolerance: Percent,
-  run: Run,
-}
-
-pub PastRun is Json { is_saved = true }
+import ./campaign { Campaign, Sample, Test }
+import ./runs { PastRun, Readings, Run, runs_of, shows_slip }
+import ./slip { Percent }
 
 pub type Status =
   | unfinished  // It's in the queue, or on a rheometer.
@@ -66,8 +46,6 @@ pub type Record {
       @needs_run() and @count_full_runs() < 2
   }
 
-pub spec fn Run.is_cut_short(self) -> Bool { @outcome is :interrupted }
-
 pub spec fn Record.count_full_runs(self) -> Int { @runs.count(run => not run.is_cut_short()) }
 
 // Whether each of the test's runs, if it has had any, slipped or was cut short.
@@ -88,13 +66,6 @@ pub spec fn Record.was_cut_short_today(self) -> Bool {
 
 pub spec fn Record.is_settled(self) -> Bool {
   @status is :measured(_) | :slipped_again | :out_of_range
-}
-
-pub spec fn shows_slip(run: Run, tolerance: Percent) -> Bool {
-  match run.outcome {
-    :readings(pair) => slip.is_slip(pair.first, pair.second, tolerance)
-    :out_of_range | :interrupted => false
-  }
 }
 
 pub fn Record.slipped_in(self, run: Run) -> Bool {
@@ -300,18 +271,6 @@ pub spec fn Record.owns(self, earlier: PastRun) -> Bool {
 // Whether the test has had just the runs that are its own among these.
 pub spec fn Record.recalls(self, past: [PastRun]) -> Bool {
   @runs == runs_of(past, @sample, @test.name)
-}
-
-pub spec fn runs_of(past: [PastRun], sample: Str, test: Str) -> [Run] {
-  claim every run in result {
-    any earlier in past {
-      earlier.sample == sample and earlier.test == test and earlier.run == run
-    }
-  }
-
-  last = past.last() else return []
-  before = runs_of(past[..past.size - 1], sample, test)
-  if last.sample == sample and last.test == test { before + [last.run] } else { before }
 }
 
 pub spec fn are_named_apart(records: [Record]) -> Bool {

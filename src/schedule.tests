@@ -1,3 +1,5 @@
+import ./runs { Outcome }
+
 const example: Str = embed "../examples/campaign.json"
 const clean = Outcome.readings(Readings { first: 100, second: 99 })
 const slipped = Outcome.readings(Readings { first: 100, second: 50 })
