@@ -9,7 +9,7 @@ const earlier = PastRun {
   shear_rate: 10.0,
   gaps_mm: [1.0, 0.5],
   tolerance: 5,
-  run: Run { rheometer: "north", aliquot: 3, fixture: "plate-25", outcome: :interrupted },
+  run: Run { rheometer: "north", aliquot: 3, fixture: "plate-25", outcome: :cut_short },
 }
 
 // Why the example is refused once a piece of it is replaced, or none if it isn't.
@@ -62,14 +62,14 @@ fn may_name_spent(outcomes: [Outcome], lists_roughened: Bool) -> Bool {
 }
 
 test may_name_spent {
-  [:interrupted], false          => false
-  [slipped], true                => false
-  [slipped, :interrupted], true  => false
-  [slipped], false               => true
-  [slipped, :interrupted], false => true
-  [clean], true                  => true
-  [:out_of_range], true          => true
-  [slipped, slipped], true       => true
+  [:cut_short], false          => false
+  [slipped], true              => false
+  [slipped, :cut_short], true  => false
+  [slipped], false             => true
+  [slipped, :cut_short], false => true
+  [clean], true                => true
+  [:out_of_range], true        => true
+  [slipped, slipped], true     => true
 }
 
 test "an edit that goes against no earlier run is accepted" {

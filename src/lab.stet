@@ -61,15 +61,13 @@ pub unique type Lab {
     identical(@schedule.plan, old @schedule.plan)
       and identical(list_entries(@schedule.records), list_entries(old @schedule.records))
   }
-  // A settled test's record never changes, and a test is only on hold if it was cut short today.
+  // A settled test's record never changes, and no test is left unjudged.
   claim every method {
     every id, record in old @schedule.records {
       if record.is_settled() { identical(@schedule.records.get(id), some(record)) }
     }
   }
-  claim every record in @schedule.records {
-    record.status is not :on_hold or record.was_cut_short_today()
-  }
+  claim every record in @schedule.records { record.status is not :unjudged }
   // No test is lost or run twice at once: one that's open is in the queue or on just one rheometer.
   claim every id in 0..@schedule.records.size {
     @schedule.is_running(id) == any _, held in @holdings { held.id == id }
@@ -283,10 +281,10 @@ pub fn Lab.load(edit self, rheometer: Str) -> Bool {
 
   claim before Ledger.record(saved) {
     (old @schedule.records)[reserved.id].is_saved_as(saved)
-      and saved.run == reserved.run_on(rheometer, :interrupted)
+      and saved.run == reserved.run_on(rheometer, :cut_short)
   }
 
-  if not @save_run(rheometer, :interrupted) { return false }
+  if not @save_run(rheometer, :cut_short) { return false }
   edit holding = @holdings[rheometer]
   holding.is_loaded = true
   @loaded = proof_only(@loaded + [holding.aliquot])
@@ -307,22 +305,22 @@ pub fn Lab.finish(edit self, rheometer: Str, take reservation: Reservation, outc
   claim @schedule.records[held.id].sample == held.aliquot.sample
   claim @schedule.records[held.id].runs
     == (old @schedule.records)[held.id].runs
-      + [held.run_on(rheometer, if Ledger.record returned false { :interrupted } else { outcome })]
+      + [held.run_on(rheometer, if Ledger.record returned false { :cut_short } else { outcome })]
 
   // What a run showed is only kept if the ledger has it too.
-  claim outcome is :interrupted or Ledger.record called
+  claim outcome is :cut_short or Ledger.record called
   claim before Ledger.record(saved) {
     (old @schedule.records)[held.id].is_saved_as(saved)
       and saved.run == held.run_on(rheometer, outcome)
   }
 
-  is_saved = outcome is :interrupted or @save_run(rheometer, outcome)
+  is_saved = outcome is :cut_short or @save_run(rheometer, outcome)
   holding = @holdings[rheometer]
   Rheometers.unload(rheometer)
   @stock.finish(take reservation)
   @schedule.finish(
     holding.id,
-    holding.run_on(rheometer, if is_saved { outcome } else { :interrupted }),
+    holding.run_on(rheometer, if is_saved { outcome } else { :cut_short }),
   )
   @holdings.swap_remove(rheometer)
 }

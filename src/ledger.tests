@@ -22,9 +22,9 @@ fn run_of(test: Int, aliquot: Int, outcome: Outcome) -> PastRun {
 
 // Three runs start, and then the third ends, and the first.
 const writes: List<PastRun> = [
-  run_of(0, 1, :interrupted),
-  run_of(1, 2, :interrupted),
-  run_of(2, 3, :interrupted),
+  run_of(0, 1, :cut_short),
+  run_of(1, 2, :cut_short),
+  run_of(2, 3, :cut_short),
   run_of(2, 3, :readings(Readings { first: 0.001, second: 999_999_999_999.999999 })),
   run_of(0, 1, :out_of_range),
 ]

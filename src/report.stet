@@ -168,9 +168,7 @@ fn left_rows(samples: [Sample], records: [Record]) -> List<List<Text>> {
       (cut_short.get(name) else 0) == count_cut_short(records[..done], name)
     }
 
-    cut_short.get_or_insert(record.sample, 0) += record.runs.count(
-      run => run.outcome is :interrupted
-    )
+    cut_short.get_or_insert(record.sample, 0) += record.runs.count(run => run.outcome is :cut_short)
   }
 
   samples.map(sample => [
@@ -203,10 +201,10 @@ fn describe_readings(record: Record, pair: Readings) -> Text {
 }
 
 table describe_status(status: Status) -> Str {
-  :unfinished or :on_hold => "stopped"
-  :measured(_)            => "measured"
-  :slipped_again          => "slipped again when repeated"
-  :out_of_aliquots        => "out of aliquots"
-  :no_roughened_fixture   => "slipped, and no roughened fixture suits it"
-  :out_of_range           => "outside the rheometer's range"
+  :unjudged or :open or :cut_short => "stopped"
+  :measured(_)                     => "measured"
+  :slipped_again                   => "slipped again when repeated"
+  :out_of_aliquots                 => "out of aliquots"
+  :no_roughened_fixture            => "slipped, and no roughened fixture suits it"
+  :out_of_range                    => "outside the rheometer's range"
 }

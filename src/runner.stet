@@ -115,12 +115,12 @@ fn read_both_gaps(rheometer: Str, job: Job, speed: Speed) -> Outcome {
   test = job.test
   var readings = List<Viscosity>()
   for gap_mm in test.gaps_mm {
-    if not wait(Duration.from_seconds(test.seconds_per_gap), speed) { return :interrupted }
+    if not wait(Duration.from_seconds(test.seconds_per_gap), speed) { return :cut_short }
     readings.push(Rheometers.measure(rheometer, test.shear_rate, gap_mm) else return :out_of_range)
   }
 
   :readings(Readings { first: readings[0], second: readings[1] })
 }
 
-// Returns false if it was interrupted.
+// Returns false if a stop cut it short.
 fn wait(lab_time: Duration, speed: Speed) -> Bool { tasks.sleep(lab_time / speed) is :woke }

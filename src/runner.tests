@@ -115,7 +115,7 @@ test "a stop during the warm-up spends no aliquot, and one after it does" {
   expect Rheometers.history.is_empty()
 
   record = tasks.limit_waits(3m, () => run_campaign(plan, 1))[0]
-  expect record.status is :on_hold and record.runs.map(run => run.outcome) == [:interrupted]
+  expect record.status is :cut_short and record.runs.map(run => run.outcome) == [:cut_short]
 }
 
 fn minutes_to_run(plan: Campaign) -> Int {
@@ -150,17 +150,17 @@ fn expect_true_runs(record: Record, planned: Sample, was_stopped: Bool) {
       :readings(pair) =>
         expect ending != :out_of_range and pair == readings_of(aliquot, run.fixture)
       :out_of_range => expect ending == :out_of_range
-      :interrupted => expect was_stopped
+      :cut_short => expect was_stopped
     }
 
-    if index < record.runs.size - 1 { expect ending == :slipped and run.outcome != :interrupted }
+    if index < record.runs.size - 1 { expect ending == :slipped and run.outcome != :cut_short }
   }
 }
 
 // Whether the test has had no run, or its last one slipped.
 fn needs_run(record: Record) -> Bool {
   run = record.runs.last() else return true
-  run.outcome != :interrupted and foresee(record.sample, record.test, run.fixture) == :slipped
+  run.outcome != :cut_short and foresee(record.sample, record.test, run.fixture) == :slipped
 }
 
 // The status follows from the test's last run. `own` is all of its sample's records.
@@ -173,18 +173,19 @@ fn expect_true_status(record: Record, own: [Record], planned: Sample, was_stoppe
     :slipped_again => expect needs_run(record) and record.runs.size == 2
     :out_of_aliquots => {
       used = Rheometers.history.count(mount => mount.aliquot.sample == record.sample)
-      set_aside = own.count(other => other.status is :unfinished and needs_run(other))
+      set_aside = own.count(other => other.status is :open and needs_run(other))
       expect needs_run(record) and record.runs.size < 2 and used + set_aside == planned.aliquots
     }
     :no_roughened_fixture => {
       expect needs_run(record) and record.runs.size == 1 and not has_rough_fixture
     }
-    :unfinished => {
+    :open => {
       expect was_stopped
       awaits_repeat = needs_run(record) and record.runs.size == 1 and has_rough_fixture
       expect outcome is none or awaits_repeat
     }
-    :on_hold => expect was_stopped and outcome == :interrupted
+    :cut_short => expect was_stopped and outcome == :cut_short
+    :unjudged => panic("every test has been judged")
   }
 }
 
@@ -192,7 +193,7 @@ fn expect_true_status(record: Record, own: [Record], planned: Sample, was_stoppe
 fn is_due(sample_name: Str, test: Test, past: [PastRun]) -> Bool {
   endings = past
     .filter(earlier => earlier.sample == sample_name and earlier.test == test.name)
-    .filter(earlier => earlier.run.outcome != :interrupted)
+    .filter(earlier => earlier.run.outcome != :cut_short)
     .map(earlier => foresee(sample_name, test, earlier.run.fixture))
   endings.is_empty() or (endings == [:slipped] and test.fixtures.any(fixture => is_rough(fixture)))
 }
@@ -217,9 +218,7 @@ fn expect_true_aliquots(records: [Record], past: [PastRun], was_stopped: Bool) {
     spent = own.flat_map(other => other.runs.map(run => run.aliquot))
     awaited = awaited_aliquot(record, past)
     today = record.runs[record.recalled..]
-    if awaited is not none and today.is_empty() {
-      expect was_stopped and record.status is :unfinished
-    }
+    if awaited is not none and today.is_empty() { expect was_stopped and record.status is :open }
 
     // A test that names an aliquot only gets another once it has had that one.
     if record.test.aliquot is some(number) and not today.is_empty() {
@@ -273,7 +272,7 @@ test "any campaign keeps the rules if it's stopped" (drawn: DrawnCampaign, stop:
 test "a ledger that can't be written stops every rheometer, and only what it saved is a result" {
   Ledger.room = each(0..16)  // The campaign has up to eight runs, and writes each twice.
   records = always(is_safe, () => simulate(() => run_campaign(busy_lab(), 1)))
-  expect Ledger.is_full == records.any(record => record.status is :unfinished | :on_hold)
+  expect Ledger.is_full == records.any(record => record.status is :unjudged | :open | :cut_short)
   expect_rules_kept(busy_lab(), records, was_stopped: Ledger.is_full)
 }
 
@@ -343,8 +342,8 @@ test "any campaign keeps the rules over several days" (drawn: DrawnCampaign, day
     }
 
     for id, record in records {
-      expect record.runs.count(run => run.outcome != :interrupted) <= 2
-      if day is none { expect record.status is not :unfinished | :on_hold }
+      expect record.runs.count(run => run.outcome != :cut_short) <= 2
+      if day is none { expect record.status is not :unjudged | :open | :cut_short }
       if record.status is :measured(_) | :slipped_again | :out_of_range { settled[id] = record }
     }
 

@@ -6,7 +6,7 @@ import ./slip { Percent, Viscosity }
 // One reading for each of a test's gaps.
 pub data Readings { first: Viscosity, second: Viscosity }
 
-pub type Outcome = readings(Readings) | out_of_range | interrupted
+pub type Outcome = readings(Readings) | out_of_range | cut_short
 
 // One aliquot's time in a rheometer.
 pub data Run { rheometer: Text, aliquot: Int, fixture: Text, outcome: Outcome }
@@ -22,13 +22,14 @@ pub data PastRun {
 }
 
 pub PastRun is Json { is_saved = true }
+pub Outcome is Json { cut_short as "interrupted" }
 
-pub spec fn Run.is_cut_short(self) -> Bool { @outcome is :interrupted }
+pub spec fn Run.is_cut_short(self) -> Bool { @outcome is :cut_short }
 
 pub spec fn shows_slip(run: Run, tolerance: Percent) -> Bool {
   match run.outcome {
     :readings(pair) => slip.is_slip(pair.first, pair.second, tolerance)
-    :out_of_range | :interrupted => false
+    :out_of_range | :cut_short => false
   }
 }
 

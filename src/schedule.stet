@@ -4,8 +4,9 @@ import ./runs { PastRun, Readings, Run, runs_of, shows_slip }
 import ./slip { Percent }
 
 pub type Status =
-  | unfinished  // It's in the queue, or on a rheometer.
-  | on_hold     // It was cut short, or has yet to be judged.
+  | unjudged   // It needs a run, and whether it can have one is about to be decided.
+  | open       // It's in the queue, or on a rheometer.
+  | cut_short  // Its run was cut short today, so it waits for another day.
   | measured(Readings)
   | slipped_again
   | out_of_aliquots
@@ -19,12 +20,12 @@ pub type Record {
   pub readonly tolerance: Percent,
   pub readonly runs: List<Run> = [],
   pub readonly recalled: Size = 0,  // how many of those runs are from earlier days
-  pub readonly status: Status = :on_hold,
+  pub readonly status: Status = :unjudged,
   pub readonly kept: Int? = none,  // the aliquot that its next run must use
 }
   // Only the aliquot that a test names is kept for it, and only for its first run of the day.
   claim if @kept is not none {
-    @kept == @test.aliquot and @runs.size == @recalled and @status is :unfinished | :on_hold
+    @kept == @test.aliquot and @runs.size == @recalled and @status is :open | :unjudged
   }
   // Readings that slipped are never a result.
   claim if @status is :measured(pair) { not slip.is_slip(pair.first, pair.second, @tolerance) }
@@ -42,7 +43,8 @@ pub type Record {
     :out_of_range => @runs.last()?.outcome == :out_of_range
     :slipped_again =>
       @count_full_runs() == 2 and @runs.last() is some(run) and shows_slip(run, @tolerance)
-    :unfinished | :on_hold | :out_of_aliquots | :no_roughened_fixture =>
+    :cut_short => @was_cut_short_today() and @needs_run() and @count_full_runs() < 2
+    :unjudged | :open | :out_of_aliquots | :no_roughened_fixture =>
       @needs_run() and @count_full_runs() < 2
   }
 
@@ -54,14 +56,14 @@ pub spec fn Record.needs_run(self) -> Bool {
 }
 
 // Whether the test is waiting for a run, or is in one.
-pub spec fn Record.is_open(self) -> Bool { @status is :unfinished }
+pub spec fn Record.is_open(self) -> Bool { @status is :open }
 
 pub spec fn Record.keeps(self, sample: Str, number: Int) -> Bool {
   @sample == sample and @kept == number
 }
 
 pub spec fn Record.was_cut_short_today(self) -> Bool {
-  @runs.size > @recalled and @runs.last()?.outcome == :interrupted
+  @runs.size > @recalled and @runs.last()?.outcome == :cut_short
 }
 
 pub spec fn Record.is_settled(self) -> Bool {
@@ -103,9 +105,9 @@ pub fn Record.to_past_run(self, run: Run) -> PastRun {
 fn Record.status_after(self, run: Run) -> Status {
   match run.outcome {
     :readings(pair) if not @slipped_in(run) => :measured(pair)
-    :readings(_) => if @has_slipped() { :slipped_again } else { :on_hold }
+    :readings(_) => if @has_slipped() { :slipped_again } else { :unjudged }
     :out_of_range => :out_of_range
-    :interrupted => :on_hold
+    :cut_short => :cut_short
   }
 }
 
@@ -119,7 +121,7 @@ pub data Job { id: Size, sample: Text, test: Test, fixture: Text, kept: Int? }
 pub type Schedule {
   pub readonly records: List<Record> = [],  // indexed by a Job's id
   pub readonly queue: List<Size> = [],
-  unpromised: Map<Text, Size>,  // aliquots, by sample
+  spare: Map<Text, Size>,  // how many aliquots are neither promised nor spent, by sample
   roughened: Set<Text>,
   pub readonly plan: ProofOnly<Campaign>,
 }
@@ -140,16 +142,16 @@ pub type Schedule {
   claim @queue.all_distinct(id => id)
   // Each of a sample's aliquots is spare, promised to a test, or spent on a run.
   claim every sample in @plan.samples {
-    @unpromised.get(sample.name) is some(spare)
-      and spare + spoken_for(@records, sample.name) == sample.aliquots
+    @spare.get(sample.name) is some(count)
+      and count + spoken_for(@records, sample.name) == sample.aliquots
   }
   claim every record in @records {
     any sample in @plan.samples { sample.name == record.sample }
   }
   // A test only goes without when its sample has none to spare.
   claim every record in @records {
-    @unpromised.get(record.sample) is some(spare)
-      and (record.status is not :out_of_aliquots or spare == 0)
+    @spare.get(record.sample) is some(count)
+      and (record.status is not :out_of_aliquots or count == 0)
   }
   // Each of today's runs had a fixture that suits its test, and each repeat a roughened one.
   claim every record in @records {
@@ -197,7 +199,7 @@ pub spec fn spoken_for(records: [Record], sample: Str) -> Int {
 // How many of the sample's aliquots should be on its shelf: the spare ones, and one for each queued
 // test that has none kept for it.
 pub spec fn Schedule.expected_stock(self, sample: Str) -> Int {
-  (@unpromised.get(sample) else 0)
+  (@spare.get(sample) else 0)
     + @queue.count(id => @records.get(id) is some(record) and record.draws_on(sample))
 }
 
@@ -257,10 +259,10 @@ pub spec fn Schedule.is_unstarted(self) -> Bool {
   every id, record in @records { record.runs.size == record.recalled and not @is_running(id) }
 }
 
-// Whether every test is settled or on hold, and has no aliquot kept for it.
+// Whether every test is settled or unjudged, and has no aliquot kept for it.
 spec fn Schedule.is_unjudged(self) -> Bool {
   every record in @records {
-    record.kept is none and (record.status is :on_hold or record.is_settled())
+    record.kept is none and (record.status is :unjudged or record.is_settled())
   }
 }
 
@@ -300,10 +302,10 @@ pub fn Schedule.new(plan: Campaign, past: [PastRun]) -> Schedule {
 
   // Each test has its own earlier runs, and has been judged.
   claim are_named_apart(result.records)
-  claim every record in result.records { record.recalls(past) and record.status is not :on_hold }
+  claim every record in result.records { record.recalls(past) and record.status is not :unjudged }
 
   var schedule = Schedule {
-    unpromised: Map.of(plan.samples, sample => (sample.name, sample.aliquots)),
+    spare: Map.of(plan.samples, sample => (sample.name, sample.aliquots)),
     roughened: Set.of(plan.fixtures.keys().filter(name => plan.fixtures[name] is :roughened)),
     plan: proof_only(plan),
   }
@@ -402,7 +404,7 @@ fn Schedule.keep_named_aliquots(edit self, past: [PastRun]) {
   for id in 0..@records.size {
     number = @records[id].test.aliquot else continue
     if @is_due(id) and not spent.has((@records[id].sample, number)) {
-      @unpromised[@records[id].sample] -= 1
+      @spare[@records[id].sample] -= 1
       @records[id].kept = number
     }
   }
@@ -417,7 +419,7 @@ fn Schedule.judge_all(edit self, slipped: [Size]) {
 
   claim @is_unstarted()
   claim every id, record in @records {
-    record.runs == (old @records)[id].runs and record.status is not :on_hold
+    record.runs == (old @records)[id].runs and record.status is not :unjudged
   }
 
   claim every id, record in @records {
@@ -439,7 +441,7 @@ fn Schedule.judge_all(edit self, slipped: [Size]) {
   order.extend(slipped)
   for done, id in order {
     invariant every other, record in @records { record.runs == (old @records)[other].runs }
-    invariant every other in order[..done] { @records[other].status is not :on_hold }
+    invariant every other in order[..done] { @records[other].status is not :unjudged }
 
     @judge(id)
   }
@@ -459,9 +461,10 @@ fn Schedule.add_test(edit self, sample: Sample, test: Test) {
   @records.push(Record { sample: sample.name, test, tolerance: sample.tolerance_percent })
 }
 
-// Records a run from an earlier day, whose fixture need no longer suit the test.
+// Records a run from an earlier day, whose fixture need no longer suit the test. One that was cut
+// short then can be done over today.
 fn Schedule.recall(edit self, id: Size, run: Run) {
-  require @records.get(id) is some(record) and record.status is :on_hold
+  require @records.get(id) is some(record) and record.status is :unjudged
   proved require @is_unstarted() and @is_unjudged()
   claim @is_unstarted() and @is_unjudged() and @queue == old @queue
   claim @records[id].runs == (old @records)[id].runs + [run] and @has_only_changed(old @records, id)
@@ -470,32 +473,32 @@ fn Schedule.recall(edit self, id: Size, run: Run) {
   }
 
   edit record = @records[id]
-  @unpromised[record.sample] -= 1
+  @spare[record.sample] -= 1
   status = record.status_after(run)
   record.runs.push(run)
   record.recalled += 1
-  record.status = status
+  record.status = if status is :cut_short { :unjudged } else { status }
 }
 
-// Queues a test that's on hold, or marks why it can't run.
+// Queues a test that's unjudged, or marks why it can't run. Any other is left alone.
 fn Schedule.judge(edit self, id: Size) {
   proved require @records.get(id) is some(held) and not held.was_cut_short_today()
   spec record = (old @records)[id]
-  spec is_due = record.status is :on_hold
-  spec has_aliquot = record.kept is not none or (old @unpromised)[record.sample] > 0
+  spec was_unjudged = record.status is :unjudged
+  spec has_aliquot = record.kept is not none or (old @spare)[record.sample] > 0
   spec has_fixture =
     not record.has_slipped() or record.test.fixtures.any(name => (old self).roughened.has(name))
   claim @queue
-    == if is_due and has_aliquot and has_fixture { old @queue + [id] } else { old @queue }
+    == if was_unjudged and has_aliquot and has_fixture { old @queue + [id] } else { old @queue }
   claim @records[id].status
-    == if not is_due {
+    == if not was_unjudged {
       record.status
     } else if not has_aliquot {
       :out_of_aliquots
     } else if not has_fixture {
       :no_roughened_fixture
     } else {
-      :unfinished
+      :open
     }
 
   claim identical(@records[id], Record { ..record, status: @records[id].status })
@@ -503,11 +506,11 @@ fn Schedule.judge(edit self, id: Size) {
   claim every other: Int { @is_running(other) == (old self).is_running(other) }
   claim every name: Text { @expected_stock(name) == (old self).expected_stock(name) }
 
-  if @records[id].status is not :on_hold { return }
-  status = @refuse_run(id) else :unfinished
+  if @records[id].status is not :unjudged { return }
+  status = @verdict(id)
   @records[id].status = status
-  if status is :unfinished {
-    if @records[id].kept is none { @unpromised[@records[id].sample] -= 1 }
+  if status is :open {
+    if @records[id].kept is none { @spare[@records[id].sample] -= 1 }
     @queue.push(id)
   }
 }
@@ -612,7 +615,7 @@ pub fn Schedule.finish(edit self, id: Size, run: Run) {
   proved require @is_running(id) and @fits_next_run(id, run.fixture)
   spec record = (old self).records[id]
   spec first_slip = record.slipped_in(run) and not record.has_slipped()
-  spec has_aliquot = (old self).unpromised[record.sample] > 0
+  spec has_aliquot = (old self).spare[record.sample] > 0
   spec has_fixture = record.test.fixtures.any(name => (old self).roughened.has(name))
   claim @records[id].runs == record.runs + [run] and @records[id].kept is none
   claim @queue
@@ -630,6 +633,7 @@ pub fn Schedule.finish(edit self, id: Size, run: Run) {
   }
 
   claim if run.outcome is :out_of_range { @records[id].status is :out_of_range }
+  claim if run.outcome is :cut_short { @records[id].status is :cut_short }
 
   claim every sample: Text { @expected_stock(sample) == (old self).expected_stock(sample) }
 
@@ -642,12 +646,12 @@ pub fn Schedule.finish(edit self, id: Size, run: Run) {
   if @records[id].slipped_in(run) { @judge(id) }
 }
 
-// Returns why the test can't have its next run, or none if it can.
-fn Schedule.refuse_run(self, id: Size) -> Status? {
-  if @records[id].kept is none and @unpromised[@records[id].sample] == 0 { return :out_of_aliquots }
+// The status that judging the test gives it, which is open if it can have its next run.
+fn Schedule.verdict(self, id: Size) -> Status {
+  if @records[id].kept is none and @spare[@records[id].sample] == 0 { return :out_of_aliquots }
   if not @has_usable_fixture(id) { return :no_roughened_fixture }
 
-  none
+  :open
 }
 
 pub fn Schedule.is_due(self, id: Size) -> Bool {

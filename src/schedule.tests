@@ -66,8 +66,7 @@ test "a repeat doesn't take the aliquot that a first run is waiting to use" {
 }
 
 test "with too few aliquots, the tests that are listed last go without" {
-  expect new_schedule(1).records.map(record => record.status)
-    == [:unfinished, :out_of_aliquots, :unfinished]
+  expect new_schedule(1).records.map(record => record.status) == [:open, :out_of_aliquots, :open]
 }
 
 test "a test that no roughened fixture suits isn't repeated, and costs no second aliquot" {
@@ -75,14 +74,14 @@ test "a test that no roughened fixture suits isn't repeated, and costs no second
   expect schedule.play(slipped) == "slow on plate-25"
   expect schedule.records[0].status is :no_roughened_fixture
   expect schedule.play(slipped) == "fast on plate-25"
-  expect schedule.records[1].status is :unfinished
+  expect schedule.records[1].status is :open
 }
 
 test "only slip leads to a repeat" {
   var schedule = new_schedule(4)
-  for outcome in [Outcome.out_of_range, :interrupted, clean] { _ = schedule.play(outcome) }
+  for outcome in [Outcome.out_of_range, :cut_short, clean] { _ = schedule.play(outcome) }
   expect not schedule.has_waiting_tests()
-  expect schedule.records[..2].map(record => record.status) == [:out_of_range, :on_hold]
+  expect schedule.records[..2].map(record => record.status) == [:out_of_range, :cut_short]
 }
 
 test "a test that's put back runs next" {
@@ -97,7 +96,7 @@ test "a test that was settled on an earlier day isn't run again" {
     [("fast", clean)],
     [("fast", :out_of_range)],
     [("fast", slipped), ("fast", slipped)],
-    [("fast", :interrupted), ("fast", slipped), ("fast", :interrupted), ("fast", clean)],
+    [("fast", :cut_short), ("fast", slipped), ("fast", :cut_short), ("fast", clean)],
   )
   var schedule = new_schedule(9, fast)
   expect schedule.play(clean) == "slow on plate-25"
@@ -106,7 +105,7 @@ test "a test that was settled on an earlier day isn't run again" {
 }
 
 test "a first run that was cut short is done over, and can still be repeated" {
-  var schedule = new_schedule(5, [("slow", clean), ("fast", :interrupted), ("fast", :interrupted)])
+  var schedule = new_schedule(5, [("slow", clean), ("fast", :cut_short), ("fast", :cut_short)])
   expect schedule.play(slipped) == "fast on plate-25"
   expect schedule.play(clean) == "flow on plate-40"
   expect schedule.play(slipped) == "fast on serrated-25"
@@ -114,13 +113,13 @@ test "a first run that was cut short is done over, and can still be repeated" {
 }
 
 test "a repeat that was cut short is done over on a roughened fixture, after the first runs" {
-  var schedule = new_schedule(4, [("fast", slipped), ("fast", :interrupted)])
+  var schedule = new_schedule(4, [("fast", slipped), ("fast", :cut_short)])
   expect schedule.play(clean) == "slow on plate-25"
   expect schedule.play(clean) == "flow on plate-40"
   expect schedule.play(clean) == "fast on serrated-25"
 }
 
 test "the last aliquot goes to a first run, and not to an earlier day's repeat" {
-  schedule = new_schedule(3, [("fast", slipped), ("slow", :interrupted)])
-  expect schedule.records[..2].map(record => record.status) == [:unfinished, :out_of_aliquots]
+  schedule = new_schedule(3, [("fast", slipped), ("slow", :cut_short)])
+  expect schedule.records[..2].map(record => record.status) == [:open, :out_of_aliquots]
 }
