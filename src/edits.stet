@@ -1,7 +1,8 @@
 // Which edits to the campaign file can stand, once some of its tests have been run.
 import ./campaign { Campaign, Invalid, Sample, Test }
+import ./record { Record }
 import ./runs { PastRun }
-import ./schedule { Record, Schedule }
+import ./schedule { Schedule }
 
 // Whether the file still has the run's aliquot, and its test with the settings that it was run at.
 pub spec fn is_still_planned(plan: Campaign, earlier: PastRun) -> Bool {

@@ -3,9 +3,10 @@
 // of events.
 import ./campaign { Campaign }
 import ./ledger { Ledger }
+import ./record { Record }
 import ./rheometers { Rheometers }
 import ./runs { Outcome, PastRun, Run, runs_of }
-import ./schedule { Job, Record, Schedule, count_kept, list_entries, planned_entries }
+import ./schedule { Job, Schedule, count_kept, list_entries, planned_entries }
 import ./stock { Aliquot, Inventory, Reservation }
 
 // What one rheometer has reserved, and for which test.

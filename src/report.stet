@@ -1,8 +1,8 @@
 // The report that ends a campaign: the results, the repeats and the samples that ran out.
 import unicode
 import ./campaign { Sample }
+import ./record { Record, Status }
 import ./runs { Readings, Run, shows_slip }
-import ./schedule { Record, Status }
 import ./slip
 
 pub fn render(samples: [Sample], records: [Record], has_ledger: Bool) -> Text {

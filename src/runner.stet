@@ -3,9 +3,10 @@ import tasks
 import ./campaign { Campaign }
 import ./lab { Lab }
 import ./ledger { Ledger }
+import ./record { Record }
 import ./rheometers { Rheometers }
 import ./runs { Outcome, PastRun, Readings }
-import ./schedule { Job, Record }
+import ./schedule { Job }
 import ./slip { Viscosity }
 import ./stock { Reservation }
 

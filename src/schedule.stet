@@ -1,115 +1,8 @@
 // Which test runs next, and what follows from its readings. Nothing here waits or uses a port.
 import ./campaign { Campaign, Sample, Test }
-import ./runs { PastRun, Readings, Run, runs_of, shows_slip }
+import ./record { Record, Status, fits, has_fitting_fixture }
+import ./runs { PastRun, Run, shows_slip }
 import ./slip { Percent }
-
-pub type Status =
-  | unjudged   // It needs a run, and whether it can have one is about to be decided.
-  | open       // It's in the queue, or on a rheometer.
-  | cut_short  // Its run was cut short today, so it waits for another day.
-  | measured(Readings)
-  | slipped_again
-  | out_of_aliquots
-  | no_roughened_fixture
-  | out_of_range
-
-// A test, and what has become of it so far.
-pub type Record {
-  pub readonly sample: Text,
-  pub readonly test: Test,
-  pub readonly tolerance: Percent,
-  pub readonly runs: List<Run> = [],
-  pub readonly recalled: Size = 0,  // how many of those runs are from earlier days
-  pub readonly status: Status = :unjudged,
-  pub readonly kept: Int? = none,  // the aliquot that its next run must use
-}
-  // Only the aliquot that a test names is kept for it, and only for its first run of the day.
-  claim if @kept is not none {
-    @kept == @test.aliquot and @runs.size == @recalled and @status is :open | :unjudged
-  }
-  // Readings that slipped are never a result.
-  claim if @status is :measured(pair) { not slip.is_slip(pair.first, pair.second, @tolerance) }
-  // No test has more than two runs that weren't cut short, or uses more than two aliquots in a day.
-  // Both count the run that it's waiting for or is in.
-  claim @count_full_runs() + Int(@is_open()) <= 2
-  claim @recalled <= @runs.size and @runs.size - @recalled + Int(@is_open()) <= 2
-  // Only slip leads to another run, unless the last one was cut short on an earlier day.
-  claim every index in 0..@runs.size - 1 + Int(@is_open()) {
-    shows_slip(@runs[index], @tolerance) or (index < @recalled and @runs[index].is_cut_short())
-  }
-  // The status follows from the last run, so a result is that run's own readings.
-  claim match @status {
-    :measured(pair) => @runs.last()?.outcome == :readings(pair)
-    :out_of_range => @runs.last()?.outcome == :out_of_range
-    :slipped_again =>
-      @count_full_runs() == 2 and @runs.last() is some(run) and shows_slip(run, @tolerance)
-    :cut_short => @was_cut_short_today() and @needs_run() and @count_full_runs() < 2
-    :unjudged | :open | :out_of_aliquots | :no_roughened_fixture =>
-      @needs_run() and @count_full_runs() < 2
-  }
-
-pub spec fn Record.count_full_runs(self) -> Int { @runs.count(run => not run.is_cut_short()) }
-
-// Whether each of the test's runs, if it has had any, slipped or was cut short.
-pub spec fn Record.needs_run(self) -> Bool {
-  every run in @runs { shows_slip(run, @tolerance) or run.is_cut_short() }
-}
-
-// Whether the test is waiting for a run, or is in one.
-pub spec fn Record.is_open(self) -> Bool { @status is :open }
-
-pub spec fn Record.keeps(self, sample: Str, number: Int) -> Bool {
-  @sample == sample and @kept == number
-}
-
-pub spec fn Record.was_cut_short_today(self) -> Bool {
-  @runs.size > @recalled and @runs.last()?.outcome == :cut_short
-}
-
-pub spec fn Record.is_settled(self) -> Bool {
-  @status is :measured(_) | :slipped_again | :out_of_range
-}
-
-pub fn Record.slipped_in(self, run: Run) -> Bool {
-  claim result == shows_slip(run, @tolerance)
-
-  run.outcome is :readings(pair) and slip.is_slip(pair.first, pair.second, @tolerance)
-}
-
-pub fn Record.has_slipped(self) -> Bool {
-  claim result == any run in @runs { shows_slip(run, @tolerance) }
-
-  @runs.any(run => @slipped_in(run))
-}
-
-// Whether the run is saved under this test's name, and with its settings.
-pub spec fn Record.is_saved_as(self, saved: PastRun) -> Bool {
-  @owns(saved)
-    and identical(saved.shear_rate, @test.shear_rate)
-    and identical(saved.gaps_mm, @test.gaps_mm)
-    and saved.tolerance == @tolerance
-}
-
-pub fn Record.to_past_run(self, run: Run) -> PastRun {
-  PastRun {
-    sample: @sample,
-    test: @test.name,
-    shear_rate: @test.shear_rate,
-    gaps_mm: @test.gaps_mm,
-    tolerance: @tolerance,
-    run,
-  }
-}
-
-// The status that this run leads to, if it's the test's next.
-fn Record.status_after(self, run: Run) -> Status {
-  match run.outcome {
-    :readings(pair) if not @slipped_in(run) => :measured(pair)
-    :readings(_) => if @has_slipped() { :slipped_again } else { :unjudged }
-    :out_of_range => :out_of_range
-    :cut_short => :cut_short
-  }
-}
 
 // A test that has left the queue, the fixture that it's to run on and any aliquot that's kept for
 // it.
@@ -171,20 +64,6 @@ pub type Schedule {
     if record.is_promised() { has_fitting_fixture(@plan, record) }
   }
 
-pub spec fn Record.is_promised(self) -> Bool { @is_open() or @kept is not none }
-
-pub spec fn has_fitting_fixture(plan: Campaign, record: Record) -> Bool {
-  any name in record.test.fixtures { fits(plan, record, name, record.runs.size) }
-}
-
-// Whether the fixture will do for the test once it has had this many of its runs.
-pub spec fn fits(plan: Campaign, record: Record, fixture: Str, earlier_runs: Int) -> Bool {
-  record.test.fixtures.any(name => name == fixture)
-    and (plan.is_roughened(fixture) or every index, run in record.runs {
-      index >= earlier_runs or not shows_slip(run, record.tolerance)
-    })
-}
-
 pub spec fn Schedule.fits_next_run(self, id: Int, fixture: Str) -> Bool {
   @records.get(id) is some(record) and fits(@plan, record, fixture, record.runs.size)
 }
@@ -203,23 +82,8 @@ pub spec fn Schedule.expected_stock(self, sample: Str) -> Int {
     + @queue.count(id => @records.get(id) is some(record) and record.draws_on(sample))
 }
 
-// Whether the test's next aliquot comes from this sample's shelf.
-pub spec fn Record.draws_on(self, sample: Str) -> Bool { @sample == sample and @kept is none }
-
 pub spec fn count_kept(records: [Record], sample: Str) -> Int {
   records.count(record => record.sample == sample and record.kept is not none)
-}
-
-// Whether the test names an aliquot that's unspent, and lacks nothing else for a run.
-pub spec fn Record.awaits_named_aliquot(self, plan: Campaign, past: [PastRun]) -> Bool {
-  @test.aliquot is some(number)
-    and not past.any(earlier => earlier.sample == @sample and earlier.run.aliquot == number)
-    and @is_due(plan)
-}
-
-// Whether the test lacks nothing for a run, except perhaps an aliquot.
-pub spec fn Record.is_due(self, plan: Campaign) -> Bool {
-  not @is_settled() and has_fitting_fixture(plan, self)
 }
 
 // Whether the test has left the queue for a run that hasn't ended.
@@ -264,15 +128,6 @@ spec fn Schedule.is_unjudged(self) -> Bool {
   every record in @records {
     record.kept is none and (record.status is :unjudged or record.is_settled())
   }
-}
-
-pub spec fn Record.owns(self, earlier: PastRun) -> Bool {
-  earlier.sample == @sample and earlier.test == @test.name
-}
-
-// Whether the test has had just the runs that are its own among these.
-pub spec fn Record.recalls(self, past: [PastRun]) -> Bool {
-  @runs == runs_of(past, @sample, @test.name)
 }
 
 pub spec fn are_named_apart(records: [Record]) -> Bool {
@@ -405,7 +260,7 @@ fn Schedule.keep_named_aliquots(edit self, past: [PastRun]) {
     number = @records[id].test.aliquot else continue
     if @is_due(id) and not spent.has((@records[id].sample, number)) {
       @spare[@records[id].sample] -= 1
-      @records[id].kept = number
+      @records[id].keep_named_aliquot()
     }
   }
 }
@@ -458,11 +313,10 @@ fn Schedule.add_test(edit self, sample: Sample, test: Test) {
   )
   claim every name: Text { @expected_stock(name) == (old self).expected_stock(name) }
 
-  @records.push(Record { sample: sample.name, test, tolerance: sample.tolerance_percent })
+  @records.push(Record.new(sample, test))
 }
 
-// Records a run from an earlier day, whose fixture need no longer suit the test. One that was cut
-// short then can be done over today.
+// Records a run from an earlier day, whose fixture need no longer suit the test.
 fn Schedule.recall(edit self, id: Size, run: Run) {
   require @records.get(id) is some(record) and record.status is :unjudged
   proved require @is_unstarted() and @is_unjudged()
@@ -474,15 +328,12 @@ fn Schedule.recall(edit self, id: Size, run: Run) {
 
   edit record = @records[id]
   @spare[record.sample] -= 1
-  status = record.status_after(run)
-  record.runs.push(run)
-  record.recalled += 1
-  record.status = if status is :cut_short { :unjudged } else { status }
+  record.recall(run)
 }
 
 // Queues a test that's unjudged, or marks why it can't run. Any other is left alone.
 fn Schedule.judge(edit self, id: Size) {
-  proved require @records.get(id) is some(held) and not held.was_cut_short_today()
+  proved require id < @records.size
   spec record = (old @records)[id]
   spec was_unjudged = record.status is :unjudged
   spec has_aliquot = record.kept is not none or (old @spare)[record.sample] > 0
@@ -501,15 +352,14 @@ fn Schedule.judge(edit self, id: Size) {
       :open
     }
 
-  claim identical(@records[id], Record { ..record, status: @records[id].status })
-  claim @has_only_changed(old @records, id)
+  claim @records[id].matches_apart_from_status(record) and @has_only_changed(old @records, id)
   claim every other: Int { @is_running(other) == (old self).is_running(other) }
   claim every name: Text { @expected_stock(name) == (old self).expected_stock(name) }
 
   if @records[id].status is not :unjudged { return }
-  status = @verdict(id)
-  @records[id].status = status
-  if status is :open {
+  verdict = @verdict(id)
+  @records[id].accept_verdict(verdict)
+  if verdict is :open {
     if @records[id].kept is none { @spare[@records[id].sample] -= 1 }
     @queue.push(id)
   }
@@ -639,11 +489,8 @@ pub fn Schedule.finish(edit self, id: Size, run: Run) {
 
   claim @has_only_changed(old @records, id)
 
-  status = @records[id].status_after(run)
-  @records[id].runs.push(run)
-  @records[id].status = status
-  @records[id].kept = none
-  if @records[id].slipped_in(run) { @judge(id) }
+  @records[id].finish(run)
+  @judge(id)
 }
 
 // The status that judging the test gives it, which is open if it can have its next run.

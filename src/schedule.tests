@@ -1,4 +1,4 @@
-import ./runs { Outcome }
+import ./runs { Outcome, Readings }
 
 const example: Str = embed "../examples/campaign.json"
 const clean = Outcome.readings(Readings { first: 100, second: 99 })
