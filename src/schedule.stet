@@ -1,4 +1,7 @@
-// Which test runs next, and what follows from its readings. Nothing here waits or uses a port.
+// The queue: which test runs next, and whether one that slips is repeated. Nothing here waits or
+// uses a port. `Schedule.new` is in recall.stet.
+part recall
+
 import ./campaign { Campaign, Sample, Test }
 import ./record { Record, Status, fits, has_fitting_fixture }
 import ./runs { PastRun, Run, shows_slip }
@@ -63,320 +66,6 @@ pub type Schedule {
   claim every record in @records {
     if record.is_promised() { has_fitting_fixture(@plan, record) }
   }
-
-pub spec fn Schedule.fits_next_run(self, id: Int, fixture: Str) -> Bool {
-  @records.get(id) is some(record) and fits(@plan, record, fixture, record.runs.size)
-}
-
-// How many of the sample's aliquots have been spent or promised.
-pub spec fn spoken_for(records: [Record], sample: Str) -> Int {
-  records.sum(record => {
-    if record.sample == sample { record.runs.size + Int(record.is_promised()) } else { 0 }
-  })
-}
-
-// How many of the sample's aliquots should be on its shelf: the spare ones, and one for each queued
-// test that has none kept for it.
-pub spec fn Schedule.expected_stock(self, sample: Str) -> Int {
-  (@spare.get(sample) else 0)
-    + @queue.count(id => @records.get(id) is some(record) and record.draws_on(sample))
-}
-
-pub spec fn count_kept(records: [Record], sample: Str) -> Int {
-  records.count(record => record.sample == sample and record.kept is not none)
-}
-
-// Whether the test has left the queue for a run that hasn't ended.
-pub spec fn Schedule.is_running(self, id: Int) -> Bool {
-  @records.get(id) is some(record)
-    and record.is_open()
-    and not any queued in @queue { queued == id }
-}
-
-// Whether every record but one is as it was.
-spec fn Schedule.has_only_changed(self, before: [Record], id: Int) -> Bool {
-  @records.size == before.size
-    and every other in 0..@records.size { other == id or identical(@records[other], before[other]) }
-}
-
-// What the file says about one test.
-pub spec data Entry { sample: Text, test: Test, tolerance: Percent }
-
-pub spec fn list_entries(records: [Record]) -> [Entry] {
-  records.map(record => Entry {
-    sample: record.sample,
-    test: record.test,
-    tolerance: record.tolerance,
-  })
-}
-
-pub spec fn planned_entries(samples: [Sample]) -> [Entry] {
-  samples.flat_map(sample => sample.tests.map(test => planned_entry(sample, test)))
-}
-
-spec fn planned_entry(sample: Sample, test: Test) -> Entry {
-  Entry { sample: sample.name, test, tolerance: sample.tolerance_percent }
-}
-
-// Whether no test has had a run today, and every open one is in the queue.
-pub spec fn Schedule.is_unstarted(self) -> Bool {
-  every id, record in @records { record.runs.size == record.recalled and not @is_running(id) }
-}
-
-// Whether every test is settled or unjudged, and has no aliquot kept for it.
-spec fn Schedule.is_unjudged(self) -> Bool {
-  every record in @records {
-    record.kept is none and (record.status is :unjudged or record.is_settled())
-  }
-}
-
-pub spec fn are_named_apart(records: [Record]) -> Bool {
-  every id, record in records {
-    every earlier in 0..id {
-      records[earlier].sample != record.sample or records[earlier].test.name != record.test.name
-    }
-  }
-}
-
-// Carries on from the runs of earlier days, which are in the order that they ended.
-pub fn Schedule.new(plan: Campaign, past: [PastRun]) -> Schedule {
-  proved require plan.is_valid()
-  claim result.is_unstarted() and identical(result.plan, plan)
-  claim identical(list_entries(result.records), planned_entries(plan.samples))
-  claim every sample in plan.samples {
-    result.expected_stock(sample.name)
-      == sample.aliquots
-        - past.count(earlier => earlier.sample == sample.name)
-        - count_kept(result.records, sample.name)
-  }
-
-  // A test gets the aliquot that it names, however few the sample has.
-  claim every record in result.records {
-    (record.kept is not none) == record.awaits_named_aliquot(plan, past)
-  }
-
-  // Each test has its own earlier runs, and has been judged.
-  claim are_named_apart(result.records)
-  claim every record in result.records { record.recalls(past) and record.status is not :unjudged }
-
-  var schedule = Schedule {
-    spare: Map.of(plan.samples, sample => (sample.name, sample.aliquots)),
-    roughened: Set.of(plan.fixtures.keys().filter(name => plan.fixtures[name] is :roughened)),
-    plan: proof_only(plan),
-  }
-
-  for done, sample in plan.samples {
-    invariant identical(list_entries(schedule.records), planned_entries(plan.samples[..done]))
-    invariant every other in plan.samples { schedule.expected_stock(other.name) == other.aliquots }
-
-    for added, test in sample.tests {
-      invariant identical(
-        list_entries(schedule.records),
-        planned_entries(plan.samples[..done])
-          + sample.tests[..added].map(earlier => planned_entry(sample, earlier)),
-      )
-      invariant schedule.is_unstarted() and identical(schedule.plan, plan)
-      invariant are_named_apart(schedule.records) and schedule.is_unjudged()
-      invariant every record in schedule.records {
-        record.runs.is_empty()
-          and (plan.samples[..done].any(other => other.name == record.sample)
-            or (record.sample == sample.name
-              and sample.tests[..added].any(other => other.name == record.test.name)))
-      }
-
-      schedule.add_test(sample, test)
-    }
-  }
-
-  slipped = schedule.recall_all(past)
-  schedule.keep_named_aliquots(past)
-  schedule.judge_all(slipped)
-  schedule
-}
-
-// Returns the tests that slipped, in the order that they did.
-fn Schedule.recall_all(edit self, past: [PastRun]) -> List<Size> {
-  proved require @is_unstarted() and @is_unjudged() and are_named_apart(@records)
-  proved require every record in @records { record.runs.is_empty() }
-  claim @is_unstarted() and @is_unjudged() and are_named_apart(@records)
-  claim every record in @records { record.recalls(past) }
-  claim every id in result { id < @records.size }
-  claim every id, record in @records {
-    not record.has_slipped() or result.any(other => other == id)
-  }
-
-  claim every name: Text {
-    @expected_stock(name)
-      == (old self).expected_stock(name) - past.count(earlier => earlier.sample == name)
-  }
-
-  var ids = Map<(Text, Text), Size>()
-  for id, record in @records {
-    invariant every names, other in ids {
-      other < @records.size and names == (@records[other].sample, @records[other].test.name)
-    }
-
-    ids[(record.sample, record.test.name)] = id
-  }
-
-  var slipped = List<Size>()
-  for done, earlier in past {
-    // Each test has its own share of the runs so far.
-    invariant every record in @records { record.recalls(past[..done]) }
-    invariant every id, record in @records {
-      not record.has_slipped() or slipped.any(other => other == id)
-    }
-
-    invariant every name: Text {
-      @expected_stock(name)
-        == (old self).expected_stock(name) - past[..done].count(other => other.sample == name)
-    }
-
-    id = ids.get((earlier.sample, earlier.test)) else panic("a test with a run is still planned")
-    prove every other, record in @records { record.owns(earlier) == (other == id) }
-    @recall(id, earlier.run)
-    if @records[id].slipped_in(earlier.run) { slipped.push(id) }
-  }
-
-  slipped
-}
-
-// A test whose named aliquot is spent, as it is after slip, shares the rest with those that name
-// none.
-fn Schedule.keep_named_aliquots(edit self, past: [PastRun]) {
-  proved require @is_unstarted() and @is_unjudged()
-  claim @is_unstarted()
-  claim every id, record in @records {
-    record.runs == (old @records)[id].runs
-      and (record.kept is not none) == record.awaits_named_aliquot(@plan, past)
-  }
-
-  claim every name: Text {
-    @expected_stock(name) == (old self).expected_stock(name) - count_kept(@records, name)
-  }
-
-  spent = Set.of(past.map(earlier => (earlier.sample, earlier.run.aliquot)))
-  for id in 0..@records.size {
-    number = @records[id].test.aliquot else continue
-    if @is_due(id) and not spent.has((@records[id].sample, number)) {
-      @spare[@records[id].sample] -= 1
-      @records[id].keep_named_aliquot()
-    }
-  }
-}
-
-// First runs come first, in the order of the file, and then repeats, in the order of their slips.
-fn Schedule.judge_all(edit self, slipped: [Size]) {
-  proved require @is_unstarted() and every id in slipped { id < @records.size }
-  proved require every id, record in @records {
-    not record.has_slipped() or slipped.any(other => other == id)
-  }
-
-  claim @is_unstarted()
-  claim every id, record in @records {
-    record.runs == (old @records)[id].runs and record.status is not :unjudged
-  }
-
-  claim every id, record in @records {
-    record.kept == (old @records)[id].kept
-      and record.is_settled() == (old @records)[id].is_settled()
-  }
-
-  claim every name: Text { @expected_stock(name) == (old self).expected_stock(name) }
-
-  var order = List<Size>()
-  for id, record in @records {
-    invariant every other in 0..id {
-      @records[other].has_slipped() or order.any(it => it == other)
-    }
-
-    if not record.has_slipped() { order.push(id) }
-  }
-
-  order.extend(slipped)
-  for done, id in order {
-    invariant every other, record in @records { record.runs == (old @records)[other].runs }
-    invariant every other in order[..done] { @records[other].status is not :unjudged }
-
-    @judge(id)
-  }
-}
-
-fn Schedule.add_test(edit self, sample: Sample, test: Test) {
-  proved require any planned in @plan.samples { planned.name == sample.name }
-  proved require test.can_run_on(@plan.fixtures)
-  claim if (old self).is_unstarted() { @is_unstarted() }
-  claim if (old self).is_unjudged() { @is_unjudged() }
-  claim identical(
-    list_entries(@records),
-    list_entries(old @records) + [planned_entry(sample, test)],
-  )
-  claim every name: Text { @expected_stock(name) == (old self).expected_stock(name) }
-
-  @records.push(Record.new(sample, test))
-}
-
-// Records a run from an earlier day, whose fixture need no longer suit the test.
-fn Schedule.recall(edit self, id: Size, run: Run) {
-  require @records.get(id) is some(record) and record.status is :unjudged
-  proved require @is_unstarted() and @is_unjudged()
-  claim @is_unstarted() and @is_unjudged() and @queue == old @queue
-  claim @records[id].runs == (old @records)[id].runs + [run] and @has_only_changed(old @records, id)
-  claim every name: Text {
-    @expected_stock(name) == (old self).expected_stock(name) - Int(name == @records[id].sample)
-  }
-
-  edit record = @records[id]
-  @spare[record.sample] -= 1
-  record.recall(run)
-}
-
-// Queues a test that's unjudged, or marks why it can't run. Any other is left alone.
-fn Schedule.judge(edit self, id: Size) {
-  proved require id < @records.size
-  spec record = (old @records)[id]
-  spec was_unjudged = record.status is :unjudged
-  spec has_aliquot = record.kept is not none or (old @spare)[record.sample] > 0
-  spec has_fixture =
-    not record.has_slipped() or record.test.fixtures.any(name => (old self).roughened.has(name))
-  claim @queue
-    == if was_unjudged and has_aliquot and has_fixture { old @queue + [id] } else { old @queue }
-  claim @records[id].status
-    == if not was_unjudged {
-      record.status
-    } else if not has_aliquot {
-      :out_of_aliquots
-    } else if not has_fixture {
-      :no_roughened_fixture
-    } else {
-      :open
-    }
-
-  claim @records[id].matches_apart_from_status(record) and @has_only_changed(old @records, id)
-  claim every other: Int { @is_running(other) == (old self).is_running(other) }
-  claim every name: Text { @expected_stock(name) == (old self).expected_stock(name) }
-
-  if @records[id].status is not :unjudged { return }
-  verdict = @verdict(id)
-  @records[id].accept_verdict(verdict)
-  if verdict is :open {
-    if @records[id].kept is none { @spare[@records[id].sample] -= 1 }
-    @queue.push(id)
-  }
-}
-
-// Whether the fixture is free and suits the test, and is roughened if the test has slipped.
-spec fn Schedule.could_use(self, id: Int, fixture: Str, free_fixtures: Set<Text>) -> Bool {
-  @records.get(id) is some(record)
-    and record.test.fixtures.any(name => name == fixture)
-    and free_fixtures.has(fixture)
-    and (@roughened.has(fixture) or not record.runs.any(run => shows_slip(run, record.tolerance)))
-}
-
-spec fn Schedule.is_ready(self, id: Int, free_fixtures: Set<Text>) -> Bool {
-  @records.get(id) is some(record)
-    and any name in record.test.fixtures { @could_use(id, name, free_fixtures) }
-}
 
 pub fn Schedule.list_records(self) -> List<Record> { @records }
 
@@ -493,6 +182,40 @@ pub fn Schedule.finish(edit self, id: Size, run: Run) {
   @judge(id)
 }
 
+// Queues a test that's unjudged, or marks why it can't run. Any other is left alone.
+fn Schedule.judge(edit self, id: Size) {
+  proved require id < @records.size
+  spec record = (old @records)[id]
+  spec was_unjudged = record.status is :unjudged
+  spec has_aliquot = record.kept is not none or (old @spare)[record.sample] > 0
+  spec has_fixture =
+    not record.has_slipped() or record.test.fixtures.any(name => (old self).roughened.has(name))
+  claim @queue
+    == if was_unjudged and has_aliquot and has_fixture { old @queue + [id] } else { old @queue }
+  claim @records[id].status
+    == if not was_unjudged {
+      record.status
+    } else if not has_aliquot {
+      :out_of_aliquots
+    } else if not has_fixture {
+      :no_roughened_fixture
+    } else {
+      :open
+    }
+
+  claim @records[id].matches_apart_from_status(record) and @has_only_changed(old @records, id)
+  claim every other: Int { @is_running(other) == (old self).is_running(other) }
+  claim every name: Text { @expected_stock(name) == (old self).expected_stock(name) }
+
+  if @records[id].status is not :unjudged { return }
+  verdict = @verdict(id)
+  @records[id].accept_verdict(verdict)
+  if verdict is :open {
+    if @records[id].kept is none { @spare[@records[id].sample] -= 1 }
+    @queue.push(id)
+  }
+}
+
 // The status that judging the test gives it, which is open if it can have its next run.
 fn Schedule.verdict(self, id: Size) -> Status {
   if @records[id].kept is none and @spare[@records[id].sample] == 0 { return :out_of_aliquots }
@@ -501,6 +224,7 @@ fn Schedule.verdict(self, id: Size) -> Status {
   :open
 }
 
+// Whether the test lacks nothing for a run, except perhaps an aliquot.
 pub fn Schedule.is_due(self, id: Size) -> Bool {
   require id < @records.size
   claim result == @records[id].is_due(@plan)
@@ -520,4 +244,61 @@ fn Schedule.choose_fixture(self, id: Size, free_fixtures: Set<Text>) -> Str? {
 // Once a test has slipped, only the roughened ones among its fixtures will do.
 fn Schedule.may_use(self, id: Size, fixture: Str) -> Bool {
   @roughened.has(fixture) or not @records[id].has_slipped()
+}
+
+// The rest are terms for claims.
+
+// Whether the fixture is free and suits the test, and is roughened if the test has slipped.
+spec fn Schedule.could_use(self, id: Int, fixture: Str, free_fixtures: Set<Text>) -> Bool {
+  @records.get(id) is some(record)
+    and record.test.fixtures.any(name => name == fixture)
+    and free_fixtures.has(fixture)
+    and (@roughened.has(fixture) or not record.runs.any(run => shows_slip(run, record.tolerance)))
+}
+
+spec fn Schedule.is_ready(self, id: Int, free_fixtures: Set<Text>) -> Bool {
+  @records.get(id) is some(record)
+    and any name in record.test.fixtures { @could_use(id, name, free_fixtures) }
+}
+
+pub spec fn Schedule.fits_next_run(self, id: Int, fixture: Str) -> Bool {
+  @records.get(id) is some(record) and fits(@plan, record, fixture, record.runs.size)
+}
+
+// How many of the sample's aliquots have been spent or promised.
+pub spec fn spoken_for(records: [Record], sample: Str) -> Int {
+  records.sum(record => {
+    if record.sample == sample { record.runs.size + Int(record.is_promised()) } else { 0 }
+  })
+}
+
+// How many of the sample's aliquots should be on its shelf: the spare ones, and one for each queued
+// test that has none kept for it.
+pub spec fn Schedule.expected_stock(self, sample: Str) -> Int {
+  (@spare.get(sample) else 0)
+    + @queue.count(id => @records.get(id) is some(record) and record.draws_on(sample))
+}
+
+// Whether the test has left the queue for a run that hasn't ended.
+pub spec fn Schedule.is_running(self, id: Int) -> Bool {
+  @records.get(id) is some(record)
+    and record.is_open()
+    and not any queued in @queue { queued == id }
+}
+
+// Whether every record but one is as it was.
+spec fn Schedule.has_only_changed(self, before: [Record], id: Int) -> Bool {
+  @records.size == before.size
+    and every other in 0..@records.size { other == id or identical(@records[other], before[other]) }
+}
+
+// What the file says about one test.
+pub spec data Entry { sample: Text, test: Test, tolerance: Percent }
+
+pub spec fn list_entries(records: [Record]) -> [Entry] {
+  records.map(record => Entry {
+    sample: record.sample,
+    test: record.test,
+    tolerance: record.tolerance,
+  })
 }
