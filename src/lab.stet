@@ -73,7 +73,7 @@ pub unique type Lab {
   claim every id in 0..@schedule.records.size {
     @schedule.is_running(id) == any _, held in @holdings { held.id == id }
   }
-  // What's held for a test is an aliquot of its sample, and a fixture that will do for this run.
+  // What's held for a test is an aliquot of its sample, and a fixture that fits this run.
   claim every _, held in @holdings {
     @schedule.records.get(held.id) is some(record) and record.sample == held.aliquot.sample
   }

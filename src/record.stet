@@ -141,7 +141,8 @@ pub spec fn Record.was_cut_short_today(self) -> Bool {
   @runs.size > @recalled and @runs.last()?.outcome == :cut_short
 }
 
-// Whether the fixture will do for the test once it has had this many of its runs.
+// Whether the fixture fits the test once it has had this many of its runs. It must be one that the
+// test lists, and roughened if any of those runs slipped.
 pub spec fn fits(plan: Campaign, record: Record, fixture: Str, earlier_runs: Int) -> Bool {
   record.test.fixtures.any(name => name == fixture)
     and (plan.is_roughened(fixture) or every index, run in record.runs {

@@ -4,7 +4,7 @@ part recall
 
 import ./campaign { Campaign, Sample, Test }
 import ./record { Record, Status, fits, has_fitting_fixture }
-import ./runs { PastRun, Run, shows_slip }
+import ./runs { PastRun, Run }
 import ./slip { Percent }
 
 // A test that has left the queue, the fixture that it's to run on and any aliquot that's kept for
@@ -219,7 +219,7 @@ fn Schedule.judge(edit self, id: Size) {
 // The status that judging the test gives it, which is open if it can have its next run.
 fn Schedule.verdict(self, id: Size) -> Status {
   if @records[id].kept is none and @spare[@records[id].sample] == 0 { return :out_of_aliquots }
-  if not @has_usable_fixture(id) { return :no_roughened_fixture }
+  if not @has_fitting_fixture(id) { return :no_roughened_fixture }
 
   :open
 }
@@ -230,35 +230,30 @@ pub fn Schedule.is_due(self, id: Size) -> Bool {
   claim result == @records[id].is_due(@plan)
 
   @records[id].status is not :measured(_) | :slipped_again | :out_of_range
-    and @has_usable_fixture(id)
+    and @has_fitting_fixture(id)
 }
 
-fn Schedule.has_usable_fixture(self, id: Size) -> Bool {
-  @records[id].test.fixtures.any(name => @may_use(id, name))
+fn Schedule.has_fitting_fixture(self, id: Size) -> Bool {
+  @records[id].test.fixtures.any(name => @surface_fits(id, name))
 }
 
 fn Schedule.choose_fixture(self, id: Size, free_fixtures: Set<Text>) -> Str? {
-  try @records[id].test.fixtures.first_where(name => free_fixtures.has(name) and @may_use(id, name))
+  try @records[id].test.fixtures.first_where(
+    name => free_fixtures.has(name) and @surface_fits(id, name)
+  )
 }
 
-// Once a test has slipped, only the roughened ones among its fixtures will do.
-fn Schedule.may_use(self, id: Size, fixture: Str) -> Bool {
+// Once a test has slipped, only the roughened ones among its fixtures fit.
+fn Schedule.surface_fits(self, id: Size, fixture: Str) -> Bool {
   @roughened.has(fixture) or not @records[id].has_slipped()
 }
 
 // The rest are terms for claims.
 
-// Whether the fixture is free and suits the test, and is roughened if the test has slipped.
-spec fn Schedule.could_use(self, id: Int, fixture: Str, free_fixtures: Set<Text>) -> Bool {
-  @records.get(id) is some(record)
-    and record.test.fixtures.any(name => name == fixture)
-    and free_fixtures.has(fixture)
-    and (@roughened.has(fixture) or not record.runs.any(run => shows_slip(run, record.tolerance)))
-}
-
+// Whether a fixture that fits the test's next run is free.
 spec fn Schedule.is_ready(self, id: Int, free_fixtures: Set<Text>) -> Bool {
   @records.get(id) is some(record)
-    and any name in record.test.fixtures { @could_use(id, name, free_fixtures) }
+    and any name in record.test.fixtures { free_fixtures.has(name) and @fits_next_run(id, name) }
 }
 
 pub spec fn Schedule.fits_next_run(self, id: Int, fixture: Str) -> Bool {
