@@ -74,6 +74,10 @@ fn check_named_aliquots(plan: Campaign, past: [PastRun]) {
   claim fails == names_spent_aliquot(plan, past)
 
   spenders = Map.of(past, earlier => ((earlier.sample, earlier.run.aliquot), earlier.test))
+
+  // Whether a test is due depends on its earlier runs, so this asks a Schedule, and the rule is
+  // only written once. The Lab can't lend its own, which is made later: a refusal has to come
+  // before anything is written to the ledger.
   schedule = Schedule.new(plan, past)
   for id, record in schedule.records {
     number = record.test.aliquot else continue

@@ -10,7 +10,7 @@ import ./schedule { Job, Schedule, count_kept, list_entries, planned_entries }
 import ./stock { Aliquot, Inventory, Reservation }
 
 // What one rheometer has reserved, and for which test.
-data Holding { id: Size, aliquot: Aliquot, fixture: Text, is_loaded: Bool = false }
+data Holding { id: Size, aliquot: Aliquot, fixture: Text, is_kept: Bool, is_loaded: Bool = false }
 
 // It's unique, since a copy could give out the same aliquots again.
 pub unique type Lab {
@@ -88,13 +88,16 @@ pub unique type Lab {
   claim every id, record in @schedule.records {
     every earlier in 0..id { are_apart(@schedule.records[earlier], record) }
   }
-  // An aliquot that's kept for a test is apart from the shelves, or reserved for that test.
+  // The schedule and the stock each record a kept aliquot, as each knows half. The schedule says
+  // which test it's for, but only counts the other aliquots. The stock picks those by number, so it
+  // has to know which to pass over, but it knows nothing of tests. These claims keep the two in
+  // step: a test's kept aliquot is among the stock's, or is reserved for that test.
   claim every id in @schedule.queue {
     @schedule.records.get(id) is some(record) and is_kept_in(@stock, record)
   }
   claim every _, held in @holdings {
     @schedule.records.get(held.id) is some(record)
-      and (record.kept is none or record.kept == held.aliquot.number)
+      and record.kept == if held.is_kept { held.aliquot.number } else { none }
   }
   claim are_kept_apart(@schedule.records)
   // It stays kept until the test has run on it.
@@ -116,7 +119,7 @@ spec fn Lab.is_spent(self, aliquot: Aliquot) -> Bool {
 
 spec fn is_kept_in(stock: Inventory, record: Record) -> Bool {
   number = record.kept else return true
-  stock.kept.has(Aliquot { sample: record.sample, number })
+  stock.kept_aliquots.has(Aliquot { sample: record.sample, number })
 }
 
 // Whether no aliquot is kept for two tests.
@@ -225,7 +228,13 @@ pub fn Lab.reserve_next(edit self, rheometer: Str) -> (Job, Reservation)? {
   job = try @schedule.start_next(@stock.free_fixtures)
   reservation = @stock.reserve(job.sample, job.fixture, job.kept)
     else panic("a queued test has been promised an aliquot")
-  @holdings[rheometer] = Holding { id: job.id, aliquot: reservation.aliquot, fixture: job.fixture }
+  @holdings[rheometer] = Holding {
+    id: job.id,
+    aliquot: reservation.aliquot,
+    fixture: job.fixture,
+    is_kept: reservation.is_kept,
+  }
+
   prove every id in @schedule.queue { id != job.id and (old @schedule.queue).has(id) }
   prove every id, record in @schedule.records {
     id == job.id or not record.keeps(job.sample, reservation.aliquot.number) or job.kept is none
@@ -331,10 +340,8 @@ pub fn Lab.hand_back(edit self, rheometer: Str, take reservation: Reservation) {
   require @holdings.get(rheometer) is some(held) and held.is_for(reservation) and not held.is_loaded
   claim never panics
 
-  holding = @holdings[rheometer]
   @stock.hand_back(take reservation)
-  if @schedule.records[holding.id].kept is not none { @stock.keep(holding.aliquot) }
-  @schedule.put_back(holding.id)
+  @schedule.put_back(@holdings[rheometer].id)
   @holdings.swap_remove(rheometer)
 }
 
@@ -351,5 +358,7 @@ fn Holding.run_on(self, rheometer: Str, outcome: Outcome) -> Run {
 }
 
 fn Holding.is_for(self, reservation: Reservation) -> Bool {
-  @aliquot == reservation.aliquot and @fixture == reservation.fixture
+  @aliquot == reservation.aliquot
+    and @fixture == reservation.fixture
+    and @is_kept == reservation.is_kept
 }

@@ -9,14 +9,17 @@ pub data Aliquot { sample: Text, number: Int }
 pub unique type Reservation {
   pub readonly aliquot: Aliquot,
   pub readonly fixture: Text,
+  pub readonly is_kept: Bool,  // whether the aliquot was kept, and not taken from its shelf
 } must finish
 
+// Any test may be given an aliquot from a shelf. One that's kept for a test is held apart, and only
+// leaves when it's asked for by number. The schedule knows whose it is.
 pub type Inventory {
   shelves: Map<Text, Shelf>,
-  pub readonly kept: Set<Aliquot> = Set(),  // off their shelves, until they're asked for by number
+  pub readonly kept_aliquots: Set<Aliquot> = Set(),
   pub readonly free_fixtures: Set<Text>,
 }
-  claim every aliquot in @kept { @knows(aliquot) and not @is_shelved(aliquot) }
+  claim every aliquot in @kept_aliquots { @knows(aliquot) and not @is_shelved(aliquot) }
   // The aliquots that the campaign began with are the only ones that there ever are.
   claim every method {
     every aliquot: Aliquot { @knows(aliquot) == (old self).knows(aliquot) }
@@ -41,7 +44,7 @@ spec fn Inventory.is_shelved(self, aliquot: Aliquot) -> Bool {
 
 // Whether the aliquot is on its shelf, or kept.
 pub spec fn Inventory.has(self, aliquot: Aliquot) -> Bool {
-  @is_shelved(aliquot) or @kept.has(aliquot)
+  @is_shelved(aliquot) or @kept_aliquots.has(aliquot)
 }
 
 // Whether the aliquot is one of the campaign's, wherever it is now.
@@ -60,7 +63,7 @@ pub fn Inventory.new(campaign: Campaign) -> Inventory {
   claim every name: Text { result.free_fixtures.has(name) == campaign.has_fixture(name) }
 
   claim every aliquot: Aliquot { result.has(aliquot) == result.knows(aliquot) }
-  claim result.kept.is_empty()
+  claim result.kept_aliquots.is_empty()
   claim if campaign.is_valid() {
     every aliquot: Aliquot {
       result.knows(aliquot) == any sample in campaign.samples {
@@ -90,40 +93,41 @@ pub fn Inventory.write_off(edit self, spent: Aliquot) {
     @count(name) == (old self).count(name) - Int(name == spent.sample)
   }
 
-  claim identical(@free_fixtures, old @free_fixtures) and identical(@kept, old @kept)
+  claim identical(@free_fixtures, old @free_fixtures)
+    and identical(@kept_aliquots, old @kept_aliquots)
 
   @shelves[spent.sample].take_number(spent.number)
 }
 
-// Takes an aliquot off its shelf, so that only a reservation that names it can have it.
-pub fn Inventory.keep(edit self, wanted: Aliquot) {
-  claim (old self).has(wanted) and not (old @kept).has(wanted)
+// Takes an aliquot off its shelf, so that only a reservation that asks for it can have it.
+pub fn Inventory.keep(edit self, kept: Aliquot) {
+  claim (old self).has(kept) and not (old @kept_aliquots).has(kept)
   claim every aliquot: Aliquot { @has(aliquot) == (old self).has(aliquot) }
   claim every aliquot: Aliquot {
-    @kept.has(aliquot) == ((old @kept).has(aliquot) or aliquot == wanted)
+    @kept_aliquots.has(aliquot) == ((old @kept_aliquots).has(aliquot) or aliquot == kept)
   }
 
   claim every name: Text {
-    @count(name) == (old self).count(name) - Int(name == wanted.sample)
+    @count(name) == (old self).count(name) - Int(name == kept.sample)
   }
 
   claim identical(@free_fixtures, old @free_fixtures)
 
-  @shelves[wanted.sample].take_number(wanted.number)
-  @kept.add(wanted)
+  @shelves[kept.sample].take_number(kept.number)
+  @kept_aliquots.add(kept)
 }
 
 // Takes the fixture and one of the sample's aliquots, or neither if either is lacking. The aliquot
-// is the kept one that's named, or else the lowest on the shelf.
-pub fn Inventory.reserve(edit self, sample: Str, fixture: Str, named: Int? = none) -> Reservation? {
-  claim if named is none and (old @free_fixtures).has(fixture) {
+// is the kept one with that number, or else the lowest on the shelf.
+pub fn Inventory.reserve(edit self, sample: Str, fixture: Str, kept: Int? = none) -> Reservation? {
+  claim if kept is none and (old @free_fixtures).has(fixture) {
     every aliquot: Aliquot {
       if aliquot.sample == sample and (old self).is_shelved(aliquot) { result is not none }
     }
   }
 
-  spec has_aliquot = if named is some(number) {
-    (old @kept).has(Aliquot { sample, number })
+  spec has_aliquot = if kept is some(number) {
+    (old @kept_aliquots).has(Aliquot { sample, number })
   } else {
     (old self).count(sample) > 0
   }
@@ -131,21 +135,21 @@ pub fn Inventory.reserve(edit self, sample: Str, fixture: Str, named: Int? = non
   claim (result is not none) == ((old @free_fixtures).has(fixture) and has_aliquot)
   claim every name: Text {
     @count(name)
-      == (old self).count(name) - Int(name == sample and named is none and result is not none)
+      == (old self).count(name) - Int(name == sample and kept is none and result is not none)
   }
 
   // A kept aliquot only leaves by its number.
   claim if result is some(held) {
-    if named is some(number) {
-      held.aliquot.number == number
+    if kept is some(number) {
+      held.is_kept and held.aliquot.number == number
     } else {
-      not (old @kept).has(held.aliquot)
+      not held.is_kept and not (old @kept_aliquots).has(held.aliquot)
     }
   }
 
   claim if result is some(held) {
     every aliquot: Aliquot {
-      @kept.has(aliquot) == ((old @kept).has(aliquot) and aliquot != held.aliquot)
+      @kept_aliquots.has(aliquot) == ((old @kept_aliquots).has(aliquot) and aliquot != held.aliquot)
     }
   }
 
@@ -164,52 +168,60 @@ pub fn Inventory.reserve(edit self, sample: Str, fixture: Str, named: Int? = non
   }
 
   if not @free_fixtures.has(fixture) { return none }
-  number = try @take_aliquot(sample, named)
+  number = try @take_aliquot(sample, kept)
   @free_fixtures.swap_remove(fixture)
-  Reservation { aliquot: Aliquot { sample, number }, fixture }
+  Reservation { aliquot: Aliquot { sample, number }, fixture, is_kept: kept is not none }
 }
 
 // Ends a reservation whose aliquot was loaded. Only the fixture can be used again.
 pub fn Inventory.finish(edit self, take reservation: Reservation) {
   claim every aliquot: Aliquot { @has(aliquot) == (old self).has(aliquot) }
   claim every sample: Text { @count(sample) == (old self).count(sample) }
-  claim identical(@kept, old @kept)
+  claim identical(@kept_aliquots, old @kept_aliquots)
   claim every name: Text {
     @free_fixtures.has(name) == ((old @free_fixtures).has(name) or name == old reservation.fixture)
   }
 
-  Reservation { aliquot: _, fixture } = take reservation
+  Reservation { fixture, .. } = take reservation
   @free_fixtures.add(fixture)
 }
 
-// Ends a reservation whose aliquot was never loaded. Both can be used again, and the aliquot goes
-// on its shelf even if it had been kept.
+// Ends a reservation whose aliquot was never loaded. Both go back to where they came from, so an
+// aliquot that was kept still is.
 pub fn Inventory.hand_back(edit self, take reservation: Reservation) {
-  require not @kept.has(reservation.aliquot)
-  claim identical(@kept, old @kept)
+  proved require @knows(reservation.aliquot) and not @has(reservation.aliquot)
+  spec returned = old reservation.aliquot
+  spec was_kept = old reservation.is_kept
   claim every aliquot: Aliquot {
-    @has(aliquot) == ((old self).has(aliquot) or aliquot == old reservation.aliquot)
+    @has(aliquot) == ((old self).has(aliquot) or aliquot == returned)
   }
 
-  claim if not (old self).has(old reservation.aliquot) {
-    every sample: Text {
-      @count(sample) == (old self).count(sample) + Int(sample == old reservation.aliquot.sample)
-    }
+  claim every aliquot: Aliquot {
+    @kept_aliquots.has(aliquot)
+      == ((old @kept_aliquots).has(aliquot) or (was_kept and aliquot == returned))
+  }
+
+  claim every sample: Text {
+    @count(sample) == (old self).count(sample) + Int(not was_kept and sample == returned.sample)
   }
 
   claim every name: Text {
     @free_fixtures.has(name) == ((old @free_fixtures).has(name) or name == old reservation.fixture)
   }
 
-  Reservation { aliquot, fixture } = take reservation
-  edit shelf = @shelves.get(aliquot.sample) else panic("a reservation comes from this inventory")
-  shelf.put_back(aliquot.number)
+  Reservation { aliquot, fixture, is_kept } = take reservation
+  if is_kept {
+    @kept_aliquots.add(aliquot)
+  } else {
+    @shelves[aliquot.sample].put_back(aliquot.number)
+  }
+
   @free_fixtures.add(fixture)
 }
 
-fn Inventory.take_aliquot(edit self, sample: Str, named: Int?) -> Int? {
-  if named is some(number) {
-    return if @kept.swap_remove(Aliquot { sample, number }) { number } else { none }
+fn Inventory.take_aliquot(edit self, sample: Str, kept: Int?) -> Int? {
+  if kept is some(number) {
+    return if @kept_aliquots.swap_remove(Aliquot { sample, number }) { number } else { none }
   }
 
   edit shelf = @shelves.get(sample) else return none

@@ -10,9 +10,9 @@ fn Inventory.try_out(
   sample: Str,
   fixture: Str,
   is_loaded: Bool,
-  named: Int? = none,
+  kept: Int? = none,
 ) -> Int? {
-  reservation = try @reserve(sample, fixture, named)
+  reservation = try @reserve(sample, fixture, kept)
   number = reservation.aliquot.number
   if is_loaded { @finish(take reservation) } else { @hand_back(take reservation) }
   number
@@ -61,19 +61,22 @@ test "writing off a high number doesn't visit the ones below it" {
 test "a kept aliquot is only given out by its number, and only once" {
   var inventory = new_inventory()
   inventory.keep(Aliquot { sample: "clay-paste", number: 1 })
-  expect inventory.try_out("hdpe", "plate-25", is_loaded: true, named: 1) is none
-  expect inventory.try_out("clay-paste", "cone", is_loaded: true, named: 1) is none
+  expect inventory.try_out("hdpe", "plate-25", is_loaded: true, kept: 1) is none
+  expect inventory.try_out("clay-paste", "cone", is_loaded: true, kept: 1) is none
   expect inventory.try_out("clay-paste", "plate-25", is_loaded: true) == 2
   expect inventory.try_out("clay-paste", "plate-25", is_loaded: true) is none
-  expect inventory.try_out("clay-paste", "plate-25", is_loaded: true, named: 1) == 1
-  expect inventory.try_out("clay-paste", "plate-25", is_loaded: true, named: 1) is none
+  expect inventory.try_out("clay-paste", "plate-25", is_loaded: true, kept: 1) == 1
+  expect inventory.try_out("clay-paste", "plate-25", is_loaded: true, kept: 1) is none
 }
 
-test "a kept aliquot that's handed back goes to its place on the shelf" {
+test "a kept aliquot that's handed back is still kept" {
   var inventory = new_inventory()
   inventory.keep(Aliquot { sample: "hdpe", number: 2 })
-  expect inventory.try_out("hdpe", "plate-25", is_loaded: false, named: 2) == 2
-  for number in 1..=4 {
+  expect inventory.try_out("hdpe", "plate-25", is_loaded: false, kept: 2) == 2
+  for number in [1, 3, 4] {
     expect inventory.try_out("hdpe", "plate-25", is_loaded: true) == number
   }
+
+  expect inventory.try_out("hdpe", "plate-25", is_loaded: true) is none
+  expect inventory.try_out("hdpe", "plate-25", is_loaded: true, kept: 2) == 2
 }
