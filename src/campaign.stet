@@ -1,6 +1,7 @@
 // The campaign file, which says what the lab has and what's to be tested.
 import json { Json }
 import unicode
+import ./decode_errors
 import ./slip { Percent }
 
 pub type Name = Text where is_name(it), "must be printable, with no space at either end"
@@ -40,6 +41,9 @@ pub Campaign is Json
 pub Test is Json { null_is_none = false }
 
 pub data Invalid { message: Text }
+
+// How a message names a test.
+pub fn test_label(sample: Str, test: Str) -> Text { "{sample}/{test}" }
 
 // What the rest of the program relies on. The stock is kept by name, so two samples with one name
 // would share their aliquots. Two tests with one name would share their past, and a test with no
@@ -83,8 +87,7 @@ pub fn parse(source: Str) -> Campaign {
   claim if succeeds { result.is_valid() }
 
   campaign = json.decode_strict<Campaign>(source, accepts_non_finite: false) catch e {
-    check_huge_aliquot(source, e.path) catch json.Error(_) {}
-    fail Invalid { message: describe(e) }
+    fail Invalid { message: decode_errors.describe(e, source) }
   }
 
   if campaign.rheometers.is_empty() { fail Invalid { message: "there are no rheometers" } }
@@ -92,22 +95,12 @@ pub fn parse(source: Str) -> Campaign {
   check_distinct(campaign.samples.map(sample => sample.name), "two samples are named")
   for sample in campaign.samples {
     check_distinct(sample.tests.map(test => test.name), "{sample.name} has two tests named")
-    for test in sample.tests {
-      check_test(test, "{sample.name}/{test.name}", campaign.fixtures)
-    }
+    for test in sample.tests { check_test(sample.name, test, campaign.fixtures) }
 
     check_aliquots(sample)
   }
 
   campaign
-}
-
-// The decoder's own message has * for a fixture's name. Its path has the name with the file's
-// escapes, or just the start of a very long one.
-fn describe(error: json.Error) -> Text {
-  if not error.path.starts_with("fixtures.") { return "{error}" }
-  path = json.try_decode<Text>("\"{error.path}\"") else error.path
-  "{json.quote(path)}: {error.reason}"
 }
 
 fn check_aliquots(sample: Sample) {
@@ -120,40 +113,28 @@ fn check_aliquots(sample: Sample) {
     }
 
     number = test.aliquot else continue
-    label = "{sample.name}/{test.name}"
-    if not (1 <= number <= sample.aliquots) { fail no_such_aliquot(label, "{number}") }
+    label = test_label(sample.name, test.name)
+    if not (1 <= number <= sample.aliquots) {
+      fail Invalid { message: no_such_aliquot(label, "{number}") }
+    }
+
     if owners.get(number) is some(owner) {
-      fail Invalid {
-        message: "{label}: {sample.name}/{sample.tests[owner].name} names aliquot {number} too",
-      }
+      other = test_label(sample.name, sample.tests[owner].name)
+      fail Invalid { message: "{label}: {other} names aliquot {number} too" }
     }
 
     owners[number] = index
   }
 }
 
-// A whole number that's too long for an Int stops the decoding, at `path`. If it's a test's
-// aliquot, this fails with the message that a shorter one would get.
-fn check_huge_aliquot(source: Str, path: Str) {
-  file = json.parse(source)
-  for sample_index, sample in file.at("samples").items().list() {
-    for test_index, test in sample.at("tests").items().list() {
-      if path == "samples[{sample_index}].tests[{test_index}].aliquot"
-          and test.at("aliquot").value() is :number(number)
-          and number.trim_prefix("-").bytes.all(byte => byte.is_digit()) {
-        fail no_such_aliquot("{sample.at("name").text()}/{test.at("name").text()}", number)
-      }
-    }
-  }
+pub fn no_such_aliquot(label: Str, number: Str) -> Text {
+  "{label}: its sample has no aliquot {number}"
 }
 
-fn no_such_aliquot(label: Str, number: Str) -> Invalid {
-  Invalid { message: "{label}: its sample has no aliquot {number}" }
-}
-
-fn check_test(test: Test, label: Str, fixtures: Map<Name, Surface>) {
+fn check_test(sample: Str, test: Test, fixtures: Map<Name, Surface>) {
   claim succeeds == test.can_run_on(fixtures)
 
+  label = test_label(sample, test.name)
   if not can_show_slip(test.gaps_mm) {
     rule = "the wider gap must be at least 1.5 times the narrower"
     fail Invalid { message: "{label}: {rule}, or slip can't be seen" }

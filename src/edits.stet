@@ -1,5 +1,5 @@
 // Which edits to the campaign file can stand, once some of its tests have been run.
-import ./campaign { Campaign, Invalid, Sample, Test }
+import ./campaign { Campaign, Invalid, Sample, Test, test_label }
 import ./record { Record }
 import ./runs { PastRun }
 import ./schedule { Schedule }
@@ -83,8 +83,8 @@ fn check_named_aliquots(plan: Campaign, past: [PastRun]) {
     number = record.test.aliquot else continue
     spender = spenders.get((record.sample, number)) else continue
     if schedule.is_due(id) and not record.runs.any(run => run.aliquot == number) {
-      spent = "the ledger has aliquot {number} as spent on {record.sample}/{spender}"
-      fail Invalid { message: "{record.sample}/{record.test.name}: {spent}" }
+      spent = "the ledger has aliquot {number} as spent on {test_label(record.sample, spender)}"
+      fail Invalid { message: "{test_label(record.sample, record.test.name)}: {spent}" }
     }
   }
 }
@@ -121,5 +121,6 @@ fn check_run(earlier: PastRun, sample: Sample, test: Test) {
 }
 
 fn refusal(earlier: PastRun, rule: Str) -> Invalid {
-  Invalid { message: "{earlier.sample}/{earlier.test}: it has a run in the ledger, so {rule}" }
+  label = test_label(earlier.sample, earlier.test)
+  Invalid { message: "{label}: it has a run in the ledger, so {rule}" }
 }
