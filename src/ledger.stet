@@ -13,41 +13,45 @@ import ./campaign { Campaign, Invalid }
 import ./edits
 import ./runs { PastRun }
 
+// The ledger as a running campaign sees it. RealLedger provides it, and tests can use a fake.
 pub port Ledger {
   // Returns whether the run is saved. Once that has failed, nothing more is saved.
   record(run: PastRun) -> Bool
 
-  // Why it can't be written. It may have been moved or changed since the last run was saved.
-  failure() -> io.Error?
+  // Returns why it can't be written. Unless that's already known, it looks at the disk, since the
+  // file may have been moved or changed. A failure that it finds is remembered, so nothing more is
+  // saved.
+  check_for_failure() -> io.Error?
 }
 
-// With no book, it accepts every run and saves none.
-pub shared type Keeper { book: Book?, error: io.Error? = none }
+// Shares one LedgerFile among the rheometers, and remembers its first failure. Without --ledger it
+// has no file, and accepts every run but saves none.
+pub shared type RealLedger { file: LedgerFile?, failure: io.Error? = none }
 
-pub fn Keeper.new(take book: Book?) -> Keeper { Keeper { book } }
+pub fn RealLedger.new(take file: LedgerFile?) -> RealLedger { RealLedger { file } }
 
-pub Keeper is Ledger {
+pub RealLedger is Ledger {
   fn record(edit self, run: PastRun) -> Bool {
-    claim result == (@error is none)
-    claim result == ((old @error) is none and ((old @book) is none or Book.add returned _))
+    claim result == (@failure is none)
+    claim result == ((old @failure) is none and ((old @file) is none or LedgerFile.add returned _))
 
-    if @error is none and edit @book is some(book) {
-      book.add(run) catch e { @error = e }
+    if @failure is none and edit @file is some(file) {
+      file.add(run) catch e { @failure = e }
     }
 
-    @error is none
+    @failure is none
   }
 
-  fn failure(edit self) -> io.Error? {
+  fn check_for_failure(edit self) -> io.Error? {
     // All is only well if nothing has failed before, and the ledger is in place now.
-    claim if result is none { (old @error) is none }
-    claim if result is none and @book is some(book) { book.was_seen_in_place() }
+    claim if result is none { (old @failure) is none }
+    claim if result is none and @file is some(file) { file.was_seen_in_place() }
 
-    if @error is none and @book is some(book) {
-      _ = book.check_in_place() catch e { @error = e }
+    if @failure is none and @file is some(file) {
+      file.check_in_place() catch e { @failure = e }
     }
 
-    @error
+    @failure
   }
 }
 
@@ -65,12 +69,13 @@ fn Header.adding(self, lines: [u8]) -> Header {
   Header { size: @size + lines.size, checksum: crc.crc32(@checksum, lines) }
 }
 
-// An open ledger. No other campaign can open it until this is dropped.
-pub unique type Book { path: Path, file: io.File, header: Header }
+// The open file, and what its header says. Its methods fail if it can't be written. No other
+// campaign can open it until this is dropped.
+pub unique type LedgerFile { path: Path, file: io.File, header: Header }
 
 // Returns the ledger and its runs, in the order that they ended. If it fails, as it does when the
 // campaign goes against one of those runs, the ledger holds what it did before.
-pub fn open(path: Path, plan: Campaign) -> (Book, List<PastRun>) {
+pub fn open(path: Path, plan: Campaign) -> (LedgerFile, List<PastRun>) {
   proved require plan.is_valid()
   claim if succeeds {
     every earlier in result.1 { edits.is_still_planned(plan, earlier) }
@@ -102,7 +107,7 @@ pub fn open(path: Path, plan: Campaign) -> (Book, List<PastRun>) {
     file.resize(header_size + header.size)
   }
 
-  (Book { path, file, header }, past)
+  (LedgerFile { path, file, header }, past)
 }
 
 // Even a ledger that only has a header is made again. If its first sync failed, the disk may lose
@@ -149,16 +154,16 @@ fn parse_runs(lines: [u8]) -> List<PastRun>? {
 
 // Once this returns, the run will outlast a kill or a power cut. If it fails, the run may be in the
 // ledger or not. It doesn't let other tasks run.
-fn Book.add(edit self, run: PastRun) {
+fn LedgerFile.add(edit self, run: PastRun) {
   // A run only counts as saved if it's in the file that the ledger's name leads to afterward.
   claim if succeeds {
     after save(_, _, _) returned _ { @was_seen_in_place() }
   }
 
-  end = @check_in_place()
+  @check_in_place()
   line = "{json.encode(run)}\n"
   header = @header.adding(line)
-  save(@file, end, line)
+  save(@file, header_size + @header.size, line)
   save(@file, 0, header.line()) catch e {
     // A write that failed may have left half a header, which would be taken for damage.
     save(@file, 0, @header.line()) catch _ {}
@@ -168,11 +173,11 @@ fn Book.add(edit self, run: PastRun) {
   @header = header
 
   // A sync is slow, so the file may well have been moved during one.
-  _ = @check_in_place()
+  @check_in_place()
 }
 
 // Whether the ledger's name was seen to lead to its open file, at the size that its header gives.
-spec fn Book.was_seen_in_place(self) -> Bool {
+spec fn LedgerFile.was_seen_in_place(self) -> Bool {
   any io.stat(path) returned some(named) {
     identical(path, @path)
       and any io.File.stat(file) returned own { identical(file, @file) and named.is_same_file(own) }
@@ -182,16 +187,14 @@ spec fn Book.was_seen_in_place(self) -> Bool {
     }
 }
 
-// Returns the file's size. An open file can still be written once it has been moved, but the next
-// day only has the name.
-fn Book.check_in_place(self) -> Size {
+// Fails unless the ledger's name still leads to this file, and the file ends where its header says.
+// An open file can still be written once it has been moved, but the next day only has the name.
+fn LedgerFile.check_in_place(self) {
   named = io.stat(@path) else fail @file.error(:missing)
   size = @file.size()
   if not named.is_same_file(@file.stat()) or size - header_size != @header.size {
     fail @file.error(:changed)
   }
-
-  size
 }
 
 // File.sync would let other tasks run, and would give up once the campaign is stopped.

@@ -40,9 +40,9 @@ fn runs_after(count: Int) -> List<PastRun> {
 
 // Adds the writes from `first` on, until one fails. Returns how many are then known to be saved.
 fn write_from(first: Int) -> Int {
-  var book = (open("lab", plan()) catch _ { return first }).0
+  var opened = (open("lab", plan()) catch _ { return first }).0
   for index in first..writes.size {
-    book.add(writes[index]) catch _ { return index }
+    opened.add(writes[index]) catch _ { return index }
   }
 
   writes.size
@@ -162,29 +162,29 @@ test "a refused edit leaves even a torn end alone" {
 }
 
 test "a ledger that's open can't be opened again" {
-  var book = open("lab", plan()).0
+  var opened = open("lab", plan()).0
   expect open("lab", plan()) fails Invalid {
     message: "lab: the ledger is in use by another campaign",
   }
 
-  book.add(writes[0])
+  opened.add(writes[0])
 }
 
 test "a ledger that's removed, replaced or cut while it's open can't be written" {
-  var book = open("lab", plan()).0
-  book.add(writes[0])
+  var opened = open("lab", plan()).0
+  opened.add(writes[0])
   match each("remove", "replace", "cut") {
     "remove" => io.remove("lab")
     "replace" => io.save("lab", io.read("lab"))
     else => io.open_to_write("lab").resize(header_size)
   }
 
-  expect book.add(writes[1]) fails io.Error { path: "lab", .. }
+  expect opened.add(writes[1]) fails io.Error { path: "lab", .. }
 }
 
 test "a run that ends just as the campaign is stopped is still saved" {
-  var book = open("lab", plan()).0
-  tasks.limit_waits(0s, () => book.add(writes[0]))
-  _ = take book
+  var opened = open("lab", plan()).0
+  tasks.limit_waits(0s, () => opened.add(writes[0]))
+  _ = take opened
   expect read_back() == runs_after(1)
 }

@@ -5,7 +5,7 @@ import system
 import tasks
 import ./campaign { Campaign }
 import ./lab { Lab }
-import ./ledger { Keeper, Ledger }
+import ./ledger { Ledger, RealLedger }
 import ./report
 import ./rheometers { Rheometers, Simulator }
 import ./runner
@@ -66,21 +66,19 @@ fn main() -> u8 {
   claim every runner.run_campaign(_, _, _) returned records {
     (result == 0)
       == (Stop.print returned _
-        and report_ledger_failure returned false
+        and check_ledger returned :sound
         and records.all(record => record.status is :measured(_)))
   }
 
   claim if result == 0 { Signals.exit_with_signal never called }
 
-  // However the campaign ends, the ledger is asked afterward, and its failure decides the exit
+  // However the campaign ends, the ledger is checked afterward, and its failure decides the exit
   // code.
-  claim after runner.run_campaign(_, _, _) returned _ { report_ledger_failure called }
-  claim if report_ledger_failure returned true {
-    result == 3 and Signals.exit_with_signal never called
-  }
+  claim after runner.run_campaign(_, _, _) returned _ { check_ledger called }
+  claim if check_ledger returned :failed { result == 3 and Signals.exit_with_signal never called }
 
   options = cli.read<Options>("labrun") catch e { return cli.report(e) }
-  (plan, keeper, past) = prepare(options) catch e {
+  (plan, real_ledger, past) = prepare(options) catch e {
     return match e {
       campaign.Invalid(invalid) => io.report(2, "labrun: {system.unquoted_line(invalid.message)}")
       io.Error(error) => io.report(2, "labrun: {error}")
@@ -88,17 +86,17 @@ fn main() -> u8 {
   }
 
   // A signal stops the rheometers. The report is still printed, to say which aliquots are spent.
-  with Rheometers = Simulator.new(plan), Ledger = take keeper {
+  with Rheometers = Simulator.new(plan), Ledger = take real_ledger {
     stop = Stop.listen()
     records =
       tasks.cancel_when(() => runner.run_campaign(plan, options.speed, past), () => stop.wait())
 
-    has_ledger_failed = report_ledger_failure()
+    ledger_state = check_ledger()
     stop.print(report.render(plan.samples, records, options.ledger is not none)) catch e {
       return io.report(3, "labrun: the report was lost: {e}")
     }
 
-    if has_ledger_failed { return 3 }
+    if ledger_state is :failed { return 3 }
     if records.all(record => record.status is :measured(_)) { return 0 }
     if stop.signal() is some(signal) { Signals.exit_with_signal(signal) }
     1
@@ -106,18 +104,20 @@ fn main() -> u8 {
 }
 
 // Reads the campaign and then any ledger, so that a mistake in the campaign creates no ledger.
-fn prepare(options: Options) -> (Campaign, Keeper, List<PastRun>) {
+fn prepare(options: Options) -> (Campaign, RealLedger, List<PastRun>) {
   plan = campaign.parse(io.read_text(options.file.path()))
-  file = options.ledger else return (plan, Keeper.new(none), [])
-  (book, past) = ledger.open(file.path(), plan)
-  (plan, Keeper.new(take book), past)
+  file = options.ledger else return (plan, RealLedger.new(none), [])
+  (ledger_file, past) = ledger.open(file.path(), plan)
+  (plan, RealLedger.new(take ledger_file), past)
 }
 
-// Says why the ledger couldn't be written. Returns false if it always could.
-fn report_ledger_failure() -> Bool {
-  claim result == not (Ledger.failure returned none)
+type LedgerState = sound | failed
 
-  failure = Ledger.failure() else return false
+// The ledger has failed if a write to it did, or it's no longer in place. The log then says why.
+fn check_ledger() -> LedgerState {
+  claim (result is :sound) == (Ledger.check_for_failure returned none)
+
+  failure = Ledger.check_for_failure() else return :sound
   Log.line("labrun: stopped, as the ledger can't be written: {failure}")
-  true
+  :failed
 }

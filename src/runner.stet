@@ -59,7 +59,7 @@ fn drive(rheometer: Str, speed: Speed) {
   while SharedLab.has_waiting_tests() and not tasks.is_canceled() {
     if SharedLab.reserve_next(rheometer) is some((job, reservation)) {
       run_job(rheometer, job, take reservation, speed)
-      if Ledger.failure() is not none { return tasks.cancel_siblings() }
+      if Ledger.check_for_failure() is not none { return tasks.cancel_siblings() }
     } else {
       _ = fixture_freed.wait_until(() => {
         not SharedLab.has_waiting_tests() or SharedLab.can_start()

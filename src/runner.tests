@@ -40,7 +40,7 @@ FakeLedger is Ledger {
     true
   }
 
-  fn failure(self) -> io.Error? {
+  fn check_for_failure(self) -> io.Error? {
     if @is_full { io.error("ledger", :full) } else { none }
   }
 }
