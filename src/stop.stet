@@ -9,7 +9,8 @@ import unix { SignalKind }
 const patience = 30s
 const piece_size = 4096
 
-// The level is none if the system couldn't catch signals.
+// The system keeps a stack of requests to catch signals. `level` is this one's place in it, by
+// which we ask what has been caught. It's none if the system couldn't catch signals.
 pub type Stop { level: Int? }
 
 // From now until the command exits, the only signal that ends it is a Ctrl-C after an earlier one.
@@ -21,22 +22,24 @@ pub fn Stop.listen() -> Stop {
     signals == [:int, :term, :hup] and not mutes and grace_ms == forever.ms()
   }
 
-  match Signals.catch([:int, :term, :hup], false, forever.ms()) {
+  // To mute a signal is to drop it, and then a second Ctrl-C wouldn't end the command either. `ms`
+  // is how long the command may go on after the first.
+  match Signals.catch([:int, :term, :hup], mutes: false, ms: forever.ms()) {
     :held(level, _) => Stop { level }
     :failed(_) => Stop { level: none }
   }
 }
 
-// The strongest signal that has come so far.
+// The strongest signal that has come so far. It doesn't wait for one.
 pub fn Stop.signal(self) -> SignalKind? {
-  :ok(signal) = Signals.received(try @level, 0) else return none
+  :ok(signal) = Signals.received(try @level, ms: 0) else return none
   signal
 }
 
 // Returns once a signal has come, or the task is canceled.
 pub fn Stop.wait(self) {
   if @level is some(level) {
-    while Signals.received(level, forever.ms()) is :quiet {}
+    while Signals.received(level, ms: forever.ms()) is :quiet {}
   } else {
     _ = tasks.sleep(forever)
   }
