@@ -79,55 +79,43 @@ pub fn Schedule.can_start(self, free_fixtures: Set<Text>) -> Bool {
 
 // Takes the first test in the queue that has a free fixture.
 pub fn Schedule.start_next(edit self, free_fixtures: Set<Text>) -> Job? {
-  // No test is kept waiting while a fixture that it could use is free.
-  claim if result is none {
-    every id in @queue {
-      every name in @records[id].test.fixtures {
-        not free_fixtures.has(name) or (@records[id].has_slipped() and not @roughened.has(name))
-      }
-    }
-  }
-
-  claim if result is some(job) {
-    free_fixtures.has(job.fixture) and @records[job.id].test.fixtures.has(job.fixture)
-  }
-
-  claim if result is some(job) {
-    job.sample == @records[job.id].sample and job.kept == @records[job.id].kept
-  }
-
-  claim if result is some(job) and @records[job.id].has_slipped() { @roughened.has(job.fixture) }
-  claim if result is some(job) {
-    identical(job.test, @records[job.id].test) and @fits_next_run(job.id, job.fixture)
-  }
-
-  // With every fixture free, any queued test can start.
-  claim if not (old @queue).is_empty()
-      and every name: Text { not @plan.has_fixture(name) or free_fixtures.has(name) } {
-    result is not none
-  }
-
-  // The first test that's ready leaves the queue, and nothing else changes.
+  // Which test starts: the first in the queue that's ready, if any is.
   spec first_ready = (old @queue).find_where(id => (old self).is_ready(id, free_fixtures))
   claim (result is none) == (first_ready is none)
   claim if result is some(job) and first_ready is some(position) {
     job.id == (old @queue)[position] and @queue == (old @queue).without(position)
   }
 
+  // So with every fixture free, no queue is stuck.
+  claim if not (old @queue).is_empty()
+      and every name: Text { not @plan.has_fixture(name) or free_fixtures.has(name) } {
+    result is not none
+  }
+
+  // What its job has: a free fixture that fits, and the test's own settings and kept aliquot.
+  claim if result is some(job) {
+    free_fixtures.has(job.fixture) and @fits_next_run(job.id, job.fixture)
+  }
+
+  claim if result is some(job) {
+    job.sample == @records[job.id].sample
+      and identical(job.test, @records[job.id].test)
+      and job.kept == @records[job.id].kept
+  }
+
+  // What changes: only the queue. That test is now running, and takes its promised aliquot with it.
+  claim identical(self, Schedule { ..old self, queue: @queue })
   claim if result is none { @queue == old @queue }
   claim every id: Int {
     @is_running(id) == ((old self).is_running(id) or (result is some(job) and job.id == id))
   }
 
-  // The test takes its promised aliquot with it.
   claim if result is some(job) {
     @expected_stock(job.sample) >= 0 and every sample: Text {
       @expected_stock(sample)
         == (old self).expected_stock(sample) - Int(@records[job.id].draws_on(sample))
     }
   }
-
-  claim identical(self, Schedule { ..old self, queue: @queue })
 
   position = try @queue.find_where(id => @choose_fixture(id, free_fixtures) is not none)
   id = @queue.remove(position)
@@ -156,27 +144,26 @@ pub fn Schedule.finish(edit self, id: Size, run: Run) {
   spec first_slip = record.slipped_in(run) and not record.has_slipped()
   spec has_aliquot = (old self).spare[record.sample] > 0
   spec has_fixture = record.test.fixtures.any(name => (old self).roughened.has(name))
+
+  // What changes: this test's record gains the run, and a repeat joins the back of the queue.
   claim @records[id].runs == record.runs + [run] and @records[id].kept is none
+  claim @has_only_changed(old @records, id)
   claim @queue
     == if first_slip and has_aliquot and has_fixture { old @queue + [id] } else { old @queue }
+  claim every sample: Text { @expected_stock(sample) == (old self).expected_stock(sample) }
 
-  claim if record.slipped_in(run) and not first_slip { @records[id].status is :slipped_again }
-  claim if first_slip and not has_aliquot { @records[id].status is :out_of_aliquots }
-  claim if first_slip and has_aliquot and not has_fixture {
-    @records[id].status is :no_roughened_fixture
-  }
-
-  // A clean run's own readings are the result.
+  // The status of a test that isn't repeated. A clean run's own readings are the result.
   claim if run.outcome is :readings(pair) and not record.slipped_in(run) {
     @records[id].status == :measured(pair)
   }
 
   claim if run.outcome is :out_of_range { @records[id].status is :out_of_range }
   claim if run.outcome is :cut_short { @records[id].status is :cut_short }
-
-  claim every sample: Text { @expected_stock(sample) == (old self).expected_stock(sample) }
-
-  claim @has_only_changed(old @records, id)
+  claim if record.slipped_in(run) and not first_slip { @records[id].status is :slipped_again }
+  claim if first_slip and not has_aliquot { @records[id].status is :out_of_aliquots }
+  claim if first_slip and has_aliquot and not has_fixture {
+    @records[id].status is :no_roughened_fixture
+  }
 
   @records[id].finish(run)
   @judge(id)

@@ -120,12 +120,7 @@ pub fn Inventory.keep(edit self, kept: Aliquot) {
 // Takes the fixture and one of the sample's aliquots, or neither if either is lacking. The aliquot
 // is the kept one with that number, or else the lowest on the shelf.
 pub fn Inventory.reserve(edit self, sample: Str, fixture: Str, kept: Int? = none) -> Reservation? {
-  claim if kept is none and (old @free_fixtures).has(fixture) {
-    every aliquot: Aliquot {
-      if aliquot.sample == sample and (old self).is_shelved(aliquot) { result is not none }
-    }
-  }
-
+  // When it succeeds: exactly when both are there. Otherwise nothing changes.
   spec has_aliquot = if kept is some(number) {
     (old @kept_aliquots).has(Aliquot { sample, number })
   } else {
@@ -133,17 +128,29 @@ pub fn Inventory.reserve(edit self, sample: Str, fixture: Str, kept: Int? = none
   }
 
   claim (result is not none) == ((old @free_fixtures).has(fixture) and has_aliquot)
-  claim every name: Text {
-    @count(name)
-      == (old self).count(name) - Int(name == sample and kept is none and result is not none)
+  claim if result is none { identical(self, old self) }
+
+  // What it gives: that fixture, and an aliquot of that sample that was in stock. A kept one only
+  // leaves by its number.
+  claim if result is some(held) {
+    held.fixture == fixture
+      and held.aliquot.sample == sample
+      and (old self).has(held.aliquot)
+      and @knows(held.aliquot)
   }
 
-  // A kept aliquot only leaves by its number.
   claim if result is some(held) {
     if kept is some(number) {
       held.is_kept and held.aliquot.number == number
     } else {
       not held.is_kept and not (old @kept_aliquots).has(held.aliquot)
+    }
+  }
+
+  // What changes: just those two leave the stock.
+  claim if result is some(held) {
+    every aliquot: Aliquot {
+      @has(aliquot) == ((old self).has(aliquot) and aliquot != held.aliquot)
     }
   }
 
@@ -153,16 +160,13 @@ pub fn Inventory.reserve(edit self, sample: Str, fixture: Str, kept: Int? = none
     }
   }
 
-  claim if result is none { identical(self, old self) }
-  claim if result is some(held) { @knows(held.aliquot) }
-  claim if result is some(held) {
-    held.aliquot.sample == sample and (old self).has(held.aliquot) and every aliquot: Aliquot {
-      @has(aliquot) == ((old self).has(aliquot) and aliquot != held.aliquot)
-    }
+  claim every name: Text {
+    @count(name)
+      == (old self).count(name) - Int(name == sample and kept is none and result is not none)
   }
 
-  claim if result is some(held) {
-    held.fixture == fixture and (old @free_fixtures).has(fixture) and every name: Text {
+  claim if result is not none {
+    every name: Text {
       @free_fixtures.has(name) == ((old @free_fixtures).has(name) and name != fixture)
     }
   }
