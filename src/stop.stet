@@ -22,8 +22,7 @@ pub fn Stop.listen() -> Stop {
     signals == [:int, :term, :hup] and not mutes and grace_ms == forever.ms()
   }
 
-  // To mute a signal is to drop it, and then a second Ctrl-C wouldn't end the command either. `ms`
-  // is how long the command may go on after the first.
+  // With `mutes`, a signal would just be dropped. `ms` is how long the command may go on after one.
   match Signals.catch([:int, :term, :hup], mutes: false, ms: forever.ms()) {
     :held(level, _) => Stop { level }
     :failed(_) => Stop { level: none }
