@@ -30,8 +30,8 @@
 - A name can't begin or end with any kind of space, or be repeated among rheometers, fixtures,
   samples or one sample's tests. Names are matched exactly, however alike they look.
 - An unknown field is a mistake, and so is `null` in any field.
-- The rules on naming an aliquot have no other exceptions than README.md's. Two tests can't name the
-  same one even if one is settled, and another test's spent one is refused even if none is left.
+- Two tests can't name the same aliquot even if one is settled. Naming one that another test spent is
+  refused even if the sample has none left to run on.
 - Gaps are compared exactly, as the figures that they're run at and that the report shows. Those are
   the file's own, unless a float can't hold one (over 15 digits, or below 1e-307) and it's rounded.
 
