@@ -90,7 +90,8 @@ free aliquot that isn't kept, without waiting or warning. To choose the aliquot 
 day, change the field before you carry on.
 
 Readings that agree don't rule out slip, since heavy slip can lower both by a fifth and still leave
-them within a tolerance of 5%. Closer gaps would hide even more, which is why they're refused.
+them within a tolerance of 5%. Close gaps hide even more, which is why one must be at least 1.5 times
+the other.
 
 A very large campaign is slow if its rheometers compete for fixtures. With 20,000 tests that slip, and
 eight rheometers that share two fixtures, it takes about 40 s however high `--speed` is.
@@ -140,14 +141,15 @@ load the spent aliquots a second time. Keep the report and the log, which say wh
 ## What's proved, and what's only tested
 These rules are proved for any number of rheometers, in any order of events, and wherever the campaign
 is stopped. Where they speak of earlier days, they go by the runs that were read from the ledger.
-- No aliquot is loaded twice, or loaded before the ledger has accepted it as spent.
+- No aliquot is loaded twice. With a ledger, none is loaded until that has accepted it as spent.
 - No fixture is on two rheometers. An aliquot and a fixture go on and come off together.
 - A run counts as slipped exactly when its readings differ by more than the tolerance.
-- A test has a result exactly when its last run gave readings that didn't slip, and those are the result.
+- A test has a result exactly when its last run is recorded with readings that didn't slip, and the
+  result is those readings.
 - After a run, a test is queued again exactly when that was its first slip, its sample has an aliquot
   to spare and a roughened fixture suits it. Every repeat is on such a fixture.
 - No test has more than two runs that weren't cut short, and a settled test never runs again.
-- An unspent aliquot that a waiting test names goes to that test's next run, and to no other test.
+- An unspent aliquot that a queued test names goes to that test's next run, and to no other test.
 - A test only goes without an aliquot if all of its sample's are spent or promised to other tests.
 - A ledger only opens if the file still has each earlier run's aliquot and test, with the same shear
   rate, gaps and tolerance.
@@ -157,8 +159,8 @@ is stopped. Where they speak of earlier days, they go by the runs that were read
 A few things are checked as the program runs, such as that a ledger has no impossible run. If one of
 those checks fails, the program ends with no report, and doesn't break a rule above.
 
-The rest is only tested, on fixed and generated campaigns, with stops, kills, power cuts and failing
-disks. That includes the following.
+The following are only tested, on fixed and generated campaigns, with stops, kills, power cuts and
+failing disks.
 - The ledger's file keeps every run from one day to the next, and a damaged, busy or lost one is
   noticed. That relies on the disk to write a sector whole, and to keep what it has synced.
 - Every campaign comes to an end, and a signal stops it, empties the rheometers and leaves a report.
